@@ -1,0 +1,3 @@
+# Impossible Corridor Experiment
+
+A TCP server for the experiment that SPEC.md describes.

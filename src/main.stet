@@ -1,0 +1,38 @@
+// corridor --listen HOST:PORT
+//
+// Runs the impossible corridor experiment. LAB_TOKENS holds the researchers' tokens, as name:token
+// pairs, and DATA names the folder for the results. README.md describes the dialogue.
+import cli
+import net
+import system
+import tasks
+import server/config
+import server/listener
+import server/saved_state
+import ./state { database }
+import ./talk
+
+data Options is cli.Cli {
+  listen: net.Address,  // where participants and researchers connect
+}
+
+fn run_listener(address: net.Address, lab_tokens: config.Tokens) {
+  has_listened = listener.serve(
+    address.host,
+    address.port,
+    talk.options,
+    port => Console.line("listening on {address.line_with_port(port)}"),
+    connection => talk.handle_connection(edit connection, lab_tokens),
+    talk.send_goodbye,
+  )
+  if not has_listened { tasks.quit(1) }
+}
+
+fn main() {
+  system.private_file_modes()  // so that this machine's other users can't read the results
+  options = cli.read<Options>("corridor")
+  lab_tokens = config.tokens_from_env("LAB_TOKENS")
+  with saved_state.Store = database.open() {
+    database.upkeep().run(() => run_listener(options.listen, lab_tokens))
+  }
+}

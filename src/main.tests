@@ -1,0 +1,109 @@
+// These tests run the real main on a simulated network, disk and clock.
+import tasks
+import server/scenarios { checkpoint, power_loss, send_sigterm, start, wait, write_bytes }
+
+with scenarios
+
+const lab_token = "0123456789abcdef0123456789abcdef"
+
+fn with_server(scenario: fn()) {
+  scenarios.run(
+    main,
+    settings: ["--listen", "127.0.0.1:8090", "LAB_TOKENS=ada:{lab_token}"],
+    scenario,
+  )
+}
+
+// Sends a line on the named connection, which stays open, and returns what comes back.
+fn send(connection: Str, line: Str) -> Text {
+  write_bytes(connection, "{line}\n", 10s).bytes().utf8_lossy().trim_end()
+}
+
+fn receive(connection: Str) -> Text {
+  write_bytes(connection, "", 1s).bytes().utf8_lossy().trim_end()
+}
+
+fn connect(connection: Str) { expect receive(connection).starts_with("Welcome") }
+
+fn sign_in_to_lab(connection: Str) {
+  connect(connection)
+  expect send(connection, "lab {lab_token}").starts_with("Commands:")
+}
+
+// Returns the participant's code.
+fn enroll(connection: Str, name: Str) -> Text {
+  reply = send(connection, "enroll {name}")
+  reply.strip_prefix("Enrolled {name} with code ") else panic("not enrolled: {reply}")
+}
+
+// ## The lab
+
+test "each participant gets a code of their own, and keeps their name after a power failure" {
+  with_server(() => {
+    sign_in_to_lab("lab")
+    code = enroll("lab", "p1")
+    expect code.size == 32 and code != enroll("lab", "p2")
+
+    power_loss()
+    start([])
+    sign_in_to_lab("later")
+    expect send("later", "ENROLL p1") == "Refused: p1 is already enrolled."
+  })
+}
+
+test "a bad name is refused" {
+  with_server(() => {
+    sign_in_to_lab("lab")
+    name = each("a/b", "é", "x".repeat(41))
+    expect send("lab", "enroll {name}").starts_with("Refused: a name is")
+  })
+}
+
+test "when two researchers enroll one name at once, only one succeeds" {
+  with_server(() => {
+    for i in 0..2 { sign_in_to_lab("lab-{i}") }
+    replies = simulate(only: [], () => tasks.map_index(2, i => send("lab-{i}", "enroll p1")))
+    expect replies.count(reply => reply.starts_with("Enrolled")) == 1
+  })
+}
+
+test "a stranger is turned away, and their later lines aren't run" {
+  with_server(() => {
+    connect("stranger")
+    first_line = each("lab wrong", "lab", "enroll p1", "")
+    reply = write_bytes("stranger", "{first_line}\nlab {lab_token}\nenroll p1\n", 1s)
+    expect reply.bytes().starts_with("Refused:") and reply.is_closed()
+
+    sign_in_to_lab("lab")
+    _ = enroll("lab", "p1")
+  })
+}
+
+// ## Connections
+
+test "a silent stranger is dropped sooner than someone who has signed in" {
+  with_server(() => {
+    connect("stranger")
+    sign_in_to_lab("lab")
+    wait(3m)
+    expect receive("stranger").starts_with("Closing: nothing was typed")
+    expect send("lab", "quit") == "Goodbye."
+  })
+}
+
+test "a line that's too long closes the connection" {
+  with_server(() => {
+    sign_in_to_lab("lab")
+    expect send("lab", "x".repeat(513)).starts_with("Closing: that line was too long")
+  })
+}
+
+test "a shutdown doesn't wait for an idle client" {
+  with_server(() => {
+    sign_in_to_lab("lab")
+    since = checkpoint()
+    send_sigterm()
+    expect since.exit_codes() == [0]
+    expect checkpoint().at - since.at < 3000
+  })
+}

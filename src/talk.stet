@@ -1,0 +1,84 @@
+// Handles one connection. A request is one line, and a reply is some lines and then an empty one.
+import error
+import net
+import server/config
+import server/listener
+import ./lab
+
+const max_line_size = 512
+
+// People stop to think, so someone who has signed in may be silent for much longer than a stranger.
+const signed_in_idle_timeout = 1h
+
+pub const options: listener.Options = listener.Options {
+  idle_timeout: 2m,
+  shutdown_timeout: 4s,
+  files_per_connection: 0,
+}
+
+const greeting = "Welcome to the corridor study."
+
+pub fn handle_connection(edit connection: listener.Connection, lab_tokens: config.Tokens) {
+  send_reply(edit connection, greeting)
+
+  // Anything but a valid sign-in closes the connection, since the client may be guessing, or
+  // speaking some other protocol.
+  request = read_request(edit connection)
+  match (request.command[..], request.arguments[..]) {
+    ("lab", [token]) => {
+      researcher = lab.sign_in(connection.socket, token, lab_tokens)
+        else return send_reply(edit connection, "Refused: that token wasn't accepted.")
+      converse(edit connection, lab.help, next => researcher.respond(next.command, next.arguments))
+    }
+    else => send_reply(edit connection, "Refused: sign in first.")
+  }
+}
+
+// Answers the requests of someone who has signed in, until they leave.
+fn converse(
+  edit connection: listener.Connection,
+  opening: Str,
+  respond: fn(Request) -> Text fails error.Error,
+) {
+  connection.idle_timeout = signed_in_idle_timeout
+  send_reply(edit connection, opening)
+  loop {
+    request = read_request(edit connection)
+    if request.command == "quit" { return send_reply(edit connection, "Goodbye.") }
+
+    // This closes the connection, so that commands that were typed ahead don't run out of turn.
+    reply = respond(request) catch e {
+      Log.line("can't save a change: {e}")
+      return send_reply(edit connection, "Trouble: that may not have been saved. Please reconnect.")
+    }
+
+    send_reply(edit connection, reply)
+  }
+}
+
+// The command is in lower case, and is empty if the line was blank.
+data Request { command: Text, arguments: List<Text> }
+
+fn read_request(edit connection: listener.Connection) -> Request {
+  line = connection.read_line(max_line_size).utf8_lossy()
+  var words = line.words().map(word => Text(word))
+  command = if words.is_empty() { "" } else { words.remove(0).lower_ascii() }
+  Request { command, arguments: words }
+}
+
+fn send_reply(edit connection: listener.Connection, reply: Str) {
+  connection.send("{reply}\n\n")
+  connection.mark_idle()  // A shutdown doesn't wait for a connection that is between requests.
+}
+
+pub fn send_goodbye(socket: net.Conn, reason: listener.EndReason) {
+  why = match reason {
+    :full => "the server is busy"
+    :idle => "nothing was typed for a long time"
+    :draining => "the server is stopping"
+    :too_long => "that line was too long"
+    :stopped(_) | :closed | :aborted => return
+  }
+
+  _ = Net.write(socket, "Closing: {why}. Please reconnect.\n\n")
+}
