@@ -1,0 +1,83 @@
+// Where a participant has walked. Only `walk` can add to it.
+import server/store
+import ./compass { bearing_between, Degrees, Way }
+import ./maze { Landmark, Maze, Pose }
+
+// A walk from one landmark to the next that was met, which may be the same one.
+pub data Route { from: Landmark, to: Landmark, moves: List<Way> }
+
+pub type Trail {
+  pub readonly start: Landmark,
+  pub readonly pose: Pose,
+  pub readonly routes: List<Route> = [],
+  pub readonly moves_since_landmark: List<Way> = [],
+  pub readonly steps: Size = 0,
+  unwalked: Set<Pose>,  // Both doorways of each corridor that hasn't been walked either way.
+}
+  // Each route begins where the one before it ended.
+  claim every i, route in @routes {
+    route.from == if i == 0 { @start } else { @routes[i - 1].to }
+  }
+
+pub Trail is store.Row, Equal
+
+// Someone who arrives at a landmark is facing it, so that's how every route begins.
+pub fn arrival_pose(maze: Maze, landmark: Landmark) -> Pose { maze.way_out(landmark).turned(:back) }
+
+pub fn Trail.new(maze: Maze, start: Landmark) -> Trail {
+  claim maze.landmark_at(result.pose.spot) == start
+
+  Trail { start, pose: arrival_pose(maze, start), unwalked: Set.of(maze.far_ends.keys()) }
+}
+
+pub spec fn Trail.has_visited(self, landmark: Landmark) -> Bool {
+  landmark == @start or @routes.any(route => route.to == landmark)
+}
+
+pub fn Trail.last_landmark(self) -> Landmark { @routes.last()?.to else @start }
+
+pub fn Trail.corridors_left(self) -> Size { @unwalked.size / 2 }
+
+pub fn Trail.untried_ways(self) -> List<Way> {
+  Way.all.filter(way => @unwalked.has(@pose.turned(way)))
+}
+
+// Takes one step. Returns false if there's a wall that way.
+pub fn Trail.walk(edit self, maze: Maze, way: Way) -> Bool {
+  claim result == maze.view(old @pose).openings.has(way)
+  claim if result { @pose == maze.step(old @pose, way) } else { identical(self, old self) }
+
+  // A landmark only counts as visited once the participant has stood at it.
+  claim every landmark: Landmark {
+    @has_visited(landmark)
+      == ((old self).has_visited(landmark) or (result and maze.landmark_at(@pose.spot) == landmark))
+  }
+
+  arrival = maze.step(@pose, way) else return false
+  from = @last_landmark()
+  @unwalked.swap_remove(@pose.turned(way))
+  @unwalked.swap_remove(arrival.turned(:back))
+  @pose = arrival
+  @steps += 1
+  @moves_since_landmark.push(way)
+  if maze.landmark_at(arrival.spot) is some(to) {
+    @routes.push(Route { from, to, moves: replace(edit @moves_since_landmark, []) })
+  }
+
+  true
+}
+
+// Returns where the route's end would lie from its start, for someone who added up their steps and
+// turns as if space were ordinary. It's none if they'd believe that they were back at the start.
+pub fn Route.walked_bearing(self, maze: Maze) -> Degrees? {
+  start = arrival_pose(maze, @from)
+  var believed = start
+  for way in @moves { believed = believed.stepped(way) }
+
+  bearing_between(start.spot, believed.spot)
+}
+
+// Returns where the route's end really lies from its start.
+pub fn Route.map_bearing(self, maze: Maze) -> Degrees? {
+  bearing_between(maze.way_out(@from).spot, maze.way_out(@to).spot)
+}
