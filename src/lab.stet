@@ -4,6 +4,8 @@ import net
 import server/auth_throttle
 import server/config
 import server/rules
+import ./layout { study_maze }
+import ./session { Session }
 import ./state { database, EnrollRefusal, Name, Participant }
 
 pub const help = "Commands: enroll NAME, quit."
@@ -29,9 +31,11 @@ pub fn Researcher.respond(self, command: Str, arguments: [Text]) -> Text {
 fn enroll(word: Str) -> Text {
   name = Name.of(word) else return "Refused: a name is 1 to 40 letters, digits, - or _."
   code = codec.hex(Random.bytes(16))
-  database.change(rules.no_caller(), (state, _) => state.enroll(name, Participant {
-    code,
-  })) catch EnrollRefusal(refusal) {
+  participant = Participant { code, session: Session(study_maze) }
+  database.change(
+    rules.no_caller(),
+    (state, _) => state.enroll(name, participant),
+  ) catch EnrollRefusal(refusal) {
     return match refusal {
       :name_taken => "Refused: {name} is already enrolled."
       :study_full => "Refused: the study is full."

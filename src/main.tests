@@ -36,6 +36,19 @@ fn enroll(connection: Str, name: Str) -> Text {
   reply.strip_prefix("Enrolled {name} with code ") else panic("not enrolled: {reply}")
 }
 
+fn resume(connection: Str, code: Str) -> Text {
+  connect(connection)
+  send(connection, "begin {code}")
+}
+
+// Enrolls someone, and signs them in on a connection that has their name. Returns their code.
+fn begin(name: Str) -> Text {
+  sign_in_to_lab("lab-for-{name}")
+  code = enroll("lab-for-{name}", name)
+  expect resume(name, code).contains("The corridor ends at a marble statue.")
+  code
+}
+
 // ## The lab
 
 test "each participant gets a code of their own, and keeps their name after a power failure" {
@@ -70,12 +83,70 @@ test "when two researchers enroll one name at once, only one succeeds" {
 test "a stranger is turned away, and their later lines aren't run" {
   with_server(() => {
     connect("stranger")
-    first_line = each("lab wrong", "lab", "enroll p1", "")
+    first_line = each("lab wrong", "begin wrong", "begin {lab_token}", "lab", "enroll p1", "")
     reply = write_bytes("stranger", "{first_line}\nlab {lab_token}\nenroll p1\n", 1s)
     expect reply.bytes().starts_with("Refused:") and reply.is_closed()
 
     sign_in_to_lab("lab")
     _ = enroll("lab", "p1")
+  })
+}
+
+// ## Walking
+
+test "a participant walks, is stopped by a wall, and looks around" {
+  with_server(() => {
+    _ = begin("ann")
+    prompt = """
+      Wind chimes tinkle above you. Ways on: left (new), right (new), back.
+      Explore every corridor: 25 stretches to go.
+      """
+    expect send("ann", "back") == "You turn around and walk ten paces.\n{prompt}"
+    expect send("ann", "F") == "Refused: there's a wall that way.\n{prompt}"
+    expect send("ann", "left twice") == "Refused: that isn't a command. Try help.\n{prompt}"
+    expect send("ann", "look") == prompt
+  })
+}
+
+test "a participant has none of the lab's commands" {
+  with_server(() => {
+    code = begin("ann")
+    expect send("ann", "enroll bo").starts_with("Refused: that isn't a command.")
+
+    connect("other")
+    expect send("other", "lab {code}") == "Refused: that token wasn't accepted."
+  })
+}
+
+test "people who walk at once don't move each other" {
+  with_server(() => {
+    for name in ["ann", "bo"] { _ = begin(name) }
+    (ann, bo) = simulate(only: [], () => {
+      tasks.all(() => send("ann", "b\nl"), () => send("bo", "b\nr"))
+    })
+
+    expect ann.ends_with("left (new), back.\nExplore every corridor: 24 stretches to go.")
+    expect bo.ends_with("right (new), back.\nExplore every corridor: 24 stretches to go.")
+  })
+}
+
+test "when one code is used on two connections at once, only one step is taken" {
+  with_server(() => {
+    _ = resume("twin", begin("ann"))
+    replies = simulate(only: [], () => tasks.map(["ann", "twin"], name => send(name, "back")))
+    expect replies.count(reply => reply.starts_with("Refused: your session has moved on")) == 1
+    expect replies.all(reply => reply.contains("Wind chimes"))
+  })
+}
+
+// This runs many times, with a crash, a power loss or a disk fault at each write and sync in turn.
+test "whatever fails, a step that was described is kept" {
+  with_server(() => {
+    code = begin("ann")
+    reply = simulate(() => send("ann", "back"))
+
+    place = resume("later", code)
+    expect place.contains("Wind chimes") or (place.contains("statue") and not reply.contains("You"))
   })
 }
 

@@ -6,23 +6,23 @@ import ./compass { Heading, Spot, Way }
 
 // Each landmark stands in a dead end.
 pub table Landmark | letter: u8 | look: Str {
-  statue    | 'S' | "a marble statue"
-  fountain  | 'F' | "a trickling fountain"
-  well      | 'W' | "a mossy well"
-  clock     | 'C' | "a grandfather clock"
-  piano     | 'P' | "a dusty piano"
-  telescope | 'T' | "a brass telescope"
+  statue           | 'S'        | "a marble statue"
+  fountain         | 'F'        | "a trickling fountain"
+  well             | 'W'        | "a mossy well"
+  clock            | 'C'        | "a grandfather clock"
+  piano            | 'P'        | "a dusty piano"
+  telescope        | 'T'        | "a brass telescope"
 }
 
 // Fixtures tell the junctions apart. They look the same from every side, so they're no compass.
 pub table Fixture | letter: u8 | look: Str {
-  rug      | 'r' | "A round red rug covers the floor"
-  lantern  | 'l' | "A green lantern hangs overhead"
-  mosaic   | 'm' | "A blue mosaic spirals under your feet"
-  chimes   | 'c' | "Wind chimes tinkle above you"
-  grate    | 'g' | "Warm air rises from an iron grate"
-  ivy      | 'i' | "Ivy trails down from the ceiling"
-  pillar   | 'p' | "A black pillar holds up the roof"
+  rug             | 'r'        | "A round red rug covers the floor"
+  lantern         | 'l'        | "A green lantern hangs overhead"
+  mosaic          | 'm'        | "A blue mosaic spirals under your feet"
+  chimes          | 'c'        | "Wind chimes tinkle above you"
+  grate           | 'g'        | "Warm air rises from an iron grate"
+  ivy             | 'i'        | "Ivy trails down from the ceiling"
+  pillar          | 'p'        | "A black pillar holds up the roof"
 }
 
 pub type Feature = bare | fixture(Fixture) | landmark(Landmark)
@@ -41,8 +41,7 @@ pub fn Pose.stepped(self, way: Way) -> Pose {
 pub data Maze {
   far_ends: Map<Pose, Pose>,  // For each doorway, the one at the other end of its corridor.
   features: Map<Spot, Feature>,
-}
-  where every near, far in far_ends { far_ends.get(far) == near }
+} where every near, far in far_ends { far_ends.get(far) == near }
 
 // All that a participant can see from one pose.
 pub data View { feature: Feature, openings: List<Way> }
@@ -100,6 +99,7 @@ pub fn Maze.distance(self, from: Landmark, to: Landmark) -> Size {
     next = @far_ends.filter_map((near, far) => {
       if reached.has(near.spot) and not reached.has(far.spot) { far.spot } else { none }
     })
+
     if next.is_empty() { panic("a maze is connected") }
     reached.extend(next)
     steps += 1

@@ -1,6 +1,8 @@
-// The saved data: everyone who has been enrolled.
+// The saved data: everyone who has been enrolled, and their sessions.
+import sha256
 import server/saved_state
 import server/store
+import ./session { Session }
 
 const max_participants = 10_000
 
@@ -10,11 +12,14 @@ const name_characters = ascii_set_where(c => c is 'a'..='z' | 'A'..='Z' | '0'..=
 pub type Name = Text where 1 <= it.size <= 40 and it.bytes.all(c => name_characters.has(c))
 
 // Whoever has the code can take part under this participant's name.
-pub data Participant { code: Text }
+pub data Participant { code: Text, session: Session }
 
 pub type State {
   pub readonly participants: store.Table<Name, Participant> =
     store.Table(max_rows: max_participants),
+
+  // Codes are looked up by their hashes, so the time that a lookup takes says nothing about them.
+  names_by_code: store.Table<[u8; 32], Name> = store.Table(max_rows: max_participants),
 }
 
 pub State is store.Tables
@@ -30,5 +35,23 @@ pub type EnrollRefusal = name_taken | study_full
 pub fn State.enroll(edit self, name: Name, take participant: Participant) {
   if @participants.has(name) { fail EnrollRefusal.name_taken }
   if @participants.size() >= max_participants { fail EnrollRefusal.study_full }
+  @names_by_code.insert(sha256.sha256(participant.code), name)
   @participants.insert(name, participant)
+}
+
+pub fn State.name_for_code(self, code: Str) -> Name? { @names_by_code.get(sha256.sha256(code)) }
+
+pub fn State.session_of(self, name: Name) -> Session {
+  @participants.get(name)?.session else panic("a participant is never removed")
+}
+
+pub data OutOfDate {}
+
+// A command is a response to what the participant last saw. So it's refused if the session has
+// moved on since then, as when the same code is in use on two connections.
+pub fn State.session_to_edit(edit self, name: Name, progress_seen: Int) -> edit Session
+    fails OutOfDate {
+  edit participant = @participants.get_to_edit(name) else panic("a participant is never removed")
+  if participant.session.progress() != progress_seen { fail OutOfDate {} }
+  participant.session
 }

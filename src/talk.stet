@@ -4,6 +4,7 @@ import net
 import server/config
 import server/listener
 import ./lab
+import ./participant
 
 const max_line_size = 512
 
@@ -16,7 +17,7 @@ pub const options: listener.Options = listener.Options {
   files_per_connection: 0,
 }
 
-const greeting = "Welcome to the corridor study."
+const greeting = "Welcome to the corridor study. To start or resume, type: begin CODE"
 
 pub fn handle_connection(edit connection: listener.Connection, lab_tokens: config.Tokens) {
   send_reply(edit connection, greeting)
@@ -25,12 +26,18 @@ pub fn handle_connection(edit connection: listener.Connection, lab_tokens: confi
   // speaking some other protocol.
   request = read_request(edit connection)
   match (request.command[..], request.arguments[..]) {
+    ("begin", [code]) => {
+      var visit = participant.sign_in(code)
+        else return send_reply(edit connection, "Refused: nobody has that code.")
+      opening = visit.opening()
+      converse(edit connection, opening, next => visit.respond(next.command, next.arguments))
+    }
     ("lab", [token]) => {
       researcher = lab.sign_in(connection.socket, token, lab_tokens)
         else return send_reply(edit connection, "Refused: that token wasn't accepted.")
       converse(edit connection, lab.help, next => researcher.respond(next.command, next.arguments))
     }
-    else => send_reply(edit connection, "Refused: sign in first.")
+    else => send_reply(edit connection, "Refused: the first command has to be begin CODE.")
   }
 }
 

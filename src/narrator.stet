@@ -1,0 +1,42 @@
+// The words that a participant reads. This module is never given a maze or a session.
+import ./compass { Way }
+import ./maze { View }
+import ./session { Prompt, Refusal }
+
+pub const help = """
+  Walk with forward, left, right and back, or just f, l, r and b. Each turns you that way and
+  takes you ten paces. Type look to see where you are, or quit to take a break.
+  """
+
+pub table describe_step(way: Way) -> Str {
+  :forward => "You walk ten paces."
+  :left    => "You turn left and walk ten paces."
+  :right   => "You turn right and walk ten paces."
+  :back    => "You turn around and walk ten paces."
+}
+
+pub table describe_refusal(refusal: Refusal) -> Str {
+  :wall => "Refused: there's a wall that way."
+  :over => "Refused: your session is over."
+}
+
+pub fn describe_prompt(prompt: Prompt) -> Text {
+  match prompt {
+    :explore(view, untried, corridors_left) => {
+      stretches = corridors_left.with_noun("stretch", "stretches")
+      "{describe_view(view, untried)}\nExplore every corridor: {stretches} to go."
+    }
+    :over => "That's the end of the study. Thank you for taking part."
+  }
+}
+
+fn describe_view(view: View, untried: [Way]) -> Text {
+  place = match view.feature {
+    :bare => "The corridor is bare stone."
+    :fixture(fixture) => "{fixture.look}."
+    :landmark(landmark) => "The corridor ends at {landmark.look}."
+  }
+
+  ways = view.openings.map(way => if untried.has(way) { "{way.name} (new)" } else { "{way.name}" })
+  "{place} Ways on: {ways.join(", ")}."
+}
