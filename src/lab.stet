@@ -31,7 +31,8 @@ pub fn Researcher.respond(self, command: Str, arguments: [Text]) -> Text {
 fn enroll(word: Str) -> Text {
   name = Name.of(word) else return "Refused: a name is 1 to 40 letters, digits, - or _."
   code = codec.hex(Random.bytes(16))
-  participant = Participant { code, session: Session(study_maze) }
+  seed = Random.bytes(8).load_le64(0)
+  participant = Participant { code, session: Session(study_maze, seed) }
   database.change(
     rules.no_caller(),
     (state, _) => state.enroll(name, participant),

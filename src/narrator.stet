@@ -1,14 +1,20 @@
 // The words that a participant reads. This module is never given a maze or a session.
 import ./compass { Way }
 import ./maze { View }
-import ./session { Prompt, Refusal }
+import ./session { Find, Prompt, Refusal }
 
 pub const help = """
   Walk with forward, left, right and back, or just f, l, r and b. Each turns you that way and
   takes you ten paces. Type look to see where you are, or quit to take a break.
   """
 
-pub table describe_step(way: Way) -> Str {
+pub fn describe_step(way: Way, find: Find?) -> Text {
+  Find { landmark, was_direct } = find else return describe_move(way)
+  verdict = if was_direct { "That was a good route." } else { "There's a more direct route." }
+  "{describe_move(way)}\nYou found the {landmark.name}! {verdict}"
+}
+
+table describe_move(way: Way) -> Str {
   :forward => "You walk ten paces."
   :left    => "You turn left and walk ten paces."
   :right   => "You turn right and walk ten paces."
@@ -22,10 +28,15 @@ pub table describe_refusal(refusal: Refusal) -> Str {
 
 pub fn describe_prompt(prompt: Prompt) -> Text {
   match prompt {
+    :explore(view, _, 0) => {
+      "{describe_view(view, [])}\nYou've walked every corridor. Now go to any dead end."
+    }
     :explore(view, untried, corridors_left) => {
       stretches = corridors_left.with_noun("stretch", "stretches")
       "{describe_view(view, untried)}\nExplore every corridor: {stretches} to go."
     }
+    :find(view, target) =>
+      "{describe_view(view, [])}\nFind the {target.name}, as directly as you can."
     :over => "That's the end of the study. Thank you for taking part."
   }
 }

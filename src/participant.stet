@@ -21,10 +21,7 @@ pub fn Visit.opening(self) -> Text { "{narrator.help}\n{@prompt()}" }
 // Every reply ends by saying what the participant sees now, and what they should do.
 pub fn Visit.respond(edit self, command: Str, arguments: [Text]) -> Text {
   if way_for(command) is some(way) and arguments.is_empty() {
-    news = @act(session => {
-      session.walk(study_maze, way)
-      narrator.describe_step(way)
-    })
+    news = @act(session => narrator.describe_step(way, session.walk(study_maze, way)))
 
     return "{news}\n{@prompt()}"
   }

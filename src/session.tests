@@ -1,0 +1,63 @@
+import ./layout { study_maze }
+import ./walker { Walker }
+
+// Returns what the last step found.
+fn Session.follow(edit self, ways: [Way]) -> Find? {
+  var find: Find? = none
+  for way in ways { find = @walk(study_maze, way) }
+
+  find
+}
+
+fn after_exploring(seed: u64) -> (Session, Walker) {
+  var session = Session(study_maze, seed), walker = Walker(study_maze)
+  for way in walker.explore() {
+    expect session.phase is :exploring
+    expect session.walk(study_maze, way) is none
+  }
+
+  (session, walker)
+}
+
+fn after_learning(seed: u64) -> Session {
+  var (session, walker) = after_exploring(seed)
+  while session.prompt(study_maze) is :find(_, target) {
+    expect session.follow(walker.go_to(target)) == Find { landmark: target, was_direct: true }
+  }
+
+  session
+}
+
+test "someone who never goes wrong searches for each landmark at least twice" (seed: u64) {
+  session = after_learning(seed)
+  expect session.phase is :finished
+  expect Landmark.all.all(landmark => session.searches.count(it => it.to == landmark) >= 2)
+  expect session.searches.all(
+    search => search.steps == search.shortest and search.from != search.to
+  )
+}
+
+test "a search may have one wrong step but not two, and bumping into a wall is free" {
+  var (session, walker) = after_exploring(1)
+  :find(_, target) = session.prompt(study_maze) else panic("the searches have begun")
+  expect session.walk(study_maze, :forward) fails :wall
+
+  wrong_steps = each(0..3)
+  for _ in 0..wrong_steps { expect session.follow([:back, :back]) is none }
+
+  find = session.follow(walker.go_to(target))
+  expect find == Find { landmark: target, was_direct: wrong_steps <= 1 }
+  expect session.searches[0].steps == session.searches[0].shortest + 2 * wrong_steps
+}
+
+test "someone who turns at random never passes, and is excused in the end" {
+  seed = u64(each(0..10))
+  var session = Session(study_maze, seed), rng = random.new(seed)
+  while session.phase is :exploring | :searching(_) {
+    onward = study_maze.view(session.trail.pose).openings.filter(way => way != :back)
+    _ = session.walk(study_maze, rng.choice(onward) else :back)
+  }
+
+  expect session.phase is :excused and session.trail.steps == 5_000
+  expect session.walk(study_maze, :back) fails :over
+}

@@ -1,0 +1,56 @@
+// Plans walks for the tests, with a map that no participant has.
+import ./compass { Spot, Way }
+import ./maze { Landmark, Maze, Pose }
+import ./trail
+
+pub data Walker { maze: Maze, pose: Pose }
+
+pub fn Walker.new(maze: Maze) -> Walker { Walker { maze, pose: trail.arrival_pose(maze, :statue) } }
+
+// Returns the moves of a shortest walk to a spot.
+fn Walker.go_to_spot(edit self, goal: Spot) -> List<Way> {
+  var queue = Deque<(Pose, List<Way>)>(), seen = Set.of([@pose.spot])
+  queue.push_back((@pose, []))
+  loop {
+    (pose, moves) = queue.pop_front() else panic("the goal can't be reached")
+    if pose.spot == goal {
+      @pose = pose
+      return moves
+    }
+
+    for way in Way.all {
+      if @maze.step(pose, way) is some(next) and seen.add(next.spot) {
+        queue.push_back((next, moves + [way]))
+      }
+    }
+  }
+}
+
+pub fn Walker.go_to(edit self, landmark: Landmark) -> List<Way> {
+  @go_to_spot(@maze.way_out(landmark).spot)
+}
+
+// Returns moves that cover every corridor, and then stop at the first landmark that they meet.
+pub fn Walker.explore(edit self) -> List<Way> {
+  start = copy @pose
+  var plan = List<Way>()
+  for doorway in @maze.far_ends.keys() {
+    plan.append(@go_to_spot(doorway.spot))
+    way = Way.all.first_where(it => @pose.turned(it) == doorway) else panic("one way faces it")
+    @pose = @maze.step(@pose, way) else panic("a doorway is open")
+    plan.push(way)
+  }
+
+  plan.append(@go_to(:statue))
+
+  @pose = start
+  var unwalked = Set.of(@maze.far_ends.keys())
+  for i, way in plan {
+    unwalked.swap_remove(@pose.turned(way))
+    @pose = @maze.step(@pose, way) else panic("the plan has no walls")
+    unwalked.swap_remove(@pose.turned(:back))
+    if unwalked.is_empty() and @maze.landmark_at(@pose.spot) is not none { return copy plan[..=i] }
+  }
+
+  panic("the plan ends at a landmark")
+}
