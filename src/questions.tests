@@ -1,0 +1,67 @@
+import ./compass { Way }
+import ./layout { study_maze }
+
+// From the fountain to the telescope, and back.
+const through_the_join: List<Way> = [:back, :right, :forward, :forward, :forward]
+const back_through_the_join: List<Way> = [:back, :forward, :forward, :forward, :left]
+
+fn questions_after(start: Landmark, ways: [Way]) -> List<Question> {
+  var trail = Trail(study_maze, start)
+  for way in ways { expect trail.walk(study_maze, way) }
+
+  choose(study_maze, trail)
+}
+
+test "there's no question before any walking, or about ordinary corridors" {
+  expect questions_after(:fountain, []) == []
+  expect questions_after(:well, [:back, :left, :forward, :right]) == []
+}
+
+test "a pair is asked about once, and only in the direction that it was walked" {
+  once = questions_after(:fountain, through_the_join)
+  expect once == [
+    Question {
+      route: Route { from: :fountain, to: :telescope, moves: through_the_join },
+      facing: :south,
+      map_bearing: 135,
+      walked_bearing: 256,
+    },
+  ]
+
+  often = questions_after(:fountain, through_the_join + back_through_the_join + through_the_join)
+  expect often.map(it => it.route.from) == [:fountain, :telescope]
+}
+
+test "a wandering route isn't asked about" {
+  // Each of these detours goes one step toward the lantern, and returns.
+  expect questions_after(:fountain, [
+    :back,
+    :left,
+    :back,
+    :forward,
+    :forward,
+    :forward,
+    :forward,
+  ]).size == 1
+  twice: List<Way> = [:back, :left, :back, :back, :back, :forward, :forward, :forward, :forward]
+  expect questions_after(:fountain, twice) == []
+}
+
+test "the shortest route counts, and the latest on a tie" {
+  routes = [[Way.left, :left], [:right, :right]].map(moves => {
+    Route { from: :well, to: :piano, moves: copy moves[..] }
+  })
+
+  longer = Route { from: :well, to: :piano, moves: [:left, :left, :left] }
+  reverse = Route { from: :piano, to: :well, moves: [:left] }
+  expect best_route([longer] + routes + [longer, reverse], :well, :piano) == routes[1]
+}
+
+// Facing south, the map has the telescope 45 degrees to the left, and the walk 76 to the right.
+test "errors are measured from the facing, the short way around" {
+  question = questions_after(:fountain, through_the_join)[0]
+  expect question.errors(315) == Errors { map: 0, walked: 121 }
+  expect question.errors(76) == Errors { map: 121, walked: 0 }
+  expect question.errors(5) == Errors { map: 50, walked: 71 }
+  expect question.errors(135) == Errors { map: 180, walked: 59 }
+}
