@@ -1,6 +1,10 @@
 // These tests run the real main on a simulated network, disk and clock.
 import tasks
 import server/scenarios { checkpoint, power_loss, send_sigterm, start, wait, write_bytes }
+import ./compass { Way }
+import ./layout { study_maze }
+import ./maze { Landmark }
+import ./walker { Walker }
 
 with scenarios
 
@@ -47,6 +51,25 @@ fn begin(name: Str) -> Text {
   code = enroll("lab-for-{name}", name)
   expect resume(name, code).contains("The corridor ends at a marble statue.")
   code
+}
+
+// Types all of the moves ahead, and returns the reply to the last.
+fn walk(connection: Str, ways: [Way]) -> Text {
+  reply = send(connection, ways.map(way => way.name).join("\n"))
+  reply.split_text("\n\n").last() else panic("a split has a part")
+}
+
+// Explores, and then goes straight to each target. Returns the reply that has the first question.
+fn learn(connection: Str) -> Text {
+  var walker = Walker(study_maze)
+  var reply = walk(connection, walker.explore())
+  while Landmark.all.first_where(it => reply.contains("Find the {it.name}")) is some(target) {
+    reply = walk(connection, walker.go_to(target))
+    expect reply.contains("You found the {target.name}! That was a good route.")
+  }
+
+  expect reply.contains("Question 1 of")
+  reply
 }
 
 // ## The lab
@@ -147,6 +170,44 @@ test "whatever fails, a step that was described is kept" {
 
     place = resume("later", code)
     expect place.contains("Wind chimes") or (place.contains("statue") and not reply.contains("You"))
+  })
+}
+
+// ## Pointing
+
+test "pointing is refused while learning, and movement is refused while pointing" {
+  with_server(() => {
+    code = begin("ann")
+    expect send("ann", "point 0").starts_with("Refused: there's nothing to point to yet.")
+
+    reply = learn("ann")
+    question = send("ann", "look")
+    expect reply.ends_with(question) and question.starts_with("Question 1 of")
+    for command in ["forward", "left", "right", "back", "f", "L", "r", "b"] {
+      expect send("ann", command) == "Refused: you can't move while you're pointing.\n{question}"
+    }
+
+    expect send("ann", "point 999") == "Refused: that isn't an angle.\n{question}"
+
+    // Starting again is no way around it.
+    power_loss()
+    start([])
+    expect resume("later", code).ends_with(question)
+    expect send("later", "back").starts_with("Refused: you can't move")
+    expect send("later", "point 30 left").starts_with("Noted.\nQuestion 2 of")
+  })
+}
+
+test "an answer isn't saved for a question that its connection wasn't shown" {
+  with_server(() => {
+    code = begin("ann")
+    _ = learn("ann")
+    _ = resume("twin", code)
+    expect send("ann", "point 10").starts_with("Noted.\nQuestion 2 of")
+
+    reply = send("twin", "point 20")
+    expect reply.starts_with("Refused: your session has moved on") and reply.contains("Question 2")
+    expect send("twin", "point 30").starts_with("Noted.\nQuestion 3 of")
   })
 }
 

@@ -8,6 +8,9 @@ pub const help = """
   takes you ten paces. Type look to see where you are, or quit to take a break.
   """
 
+pub const how_to_point =
+  "Answer in whole degrees from straight ahead, as in: point 40 left, point 135 right, point 0."
+
 pub fn describe_step(way: Way, find: Find?) -> Text {
   Find { landmark, was_direct } = find else return describe_move(way)
   verdict = if was_direct { "That was a good route." } else { "There's a more direct route." }
@@ -22,8 +25,10 @@ table describe_move(way: Way) -> Str {
 }
 
 pub table describe_refusal(refusal: Refusal) -> Str {
-  :wall => "Refused: there's a wall that way."
-  :over => "Refused: your session is over."
+  :wall         => "Refused: there's a wall that way."
+  :pointing     => "Refused: you can't move while you're pointing."
+  :not_pointing => "Refused: there's nothing to point to yet."
+  :over         => "Refused: your session is over."
 }
 
 pub fn describe_prompt(prompt: Prompt) -> Text {
@@ -37,6 +42,11 @@ pub fn describe_prompt(prompt: Prompt) -> Text {
     }
     :find(view, target) =>
       "{describe_view(view, [])}\nFind the {target.name}, as directly as you can."
+    :point(from, to, number, total) => """
+      Question {number} of {total}. You stand with your back to the {from.name}, looking down its corridor.
+      Which way is the {to.name}, in a straight line through the walls?
+      {how_to_point}
+      """
     :over => "That's the end of the study. Thank you for taking part."
   }
 }

@@ -1,7 +1,7 @@
 // The participant's side of the dialogue.
 import error
 import server/rules
-import ./compass { Way }
+import ./compass { Degrees, Way }
 import ./layout { study_maze }
 import ./narrator
 import ./session { Refusal, Session }
@@ -26,10 +26,20 @@ pub fn Visit.respond(edit self, command: Str, arguments: [Text]) -> Text {
     return "{news}\n{@prompt()}"
   }
 
+  if command == "point" and parse_angle(arguments) is some(answer) {
+    news = @act(session => {
+      session.point(answer)
+      "Noted."
+    })
+
+    return "{news}\n{@prompt()}"
+  }
+
   @catch_up()
   match (command, arguments) {
     ("look" | "", []) => @prompt()
     ("help", []) => @opening()
+    ("point", _) => "Refused: that isn't an angle.\n{@prompt()}"
     else => "Refused: that isn't a command. Try help.\n{@prompt()}"
   }
 }
@@ -40,6 +50,19 @@ table way_for(command: Str) -> Way? {
   "right" or "r"   => :right
   "back" or "b"    => :back
   else             => none
+}
+
+// Reads an angle from straight ahead. One that has no side is clockwise, so -90 and 270 are left.
+fn parse_angle(words: [Text]) -> Degrees? {
+  degrees = try (try words.first()).to_int()
+  clockwise = match words[1..].map(word => way_for(word.lower_ascii())) {
+    [] if -180 <= degrees <= 360 => degrees
+    [some(:right)] if 0 <= degrees <= 180 => degrees
+    [some(:left)] if 0 <= degrees <= 180 => -degrees
+    else => return none
+  }
+
+  clockwise.floor_mod(360)
 }
 
 fn Visit.prompt(self) -> Text { narrator.describe_prompt(@shown.prompt(study_maze)) }

@@ -1,24 +1,44 @@
 // One participant's progress through the experiment. Nothing here waits or uses a port.
 import random
 import server/store
-import ./compass { Way }
+import ./compass { Degrees, Way }
 import ./maze { Landmark, Maze, View }
-import ./searches { finds_each_reliably, is_direct, next_target, Search }
+import ./questions { Question }
+import ./searches { finds_each_reliably, has_found_each_twice, is_direct, next_target, Search }
 import ./trail { Trail }
 
 // A generous quota, which is hours of typing. Someone who's still learning by then is excused.
 pub const max_steps = 5_000
 
+// The searches go on until the participant's routes give at least this many questions.
+const min_questions = 4
+
 // Everyone first walks every corridor, so that they've met the joins, and have also had the chance
 // to learn the map from the ordinary corridors. A search's `steps` counts those taken so far.
-pub type Phase = exploring | searching(Search) | finished | excused
+pub type Phase = exploring | searching(Search) | pointing | finished | excused
+
+pub fn Phase.is_learning(self) -> Bool { self is :exploring | :searching(_) }
 
 pub type Session {
-  seed: u64,  // It decides the order of this participant's searches.
+  seed: u64,  // It decides the order of this participant's searches and questions.
   pub readonly trail: Trail,
   pub readonly searches: List<Search> = [],
+  pub readonly questions: List<Question> = [],
+  pub readonly answers: List<Degrees> = [],  // These are in the order of the questions.
   pub readonly phase: Phase = :exploring,
 }
+  claim match @phase {
+    :exploring | :searching(_) | :excused => @questions.is_empty() and @answers.is_empty()
+    :pointing => @answers.size < @questions.size
+    :finished => @answers.size == @questions.size
+  }
+
+  // Nobody is asked to point until they can find each landmark reliably.
+  claim @questions.is_empty() or finds_each_reliably(@searches)
+
+  // Every question is about a route that this participant walked.
+  // allow(slow-guard): there's at most one question for each of the 30 pairs of landmarks.
+  claim every question in @questions { @trail.routes.has(question.route) }
 
 pub Session is store.Row, Equal
 
@@ -26,18 +46,24 @@ pub fn Session.new(maze: Maze, seed: u64) -> Session {
   Session { seed, trail: Trail(maze, :statue) }
 }
 
-pub type Refusal = wall | over
+pub type Refusal = wall | pointing | not_pointing | over
 
 // What a participant is told when a search ends.
 pub data Find { landmark: Landmark, was_direct: Bool }
 
 // Every accepted command adds one to this.
-pub fn Session.progress(self) -> Int { @trail.steps }
+pub fn Session.progress(self) -> Int { @trail.steps + @answers.size }
 
 pub fn Session.walk(edit self, maze: Maze, way: Way) -> Find? {
   claim if fails { identical(self, old self) }
 
-  if @phase is not (:exploring | :searching(_)) { fail Refusal.over }
+  // Nobody can move once the pointing has begun, and until then only a wall stops them.
+  claim if not (old @questions).is_empty() { fails }
+  claim succeeds == ((old @phase).is_learning() and maze.view(old @trail.pose).openings.has(way))
+  claim every question in @questions { fails or question.is_true_to(maze) }
+
+  if @phase is :pointing { fail Refusal.pointing }
+  if not @phase.is_learning() { fail Refusal.over }
   if not @trail.walk(maze, way) { fail Refusal.wall }
 
   here = maze.landmark_at(@trail.pose.spot)
@@ -54,19 +80,40 @@ pub fn Session.walk(edit self, maze: Maze, way: Way) -> Find? {
     @begin_next_task(maze, landmark)
   }
 
-  if @phase is :exploring | :searching(_) and @trail.steps >= max_steps { @phase = :excused }
+  if @phase.is_learning() and @trail.steps >= max_steps { @phase = :excused }
   find
 }
 
 fn Session.begin_next_task(edit self, maze: Maze, here: Landmark) {
-  if finds_each_reliably(@searches) {
-    @phase = :finished
-    return
-  }
+  proved require @phase.is_learning()
 
   var rng = random.stream(@seed, @searches.size)
+  if finds_each_reliably(@searches) {
+    var chosen = questions.choose(maze, @trail)
+    if chosen.size >= min_questions {
+      rng.shuffle(edit chosen)
+      @questions = chosen
+      @phase = :pointing
+      return
+    }
+  }
+
   to = next_target(@searches, here, edit rng)
   @phase = :searching(Search { from: here, to, steps: 0, shortest: maze.distance(here, to) })
+}
+
+// Records the answer to the current question.
+pub fn Session.point(edit self, answer: Degrees) {
+  claim succeeds == (old @phase is :pointing)
+  claim if fails { identical(self, old self) }
+  claim if succeeds {
+    identical(self, Session { ..old self, answers: old @answers + [answer], phase: @phase })
+  }
+
+  if @phase.is_learning() { fail Refusal.not_pointing }
+  if @phase is not :pointing { fail Refusal.over }
+  @answers.push(answer)
+  if @answers.size == @questions.size { @phase = :finished }
 }
 
 // All that a participant may be told about their session. It has no spot, heading or bearing, so
@@ -74,12 +121,28 @@ fn Session.begin_next_task(edit self, maze: Maze, here: Landmark) {
 pub type Prompt =
   | explore(view: View, untried: List<Way>, corridors_left: Size)
   | find(view: View, target: Landmark)
+  | point(from: Landmark, to: Landmark, number: Size, total: Size)
   | over
 
 pub fn Session.prompt(self, maze: Maze) -> Prompt {
+  // A question names only landmarks that the participant has visited, and has learned to find.
+  claim if result is :point(from, to, _, _) {
+    @trail.has_visited(from) and @trail.has_visited(to) and has_found_each_twice(@searches)
+  }
+
+  // It's the question that the next answer will be saved for.
+  claim (result is :point(_, _, _, _)) == (@phase is :pointing)
+  claim if result is :point(from, to, _, _) {
+    from == @questions[@answers.size].route.from and to == @questions[@answers.size].route.to
+  }
+
   match @phase {
     :exploring => :explore(maze.view(@trail.pose), @trail.untried_ways(), @trail.corridors_left())
     :searching(search) => :find(maze.view(@trail.pose), search.to)
+    :pointing => {
+      route = @questions[@answers.size].route
+      :point(route.from, route.to, @answers.size + 1, @questions.size)
+    }
     :finished | :excused => :over
   }
 }

@@ -30,7 +30,7 @@ fn after_learning(seed: u64) -> Session {
 
 test "someone who never goes wrong searches for each landmark at least twice" (seed: u64) {
   session = after_learning(seed)
-  expect session.phase is :finished
+  expect session.phase is :pointing and session.questions.size >= 4
   expect Landmark.all.all(landmark => session.searches.count(it => it.to == landmark) >= 2)
   expect session.searches.all(
     search => search.steps == search.shortest and search.from != search.to
@@ -53,11 +53,38 @@ test "a search may have one wrong step but not two, and bumping into a wall is f
 test "someone who turns at random never passes, and is excused in the end" {
   seed = u64(each(0..10))
   var session = Session(study_maze, seed), rng = random.new(seed)
-  while session.phase is :exploring | :searching(_) {
+  while session.phase.is_learning() {
     onward = study_maze.view(session.trail.pose).openings.filter(way => way != :back)
     _ = session.walk(study_maze, rng.choice(onward) else :back)
   }
 
   expect session.phase is :excused and session.trail.steps == 5_000
   expect session.walk(study_maze, :back) fails :over
+}
+
+test "someone who always takes the long way around the joins goes on searching" {
+  var (session, walker) = after_exploring(1)
+  walker.maze = layout.read(layout.drawing.replace("1", " ").replace("2", " "))
+  for _ in 0..50 {
+    :find(_, target) = session.prompt(study_maze) else panic("the searches should go on")
+    _ = session.follow(walker.go_to(target))
+  }
+
+  expect session.questions == []
+}
+
+test "each question is asked once, and nobody moves meanwhile or afterward" (seed: u64, way: Way) {
+  var session = after_learning(seed), asked = Set<(Landmark, Landmark)>()
+  trail = copy session.trail
+  while session.prompt(study_maze) is :point(from, to, number, total) {
+    expect asked.add((from, to)) and from != to
+    expect number == asked.size and total == session.questions.size
+    expect session.walk(study_maze, way) fails :pointing
+    session.point(number)
+  }
+
+  expect session.phase is :finished and session.trail == trail
+  expect asked.size == questions.choose(study_maze, trail).size
+  expect session.walk(study_maze, way) fails :over
+  expect session.point(0) fails :over
 }
