@@ -1,14 +1,16 @@
 // The researchers' side of the dialogue.
 import codec
+import json
 import net
 import server/auth_throttle
 import server/config
 import server/rules
 import ./layout { study_maze }
+import ./report { phase_name, Report }
 import ./session { Session }
 import ./state { database, EnrollRefusal, Name, Participant }
 
-pub const help = "Commands: enroll NAME, quit."
+pub const help = "Commands: enroll NAME, list, report NAME, quit."
 
 // Only `sign_in` can make one, so nobody reaches the lab's commands without a token.
 pub check Researcher {}
@@ -23,6 +25,8 @@ pub fn sign_in(socket: net.Conn, token: Str, tokens: config.Tokens) -> Researche
 pub fn Researcher.respond(self, command: Str, arguments: [Text]) -> Text {
   match (command, arguments) {
     ("enroll", [name]) => enroll(name)
+    ("list", []) => list()
+    ("report", [name]) => report_on(name)
     ("help", []) => help
     else => "Refused: that isn't a command. {help}"
   }
@@ -44,4 +48,20 @@ fn enroll(word: Str) -> Text {
   }
 
   "Enrolled {name} with code {code}"
+}
+
+fn list() -> Text {
+  lines = database.state().participants.all().map(row => {
+    "{row.key()} {phase_name(row.value().session.phase)} {row.value().code}"
+  })
+
+  if lines.is_empty() { "Nobody is enrolled." } else { lines.join("\n") }
+}
+
+fn report_on(word: Str) -> Text {
+  if Name.of(word) is some(name) and database.state().participants.get(name) is some(participant) {
+    return json.encode(Report(study_maze, name, participant.session))
+  }
+
+  "Refused: nobody has that name."
 }

@@ -1,4 +1,5 @@
 // These tests run the real main on a simulated network, disk and clock.
+import json
 import tasks
 import server/scenarios { checkpoint, power_loss, send_sigterm, start, wait, write_bytes }
 import ./compass { Way }
@@ -134,7 +135,8 @@ test "a participant walks, is stopped by a wall, and looks around" {
 test "a participant has none of the lab's commands" {
   with_server(() => {
     code = begin("ann")
-    expect send("ann", "enroll bo").starts_with("Refused: that isn't a command.")
+    expect send("ann", each("enroll bo", "list", "report ann"))
+      .starts_with("Refused: that isn't a command.")
 
     connect("other")
     expect send("other", "lab {code}") == "Refused: that token wasn't accepted."
@@ -208,6 +210,44 @@ test "an answer isn't saved for a question that its connection wasn't shown" {
     reply = send("twin", "point 20")
     expect reply.starts_with("Refused: your session has moved on") and reply.contains("Question 2")
     expect send("twin", "point 30").starts_with("Noted.\nQuestion 3 of")
+  })
+}
+
+// ## Results
+
+test "the lab lists everyone, with their phases and codes" {
+  with_server(() => {
+    sign_in_to_lab("lab")
+    expect send("lab", "list") == "Nobody is enrolled."
+
+    (bo, ann) = (begin("bo"), begin("ann"))
+    _ = learn("bo")
+    expect send("lab", "list") == "ann exploring {ann}\nbo pointing {bo}"
+    expect send("lab", each("report cy", "report ?")) == "Refused: nobody has that name."
+  })
+}
+
+test "the report has each answer beside the question that was asked" {
+  with_server(() => {
+    _ = begin("ann")
+    var reply = learn("ann"), asked = List<Text>()
+    while reply.contains("Question") {
+      asked.push(reply)
+      reply = send("ann", "point {asked.size} left")
+    }
+
+    expect reply == "Noted.\nThat's the end of the study. Thank you for taking part."
+    expect send("ann", each("back", "point 0")).starts_with("Refused: your session is over.")
+
+    sign_in_to_lab("lab")
+    report = json.parse(send("lab", "report ann"))
+    expect report.at("phase").text() == "finished" and report.at("questions").int() == asked.size
+    for i, question in asked {
+      answer = report.at("answers").item(i)
+      expect answer.at("pointed").int() == 359 - i
+      expect question.contains("your back to the {answer.at("route").at("from").text()},")
+      expect question.contains("Which way is the {answer.at("route").at("to").text()},")
+    }
   })
 }
 

@@ -1,0 +1,139 @@
+// A participant's results, as the lab reads them. README.md explains each field.
+import json { Json }
+import ./compass { Degrees, Gap, Way }
+import ./maze { Landmark, Maze }
+import ./questions { is_miss_by, Question }
+import ./searches { is_direct }
+import ./session { Phase, Session }
+import ./trail { arrival_pose }
+
+type Mean = Decimal(1)
+type Explanation = map | walked | neither
+
+pub data Report is Json {
+  name: Text,
+  phase: Text,
+  steps: Size,
+  questions: Size,
+  mean_map_error: Mean?,
+  mean_walked_error: Mean?,
+  closer_to: Explanation?,
+  answers: List<AnswerReport>,
+  searches: List<SearchReport>,
+  routes: List<RouteReport>,
+}
+
+// The angles are clockwise from `facing`.
+data AnswerReport is Json {
+  route: RouteReport,
+  facing: Text,
+  pointed: Degrees,
+  map_angle: Degrees,
+  walked_angle: Degrees,
+  map_error: Gap,
+  walked_error: Gap,
+}
+
+data SearchReport { from: Text, to: Text, steps: Size, shortest: Size, was_direct: Bool }
+
+// `to` is none if no landmark has been reached yet. `joins_at` counts the moves from 1.
+data RouteReport { from: Text, to: Text?, moves: Text, joins_at: List<Int> }
+
+pub fn Report.new(maze: Maze, name: Str, session: Session) -> Report {
+  // Every answer is reported, with how far it missed each direction.
+  claim result.answers.size == session.answers.size
+  claim every i, answer in result.answers {
+    answer.is_right_for(session.questions[i], session.answers[i])
+  }
+
+  answers = List.filled_by(session.answers.size, i => {
+    report_answer(maze, session.questions[i], session.answers[i])
+  })
+
+  map_errors = answers.map(answer => answer.map_error)
+  walked_errors = answers.map(answer => answer.walked_error)
+  Report {
+    name,
+    phase: phase_name(session.phase),
+    steps: session.trail.steps,
+    questions: session.questions.size,
+    mean_map_error: mean(map_errors),
+    mean_walked_error: mean(walked_errors),
+    closer_to: closer_explanation(map_errors, walked_errors),
+    answers,
+    searches: session.searches.map(search => SearchReport {
+      from: search.from.name,
+      to: search.to.name,
+      steps: search.steps,
+      shortest: search.shortest,
+      was_direct: is_direct(search.steps, search.shortest),
+    }),
+    routes: report_routes(maze, session.trail),
+  }
+}
+
+pub table phase_name(phase: Phase) -> Str {
+  :exploring    => "exploring"
+  :searching(_) => "searching"
+  :pointing     => "pointing"
+  :finished     => "finished"
+  :excused      => "excused"
+}
+
+spec fn AnswerReport.is_right_for(self, question: Question, answer: Degrees) -> Bool {
+  @pointed == answer
+    and is_miss_by(@map_error, question.facing.bearing + answer, question.map_bearing)
+    and is_miss_by(@walked_error, question.facing.bearing + answer, question.walked_bearing)
+}
+
+fn report_answer(maze: Maze, question: Question, answer: Degrees) -> AnswerReport {
+  claim result.is_right_for(question, answer)
+
+  errors = question.errors(answer)
+  AnswerReport {
+    route: report_route(maze, question.route.from, question.route.to, question.route.moves),
+    facing: question.facing.name,
+    pointed: answer,
+    map_angle: question.facing.angle_to(question.map_bearing),
+    walked_angle: question.facing.angle_to(question.walked_bearing),
+    map_error: errors.map,
+    walked_error: errors.walked,
+  }
+}
+
+fn mean(errors: [Gap]) -> Mean? {
+  if errors.is_empty() { return none }
+  Mean.units(10 * errors.sum()).div(errors.size, :half_up)
+}
+
+// This compares totals, since two means that differ could round to the same number.
+fn closer_explanation(map_errors: [Gap], walked_errors: [Gap]) -> Explanation? {
+  if map_errors.is_empty() { return none }
+  (map, walked) = (map_errors.sum(), walked_errors.sum())
+  if map < walked { :map } else if walked < map { :walked } else { :neither }
+}
+
+fn report_routes(maze: Maze, walked: trail.Trail) -> List<RouteReport> {
+  var routes = walked.routes.map(route => report_route(maze, route.from, route.to, route.moves))
+  if not walked.moves_since_landmark.is_empty() {
+    routes.push(report_route(maze, walked.last_landmark(), none, walked.moves_since_landmark))
+  }
+
+  routes
+}
+
+fn report_route(maze: Maze, from: Landmark, to: Landmark?, moves: [Way]) -> RouteReport {
+  var pose = arrival_pose(maze, from), joins_at = List<Int>()
+  for i, way in moves {
+    next = maze.step(pose, way) else panic("a saved route was walked in this maze")
+    if next != pose.stepped(way) { joins_at.push(i + 1) }
+    pose = next
+  }
+
+  RouteReport {
+    from: from.name,
+    to: to?.name,
+    moves: moves.map(way => way.name).join(" "),
+    joins_at,
+  }
+}
