@@ -9,6 +9,7 @@ import tasks
 import server/config
 import server/listener
 import server/saved_state
+import ./layout
 import ./state { database }
 import ./talk
 
@@ -33,6 +34,10 @@ fn main() {
   options = cli.read<Options>("corridor")
   lab_tokens = config.tokens_from_env("LAB_TOKENS")
   with saved_state.Store = database.open() {
+    if not database.state().suits_maze(layout.drawing) {
+      fail config.exit_error(2, "DATA holds results from another maze, so choose a new folder")
+    }
+
     database.upkeep().run(() => run_listener(options.listen, lab_tokens))
   }
 }

@@ -1,7 +1,9 @@
 // These tests run the real main on a simulated network, disk and clock.
 import json
 import tasks
-import server/scenarios { checkpoint, power_loss, send_sigterm, start, wait, write_bytes }
+import server/scenarios {
+  checkpoint, power_loss, send_sigterm, set_disk_fault, start, wait, write_bytes,
+}
 import ./compass { Way }
 import ./layout { study_maze }
 import ./maze { Landmark }
@@ -175,6 +177,19 @@ test "whatever fails, a step that was described is kept" {
   })
 }
 
+test "when a step can't be saved, the moves that were typed ahead of it aren't taken" {
+  with_server(() => {
+    code = begin("ann")
+    set_disk_fault(:full)
+    reply = write_bytes("ann", "back\nback\n", 10s)
+    expect reply.bytes() == "Trouble: that may not have been saved. Please reconnect.\n\n"
+    expect reply.is_closed()
+
+    set_disk_fault(:ok)
+    expect resume("later", code).ends_with("26 stretches to go.")
+  })
+}
+
 // ## Pointing
 
 test "pointing is refused while learning, and movement is refused while pointing" {
@@ -210,6 +225,18 @@ test "an answer isn't saved for a question that its connection wasn't shown" {
     reply = send("twin", "point 20")
     expect reply.starts_with("Refused: your session has moved on") and reply.contains("Question 2")
     expect send("twin", "point 30").starts_with("Noted.\nQuestion 3 of")
+  })
+}
+
+test "whatever fails, an answer that was noted is kept, and isn't counted twice" {
+  with_server(() => {
+    code = begin("ann")
+    _ = learn("ann")
+    reply = simulate(() => send("ann", "point 10"))
+
+    prompt = resume("later", code)
+    expect prompt.contains("Question 2 of")
+      or (prompt.contains("Question 1 of") and not reply.contains("Noted"))
   })
 }
 

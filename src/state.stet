@@ -2,6 +2,7 @@
 import sha256
 import server/saved_state
 import server/store
+import ./layout
 import ./session { Session }
 
 const max_participants = 10_000
@@ -20,6 +21,8 @@ pub type State {
 
   // Codes are looked up by their hashes, so the time that a lookup takes says nothing about them.
   names_by_code: store.Table<[u8; 32], Name> = store.Table(max_rows: max_participants),
+
+  maze_drawing: Text = "",  // The maze that these participants were enrolled in.
 }
 
 pub State is store.Tables
@@ -27,7 +30,32 @@ pub State is store.Tables
 pub const database = saved_state.Database<State>.new()
 
 pub State is saved_state.Stored {
-  fn rules(_before: State, _after: State, edit _tx: saved_state.Tx) {}
+  // This runs after every change, and nothing is saved if the rule is broken.
+  fn rules(before: State, after: State, edit tx: saved_state.Tx) {
+    only_adds = after.participants.all_changes(before.participants, (_, earlier, later) => {
+      match (earlier, later) {
+        (none, _) => true
+        (some(_), none) => false
+        (some(was), some(now)) => continues(was.session, now.session)
+      }
+    })
+
+    tx.guard_rule("what a participant has done is never changed or removed", only_adds)
+  }
+}
+
+fn continues(earlier: Session, later: Session) -> Bool {
+  is_prefix(earlier.trail.all_moves(), later.trail.all_moves())
+    and is_prefix(earlier.searches, later.searches)
+    and is_prefix(earlier.answers, later.answers)
+    and (earlier.questions.is_empty() or earlier.questions == later.questions)
+}
+
+fn is_prefix<T: Equal>(start: [T], whole: [T]) -> Bool { whole.first_items(start.size) == start }
+
+// Saved routes would be misread in any maze but the one that they were walked in.
+pub fn State.suits_maze(self, drawing: Str) -> Bool {
+  @participants.size() == 0 or @maze_drawing == drawing
 }
 
 pub type EnrollRefusal = name_taken | study_full
@@ -35,6 +63,7 @@ pub type EnrollRefusal = name_taken | study_full
 pub fn State.enroll(edit self, name: Name, take participant: Participant) {
   if @participants.has(name) { fail EnrollRefusal.name_taken }
   if @participants.size() >= max_participants { fail EnrollRefusal.study_full }
+  @maze_drawing = layout.drawing
   @names_by_code.insert(sha256.sha256(participant.code), name)
   @participants.insert(name, participant)
 }

@@ -36,6 +36,10 @@ pub spec fn Trail.has_visited(self, landmark: Landmark) -> Bool {
 
 pub fn Trail.last_landmark(self) -> Landmark { @routes.last()?.to else @start }
 
+pub fn Trail.all_moves(self) -> List<Way> {
+  @routes.flat_map(route => route.moves) + @moves_since_landmark
+}
+
 pub fn Trail.corridors_left(self) -> Size { @unwalked.size / 2 }
 
 pub fn Trail.untried_ways(self) -> List<Way> {

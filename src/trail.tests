@@ -50,7 +50,7 @@ test "the routes hold every step in order, and each leads where it says" (seed: 
     if trail.walk(study_maze, way) { taken.push(way) }
   }
 
-  expect trail.routes.flat_map(route => route.moves) + trail.moves_since_landmark == taken
+  expect trail.all_moves() == taken
   expect trail.steps == taken.size
   for route in trail.routes {
     expect trail_after(route.from, route.moves).routes == [route]
