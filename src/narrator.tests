@@ -1,0 +1,56 @@
+import random
+import ./layout
+import ./maze { Maze }
+import ./session { Session }
+
+const ordinary: Maze = layout.read("""
+  F   W
+  |   |
+  r-+-l-S
+      |
+      +
+      |
+      +
+      |
+    P-i-p-T
+        |
+        C
+  """)
+
+// The same corridors, but the southern half has been cut off, turned, moved and joined on again.
+const folded: Maze = layout.read("""
+  F   W       T
+  |   |       |
+  r-+-l-S     p-C
+      |       |
+      +    1+-i
+      1       |
+              P
+  """)
+
+// Returns all that someone is told while they try these moves.
+fn transcript(maze: Maze, seed: u64, ways: [Way]) -> List<Text> {
+  var session = Session(maze, seed), told = List<Text>()
+  for way in ways {
+    find = session.walk(maze, way) catch refusal {
+      told.push(describe_refusal(refusal))
+      continue
+    }
+
+    told.push(describe_step(way, find))
+    told.push(describe_prompt(session.prompt(maze)))
+  }
+
+  told
+}
+
+test "a maze with a join is described word for word as one without it" {
+  seed = u64(each(0..20))
+  var rng = random.new(seed)
+  ways = List.filled_by(2000, _ => Way.all[rng.below(4)])
+  told = transcript(folded, seed, ways)
+  expect told == transcript(ordinary, seed, ways)
+
+  // The walk was long enough to cover the exploring and some searches.
+  expect told.any(line => line.contains("You found the"))
+}
