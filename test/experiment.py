@@ -1,0 +1,210 @@
+#!/usr/bin/env python3
+"""Runs the built server with participants who know only what they read.
+
+Each draws its own chart of the corridors and adds up its own steps, so the walked directions that
+it points in owe nothing to the server's arithmetic.
+"""
+import json
+import math
+import os
+import re
+import socket
+import subprocess
+from collections import deque
+from concurrent.futures import ThreadPoolExecutor
+
+PORT = int(os.environ["PORT"])
+TOKEN = "0123456789abcdef0123456789abcdef"
+WAYS = ["forward", "right", "back", "left"]  # by quarter turns clockwise
+
+# Copied by hand from the drawing: steps east, steps north, and the bearing of the way out.
+MAP = {
+    "fountain": (2, 0, 180), "well": (4, 0, 180), "clock": (6, -2, 0),
+    "statue": (4, -3, 270), "piano": (1, -5, 90), "telescope": (6, -4, 180),
+}
+
+
+def start_server():
+    server = subprocess.Popen(
+        [os.environ["PROGRAM"], "--listen", f"127.0.0.1:{PORT}"],
+        env={**os.environ, "LAB_TOKENS": f"ada:{TOKEN}"},
+        stdout=subprocess.PIPE,
+    )
+    assert server.stdout.readline().startswith(b"listening on")
+    return server
+
+
+class Client:
+    def __init__(self, sign_in):
+        self.file = socket.create_connection(("127.0.0.1", PORT), timeout=30).makefile("rw")
+        self.read()
+        self.send(sign_in)
+
+    def read(self):
+        lines = []
+        while (line := self.file.readline()) != "\n":
+            assert line, "the server closed the connection"
+            lines.append(line)
+        self.reply = "".join(lines).strip()
+        return self.reply
+
+    def send(self, line):
+        print(line, file=self.file, flush=True)
+        return self.read()
+
+    def enroll(self, name):
+        return self.send(f"enroll {name}").split()[-1]
+
+
+def map_angle(start, end):
+    (x, y, facing), (to_x, to_y, _) = MAP[start], MAP[end]
+    return round(math.degrees(math.atan2(to_x - x, to_y - y)) - facing) % 360
+
+
+def walked_angle(moves):
+    heading, x, y = 2, 0, 0  # A route begins facing its landmark, and the way out is along y.
+    for move in moves:
+        heading = (heading + WAYS.index(move)) % 4
+        x, y = x + [0, 1, 0, -1][heading], y + [1, 0, -1, 0][heading]
+    return round(math.degrees(math.atan2(x, y))) % 360
+
+
+def gap(a, b):
+    return min((a - b) % 360, (b - a) % 360)
+
+
+class Participant(Client):
+    """Knows a place by its description. An exit is a place, and which of its sides to leave by."""
+
+    def __init__(self, code):
+        super().__init__(f"begin {code}")
+        self.place, self.heading = self.surroundings()[0], 0
+        self.exits = {self.place: [2]}
+        self.passages = {}  # from an exit to (place reached, heading there, steps)
+        self.routes, self.landmark, self.moves = [], "statue", []
+
+    def surroundings(self):
+        place, ways = re.search(r"^(.*) Ways on: (.*)\.$", self.reply, re.M).groups()
+        return place, [WAYS.index(way.split()[0]) for way in ways.split(", ")]
+
+    def leave_by(self, side):
+        """Follows a corridor to the next junction or landmark."""
+        turn, steps = (side - self.heading) % 4, 0
+        while True:
+            assert self.send(WAYS[turn]).startswith("You"), self.reply
+            self.moves.append(WAYS[turn])
+            steps += 1
+            if met := re.search(r"(?:ends at a \w+|found the) (\w+)", self.reply):
+                self.routes.append((self.landmark, met[1], self.moves))
+                self.landmark, self.moves = met[1], []
+            if "Question" in self.reply:
+                return
+            place, turns = self.surroundings()
+            if "bare stone" not in place:
+                break
+            turn = next(turn for turn in turns if turn != 2)
+
+        # At the end of a new corridor, a known junction's shape shows which side this is.
+        sides = lambda heading: sorted((heading + turn) % 4 for turn in turns)
+        known = self.exits.setdefault(place, sides(0))
+        heading = next(heading for heading in range(4) if sides(heading) == known)
+        _, heading, _ = self.passages.get((self.place, side), (place, heading, steps))
+        self.passages[self.place, side] = (place, heading, steps)
+        self.passages[place, (heading + 2) % 4] = (self.place, (side + 2) % 4, steps)
+        self.place, self.heading = place, heading
+
+    def first_side_toward(self, is_goal):
+        best, queue = {self.place: (0, None)}, deque([self.place])
+        while queue:
+            place = queue.popleft()
+            distance, first = best[place]
+            for side in self.exits[place]:
+                if (place, side) in self.passages:
+                    far, _, steps = self.passages[place, side]
+                    if far not in best or distance + steps < best[far][0]:
+                        best[far] = (distance + steps, side if first is None else first)
+                        queue.append(far)
+        return min(best[place] for place in best if is_goal(place))[1]
+
+    def untried(self, place):
+        return [side for side in self.exits[place] if (place, side) not in self.passages]
+
+    def learn(self):
+        while "Question" not in self.reply:
+            if target := re.search(r"Find the (\w+)", self.reply):
+                self.leave_by(self.first_side_toward(lambda place: target[1] in place))
+            elif "any dead end" in self.reply:
+                self.leave_by(self.first_side_toward(lambda place: "ends at" in place))
+            else:
+                self.explore()
+
+    def explore(self):
+        # A crossroads looks the same from every side, so try all of its exits before any others.
+        unfinished = [place for place in self.exits if self.untried(place)]
+        goals = [place for place in unfinished if len(self.exits[place]) == 4] or unfinished
+        if self.place in goals:
+            self.leave_by(self.untried(self.place)[0])
+        else:
+            self.leave_by(self.first_side_toward(lambda place: place in goals))
+
+    def angles(self, start, end):
+        walks = [moves for a, b, moves in self.routes if (a, b) == (start, end)]
+        return {"map": map_angle(start, end), "walked": walked_angle(min(walks[::-1], key=len))}
+
+    def point(self, explanation):
+        while asked := re.search(r"back to the (\w+),.*Which way is the (\w+),", self.reply, re.S):
+            assert self.send("forward").startswith("Refused: you can't move")
+            self.send(f"point {self.angles(*asked.groups())[explanation]}")
+        assert "Thank you" in self.reply
+
+
+def take_part(code, explanation):
+    participant = Participant(code)
+    participant.learn()
+    participant.point(explanation)
+    return participant
+
+
+def check_report(report, participant, explanation):
+    assert report["phase"] == "finished" and report["closer_to"] == explanation, report
+    assert report[f"mean_{explanation}_error"] == 0 and len(report["answers"]) >= 4, report
+    assert [(r["from"], r["to"], r["moves"].split()) for r in report["routes"]] == participant.routes
+    for answer in report["answers"]:
+        angles = participant.angles(answer["route"]["from"], answer["route"]["to"])
+        assert gap(*angles.values()) >= 45 and answer["route"]["joins_at"], answer
+        for name, angle in angles.items():
+            assert answer[f"{name}_error"] == gap(angles[explanation], angle), answer
+
+
+def main():
+    server = start_server()
+    try:
+        lab = Client(f"lab {TOKEN}")
+        explanations = ["map", "walked"] * 15
+        codes = [lab.enroll(f"p{i}") for i in range(len(explanations))]
+        with ThreadPoolExecutor(len(codes)) as pool:
+            participants = list(pool.map(take_part, codes, explanations))
+
+        # Going to and fro for the whole quota of steps makes the most routes, and the largest report.
+        pacer = Client(f"begin {lab.enroll('pacer')}")
+        for _ in range(5000):
+            assert pacer.send("back").startswith("You turn around")
+        assert pacer.send("back").startswith("Refused: your session is over")
+
+        server.kill()
+        server.wait()
+        server = start_server()
+        lab = Client(f"lab {TOKEN}")
+        for i, participant in enumerate(participants):
+            check_report(json.loads(lab.send(f"report p{i}")), participant, explanations[i])
+        report = json.loads(lab.send("report pacer"))
+        assert report["phase"] == "excused" and len(report["routes"]) == 2500
+
+        server.terminate()
+        assert server.wait(10) == 0
+    finally:
+        server.kill()
+
+
+if __name__ == "__main__":
+    main()
