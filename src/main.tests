@@ -124,13 +124,16 @@ test "a participant walks, is stopped by a wall, and looks around" {
   with_server(() => {
     _ = begin("ann")
     prompt = """
-      Wind chimes tinkle above you. Ways on: left (new), right (new), back.
+      Wind chimes tinkle above you. Exits: left (new), right (new), back.
       Explore every corridor: 25 stretches to go.
       """
     expect send("ann", "back") == "You turn around and walk ten paces.\n{prompt}"
     expect send("ann", "F") == "Refused: there's a wall that way.\n{prompt}"
     expect send("ann", "left twice") == "Refused: that isn't a command. Try help.\n{prompt}"
     expect send("ann", "look") == prompt
+
+    help = send("ann", "help")
+    expect help.starts_with("Walk with forward") and help.ends_with(prompt)
   })
 }
 
@@ -199,7 +202,7 @@ test "pointing is refused while learning, and movement is refused while pointing
 
     reply = learn("ann")
     question = send("ann", "look")
-    expect reply.ends_with(question) and question.starts_with("Question 1 of")
+    expect reply.ends_with(question) and question.starts_with("The walking is over.")
     for command in ["forward", "left", "right", "back", "f", "L", "r", "b"] {
       expect send("ann", command) == "Refused: you can't move while you're pointing.\n{question}"
     }
@@ -209,7 +212,7 @@ test "pointing is refused while learning, and movement is refused while pointing
     // Starting again is no way around it.
     power_loss()
     start([])
-    expect resume("later", code).ends_with(question)
+    expect resume("later", code) == question
     expect send("later", "back").starts_with("Refused: you can't move")
     expect send("later", "point 30 left").starts_with("Noted.\nQuestion 2 of")
   })

@@ -3,13 +3,23 @@ import ./compass { Way }
 import ./maze { View }
 import ./session { Find, Prompt, Refusal }
 
-pub const help = """
+const how_to_walk = """
   Walk with forward, left, right and back, or just f, l, r and b. Each turns you that way and
   takes you ten paces. Type look to see where you are, or quit to take a break.
   """
 
-pub const how_to_point =
+const how_to_point =
   "Answer in whole degrees from straight ahead, as in: point 40 left, point 135 right, point 0."
+
+const why_to_point = "The walking is over. Now you'll imagine yourself at a landmark, and point."
+
+// Describes a prompt with the instructions that suit it, for someone who arrives or asks for help.
+pub fn introduce(prompt: Prompt) -> Text {
+  match prompt {
+    :explore(_, _, _) | :find(_, _) => "{how_to_walk}\n{describe_prompt(prompt)}"
+    :point(_, _, _, _) | :over => describe_prompt(prompt)
+  }
+}
 
 pub fn describe_step(way: Way, find: Find?) -> Text {
   Find { landmark, was_direct } = find else return describe_move(way)
@@ -42,11 +52,15 @@ pub fn describe_prompt(prompt: Prompt) -> Text {
     }
     :find(view, target) =>
       "{describe_view(view, [])}\nFind the {target.name}, as directly as you can."
-    :point(from, to, number, total) => """
-      Question {number} of {total}. You stand with your back to the {from.name}, looking down its corridor.
-      Which way is the {to.name}, in a straight line through the walls?
-      {how_to_point}
-      """
+    :point(from, to, number, total) => {
+      question = """
+        Question {number} of {total}.
+        You stand with your back to the {from.name}, looking down its corridor.
+        Which way is the {to.name}, in a straight line through the walls?
+        {how_to_point}
+        """
+      if number == 1 { "{why_to_point}\n{question}" } else { question }
+    }
     :over => "That's the end of the study. Thank you for taking part."
   }
 }
@@ -59,5 +73,5 @@ fn describe_view(view: View, untried: [Way]) -> Text {
   }
 
   ways = view.openings.map(way => if untried.has(way) { "{way.name} (new)" } else { "{way.name}" })
-  "{place} Ways on: {ways.join(", ")}."
+  "{place} Exits: {ways.join(", ")}."
 }

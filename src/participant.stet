@@ -16,7 +16,7 @@ pub fn sign_in(code: Str) -> Visit? {
   Visit { name, shown: saved.session_of(name) }
 }
 
-pub fn Visit.opening(self) -> Text { "{narrator.help}\n{@prompt()}" }
+pub fn Visit.opening(self) -> Text { narrator.introduce(@shown.prompt(study_maze)) }
 
 // Every reply ends by saying what the participant sees now, and what they should do.
 pub fn Visit.respond(edit self, command: Str, arguments: [Text]) -> Text {

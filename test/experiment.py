@@ -84,7 +84,7 @@ class Participant(Client):
         self.routes, self.landmark, self.moves = [], "statue", []
 
     def surroundings(self):
-        place, ways = re.search(r"^(.*) Ways on: (.*)\.$", self.reply, re.M).groups()
+        place, ways = re.search(r"^(.*) Exits: (.*)\.$", self.reply, re.M).groups()
         return place, [WAYS.index(way.split()[0]) for way in ways.split(", ")]
 
     def leave_by(self, side):
