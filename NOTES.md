@@ -11,6 +11,12 @@ The spec is a short brief, so these are decisions that the lab should confirm.
   from the one landmark to the other without meeting a third, and the latest of those on a tie. It
   has to be as direct as a good search. The report has every route, so the lab can choose otherwise.
 - **How much must the directions disagree?** By 45 degrees or more.
+- **How hidden is a join?** No description marks one. But someone who keeps a careful chart can work
+  out that the maze is impossible, and a search that avoids a useful join is told "There's a more
+  direct route", like any other long one.
+
+Settle these before a study begins. Saved sessions are checked against the criterion and the 45
+degrees as they're loaded, so making either stricter needs a new DATA folder.
 
 ## Rules that must always hold
 1. Nothing that a participant is told gives away a hidden join.
@@ -22,3 +28,20 @@ The spec is a short brief, so these are decisions that the lab should confirm.
 6. A step or an answer that was acknowledged is never lost or changed, and an answer counts for the
    question that the participant was shown.
 7. Only the lab can enroll people or read their results.
+
+## Other rules
+- Everyone starts at the statue, in the same maze. The server won't start on results from another.
+- The next target is picked at random from the other landmarks that most need practice. Any long
+  search starts that landmark's count again. Walking into a wall isn't a step.
+- Each ordered pair of landmarks is asked about at most once, and only in a direction that it was
+  walked. A route that seems to end where it began gives no question.
+- A participant is never told how well they pointed, can't change an answer, and can't start again.
+- If one code is used on two connections, a move or an answer from the one that's behind is refused,
+  and it's shown the session as it is now.
+- A first line that isn't a valid `begin` or `lab` closes the connection. So does a change that
+  can't be saved, so that commands that were typed ahead don't run out of turn.
+- A connection is closed after 2 minutes of silence before signing in, or an hour after, or for a
+  line of over 512 bytes. The session is kept.
+- Commands may be in either case. Names, codes and tokens have to match exactly. A name is 1 to 40
+  ASCII letters, digits, - or _.
+- A study holds 10,000 participants, and none is ever removed.

@@ -1,3 +1,107 @@
 # Impossible Corridor Experiment
 
-A TCP server for the experiment that SPEC.md describes.
+A TCP server that tests whether people remember a place as a map or as a collection of routes.
+Participants learn a text maze in which two corridors secretly join distant spots. Then they point
+from one landmark to another, for pairs whose direction on the map disagrees with the direction of
+the route that they walked. The lab gets the errors under both explanations, and every route.
+
+## Running it
+
+    stet build
+    export LAB_TOKENS="ada:$(python3 -c 'import secrets; print(secrets.token_hex(16))')"
+    echo "$LAB_TOKENS"
+    tmp/main --listen 127.0.0.1:7000
+
+`LAB_TOKENS` has a `name:token` pair for each researcher, with commas between them. Results are saved
+in the folder that `DATA` names, or in ./data. The connection isn't encrypted, so keep it on the
+lab's network or in a tunnel.
+
+Connect with any line client, such as `nc 127.0.0.1 7000`. A request is one line, and each reply
+ends with an empty line. A reply that begins with `Refused:` changed nothing. `help` and `quit` work
+for anyone who has signed in.
+
+## For researchers
+
+| Type | To |
+|-|-|
+| `lab TOKEN` | sign in, with the part of the pair that follows the colon |
+| `enroll NAME` | add a participant, and get the code to give them |
+| `list` | see everyone's name, phase and code |
+| `report NAME` | get someone's results so far, as one line of JSON |
+
+## For participants
+
+| Type | To |
+|-|-|
+| `begin CODE` | start, or resume after a break |
+| `forward`, `left`, `right`, `back`, or `f`, `l`, `r`, `b` | turn that way and walk one stretch |
+| `look` | see the place and the task again |
+| `point 40 left`, `point 135 right`, `point 0` | answer a question. An angle with no side is clockwise, from -180 to 360 |
+
+A session has three parts, and takes someone who never goes wrong about 120 steps.
+
+1. **Exploring.** They walk every corridor at least once, and then go to any landmark.
+2. **Searching.** They're sent from landmark to landmark, until the last two searches for each were
+   direct, and their routes give at least four questions.
+3. **Pointing.** They answer every question, in a random order, and can't move.
+
+It reads like this:
+
+    > back
+    You turn around and walk ten paces.
+    Wind chimes tinkle above you. Exits: left (new), right (new), back.
+    Explore every corridor: 25 stretches to go.
+    ...
+    Question 2 of 5.
+    You stand with your back to the clock, looking down its corridor.
+    Which way is the piano, in a straight line through the walls?
+    Answer in whole degrees from straight ahead, as in: point 40 left, point 135 right, point 0.
+    > point 90 right
+    Noted.
+
+The maze is drawn in src/layout.stet. Don't show it to participants.
+
+## The report
+This one is cut down to one item in each list.
+
+```json
+{"name": "p1", "phase": "finished", "steps": 123, "questions": 4,
+ "mean_map_error": 120.0, "mean_walked_error": 0.0, "closer_to": "walked",
+ "answers": [{"route": {"from": "clock", "to": "piano",
+                        "moves": "back right forward forward right", "joins_at": [3]},
+              "facing": "north", "pointed": 90, "map_angle": 239, "walked_angle": 90,
+              "map_error": 149, "walked_error": 0}],
+ "searches": [{"from": "statue", "to": "telescope", "steps": 7, "shortest": 7, "was_direct": true}],
+ "routes": [{"from": "statue", "to": "well", "moves": "back right right left forward", "joins_at": []}]}
+```
+
+- `phase` is `exploring`, `searching`, `pointing`, `finished`, or `excused` for someone who was still
+  learning after 5,000 steps.
+- `pointed`, `map_angle` and `walked_angle` are whole degrees clockwise from `facing`. The map angle
+  is where the landmark really is. The walked angle is where it would be if the steps and turns of
+  `route` had been taken in ordinary space. Each error is from 0 to 180.
+- `closer_to` is `map`, `walked` or `neither`, by which total error is smaller. It's no test of
+  significance. It and the means are left out until there's an answer.
+- `routes` is the whole walk in order, cut at each landmark. A route begins facing its landmark, so
+  its first move is `back`. `joins_at` says which moves crossed a join, counting from 1. The last
+  route has no `to` if it's unfinished.
+
+## What's proved
+- What can be seen from a spot doesn't depend on where the corridors lead, and any step can be
+  retraced, even through a join.
+- Once a session has questions, it refuses every move and stays as it was. While someone is still
+  learning, only a wall stops them.
+- A question names only landmarks that the participant has stood at, and is about one of their
+  recorded routes. Its two directions are at least 45 degrees apart.
+- Nobody is asked to point until their record has two direct searches for every landmark.
+- An answer is added for the session's current question, and changes no earlier answer or route.
+- A report has every answer, and each error is the short way around from the way that the participant
+  faced and pointed to the question's bearing.
+
+**Checked on every save:** no saved step, search, question or answer is changed or removed.
+
+**Only tested:** the wording, which for a maze with a join is the same as for its ordinary twin;
+working out the bearings and the means; counting a search's steps, and that the direct searches are
+the latest two; which route is chosen for a pair; reading commands; signing in; two connections with
+one code; and that acknowledged steps and answers survive crashes and disk faults. test/experiment.py
+runs thirty participants at once, who know only what they read and work out their own angles.
