@@ -42,7 +42,8 @@ A session has three parts, and takes someone who never goes wrong about 120 step
 
 1. **Exploring.** They walk every corridor at least once, and then go to any landmark.
 2. **Searching.** They're sent from landmark to landmark, until the last two searches for each were
-   direct, and their routes give at least four questions.
+   direct, and their routes give at least four questions. A direct search takes at most two steps
+   more than the shortest way.
 3. **Pointing.** They answer every question, in a random order, and can't move.
 
 It reads like this:

@@ -232,6 +232,7 @@ test "an answer isn't saved for a question that its connection wasn't shown" {
 }
 
 test "whatever fails, an answer that was noted is kept, and isn't counted twice" {
+  set_time_limit(120s)  // Each run has to learn the maze first.
   with_server(() => {
     code = begin("ann")
     _ = learn("ann")

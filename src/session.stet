@@ -8,7 +8,7 @@ import ./searches { finds_each_reliably, has_found_each_twice, is_direct, next_t
 import ./trail { Trail }
 
 // A generous quota, which is hours of typing. Someone who's still learning by then is excused.
-pub const max_steps = 5_000
+const max_steps = 5_000
 
 // The searches go on until the participant's routes give at least this many questions.
 const min_questions = 4
@@ -128,6 +128,13 @@ pub fn Session.prompt(self, maze: Maze) -> Prompt {
   // A question names only landmarks that the participant has visited, and has learned to find.
   claim if result is :point(from, to, _, _) {
     @trail.has_visited(from) and @trail.has_visited(to) and has_found_each_twice(@searches)
+  }
+
+  // Its two directions disagree.
+  claim if result is :point(_, _, _, _) {
+    45
+      <= (@questions[@answers.size].map_bearing - @questions[@answers.size].walked_bearing).abs()
+      <= 315
   }
 
   // It's the question that the next answer will be saved for.
