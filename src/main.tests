@@ -1,12 +1,14 @@
 // These tests run the real main on a simulated network, disk and clock.
 import json
+import random
 import tasks
 import server/scenarios {
-  checkpoint, power_loss, send_sigterm, set_disk_fault, start, wait, write_bytes,
+  checkpoint, close, power_loss, send_sigterm, set_disk_fault, start, wait, write_bytes,
 }
 import ./compass { Way }
 import ./layout { study_maze }
 import ./maze { Landmark }
+import ./model { Model }
 import ./walker { Walker }
 
 with scenarios
@@ -241,6 +243,73 @@ test "whatever fails, an answer that was noted is kept, and isn't counted twice"
     prompt = resume("later", code)
     expect prompt.contains("Question 2 of")
       or (prompt.contains("Question 1 of") and not reply.contains("Noted"))
+  })
+}
+
+// ## Whole sessions
+
+// Like `send`, but it also checks how the reply ends, and trims nothing else.
+fn exact_reply(connection: Str, line: Str) -> Text {
+  reply = write_bytes(connection, "{line}\n", 10s).bytes().utf8_lossy()
+  reply.strip_suffix("\n\n") else panic("a reply ends with an empty line: {reply}")
+}
+
+fn type_move(edit model: Model, way: Way, edit rng: random.Rng) {
+  spellings: List<Text> = [way.name, way.name.first_bytes(1), way.name.upper_ascii()]
+  reply = exact_reply("ann", spellings[rng.below(3)])
+  expect reply == model.walk(way, reply)
+}
+
+fn type_answer(edit model: Model, edit rng: random.Rng) {
+  angle = rng.below(361) - 180
+  side = if angle < 0 { "left" } else { "right" }
+  spellings = ["{angle}", "{(angle + 360) % 360}", "{angle.abs()} {side}"]
+  reply = exact_reply("ann", "point {spellings[rng.below(3)]}")
+  expect reply == model.point(angle, reply)
+}
+
+// Does anything but what the task calls for.
+fn stray(edit model: Model, code: Str, edit rng: random.Rng) {
+  match rng.below(12) {
+    0 => expect exact_reply("ann", "look") == model.prompt()
+    1 => expect exact_reply("ann", "") == model.prompt()
+    2 => expect exact_reply("ann", "help") == model.help()
+    3 => expect exact_reply("ann", "left 2")
+      == model.say("Refused: that isn't a command. Try help.")
+    4 => expect exact_reply("ann", "point up") == model.say("Refused: that isn't an angle.")
+    5 => type_answer(edit model, edit rng)
+    6 => {
+      if rng.below(4) == 0 {
+        power_loss()
+        start([])
+      } else {
+        expect exact_reply("ann", "quit") == "Goodbye."
+      }
+
+      close("ann")
+      expect resume("ann", code) == model.help()
+    }
+    else => type_move(edit model, Way.all[rng.below(4)], edit rng)
+  }
+}
+
+test "every reply of a whole session is the model's, word for word" {
+  set_time_limit(120s)
+  var rng = random.new(u64(each(0..20)))
+  with_server(() => {
+    code = begin("ann")
+    var model = Model {}
+    while model.task is not :nothing {
+      if rng.below(if model.task is :point(_) { 2 } else { 6 }) == 0 {
+        stray(edit model, code, edit rng)
+      } else if model.best_move() is some(way) {
+        type_move(edit model, way, edit rng)
+      } else {
+        type_answer(edit model, edit rng)
+      }
+    }
+
+    for _ in 0..10 { stray(edit model, code, edit rng) }
   })
 }
 

@@ -1,0 +1,287 @@
+// A slow, plain account of one participant's session, written from README.md and NOTES.md. It says
+// what each reply has to be, word for word.
+//
+// It reads the maze's two tables, and calls none of the program's functions, so that it doesn't
+// share their mistakes. Its words never ask where a spot lies, so they can't give a join away.
+import ./compass { Heading, Spot, Way }
+import ./layout { study_maze }
+import ./maze { Feature, Landmark, Pose }
+
+// A walk from one landmark to the next.
+pub data Leg { from: Landmark, to: Landmark, moves: List<Way> }
+
+pub data Hunt { from: Landmark, to: Landmark, steps: Int }
+
+pub type Task = explore | find(Hunt) | point(Leg) | nothing
+
+pub data Model {
+  pose: Pose = facing_landmark(:statue),
+  walked: Set<Pose> = Set(),  // Both doorways of each corridor that has been walked.
+  last_met: Landmark = :statue,
+  moves: List<Way> = [],  // These are the moves since then.
+  legs: List<Leg> = [],
+  hunts: List<Hunt> = [],
+  answers: List<(Leg, Int)> = [],
+  task: Task = :explore,
+}
+
+// ## Replies
+
+// Each of these takes the server's reply, and returns what it should have been. The reply is only
+// used to see which task the server picked, where it has a choice.
+
+pub fn Model.walk(edit self, way: Way, reply: Str) -> Text {
+  if @task is :point(_) {
+    return @say("Refused: you can't move while you're pointing.")
+  }
+
+  if @task is :nothing { return @say("Refused: your session is over.") }
+  arrival = step(@pose, way) else return @say("Refused: there's a wall that way.")
+
+  @walked.add(turn(@pose, way))
+  @walked.add(turn(arrival, :back))
+  @pose = arrival
+  @moves.push(way)
+  news = match way {
+    :forward => "You walk ten paces."
+    :back => "You turn around and walk ten paces."
+    :left | :right => "You turn {way.name} and walk ten paces."
+  }
+
+  if edit @task is :find(hunt) { hunt.steps += 1 }
+  :landmark(here) = study_maze.features[arrival.spot] else return @say(news)
+  @legs.push(Leg { from: @last_met, to: here, moves: replace(edit @moves, []) })
+  @last_met = here
+  match copy @task {
+    :explore if @stretches_left() == 0 => @go_on(news, @tasks_at(here), reply)
+    :find(hunt) if hunt.to == here => {
+      @hunts.push(hunt)
+      verdict = if hunt.was_direct() {
+        "That was a good route."
+      } else {
+        "There's a more direct route."
+      }
+
+      @go_on("{news}\nYou found the {here.name}! {verdict}", @tasks_at(here), reply)
+    }
+    else => @say(news)
+  }
+}
+
+pub fn Model.point(edit self, clockwise: Int, reply: Str) -> Text {
+  if @task is :nothing { return @say("Refused: your session is over.") }
+  :point(leg) = copy @task else return @say("Refused: there's nothing to point to yet.")
+
+  @answers.push((leg, (clockwise + 360) % 360))
+  unasked = @questions().filter(it => not @answers.any(answer => answer.0 == it))
+  if unasked.is_empty() { return @go_on("Noted.", [:nothing], reply) }
+  @go_on("Noted.", unasked.map(it => Task.point(it)), reply)
+}
+
+fn Model.go_on(edit self, news: Str, allowed: [Task], reply: Str) -> Text {
+  for task in allowed {
+    @task = task
+    if reply == @say(news) { break }
+  }
+
+  @say(news)
+}
+
+pub fn Model.say(self, news: Str) -> Text { "{news}\n{@prompt()}" }
+
+pub fn Model.help(self) -> Text {
+  if @task is :point(_) | :nothing { return @prompt() }
+  @say("""
+    Walk with forward, left, right and back, or just f, l, r and b. Each turns you that way and
+    takes you ten paces. Type look to see where you are, or quit to take a break.
+    """)
+}
+
+pub fn Model.prompt(self) -> Text {
+  match @task {
+    :explore => match @stretches_left() {
+      0 => "{@place()}\nYou've walked every corridor. Now go to any dead end."
+      1 => "{@place()}\nExplore every corridor: 1 stretch to go."
+      else => "{@place()}\nExplore every corridor: {@stretches_left()} stretches to go."
+    }
+    :find(hunt) => "{@place()}\nFind the {hunt.to.name}, as directly as you can."
+    :point(leg) => {
+      // These words have to describe the pose that `angle_from` measures from.
+      question = """
+        Question {@answers.size + 1} of {@questions().size}.
+        You stand with your back to the {leg.from.name}, looking down its corridor.
+        Which way is the {leg.to.name}, in a straight line through the walls?
+        Answer in whole degrees from straight ahead, as in: point 40 left, point 135 right, point 0.
+        """
+      if not @answers.is_empty() { return question }
+      "The walking is over. Now you'll imagine yourself at a landmark, and point.\n{question}"
+    }
+    :nothing => "That's the end of the study. Thank you for taking part."
+  }
+}
+
+fn Model.place(self) -> Text {
+  exits = [Way.forward, :left, :right, :back].filter(way => step(@pose, way) is not none)
+  words = exits.map(way => "{way.name}{if @walked.has(turn(@pose, way)) { "" } else { " (new)" }}")
+  "{scenery(study_maze.features[@pose.spot])} Exits: {words.join(", ")}."
+}
+
+table scenery(feature: Feature) -> Str {
+  :bare                 => "The corridor is bare stone."
+  :fixture(:rug)        => "A round red rug covers the floor."
+  :fixture(:lantern)    => "A green lantern hangs overhead."
+  :fixture(:mosaic)     => "A blue mosaic spirals under your feet."
+  :fixture(:chimes)     => "Wind chimes tinkle above you."
+  :fixture(:grate)      => "Warm air rises from an iron grate."
+  :fixture(:ivy)        => "Ivy trails down from the ceiling."
+  :fixture(:pillar)     => "A black pillar holds up the roof."
+  :landmark(:statue)    => "The corridor ends at a marble statue."
+  :landmark(:fountain)  => "The corridor ends at a trickling fountain."
+  :landmark(:well)      => "The corridor ends at a mossy well."
+  :landmark(:clock)     => "The corridor ends at a grandfather clock."
+  :landmark(:piano)     => "The corridor ends at a dusty piano."
+  :landmark(:telescope) => "The corridor ends at a brass telescope."
+}
+
+// ## The rules
+
+fn Model.stretches_left(self) -> Int { (study_maze.far_ends.size - @walked.size) / 2 }
+
+fn Hunt.was_direct(self) -> Bool { @steps <= shortest(@from, @to) + 2 }
+
+// Returns how many more direct searches a landmark needs.
+fn Model.practice_needed(self, landmark: Landmark) -> Int {
+  latest = @hunts.filter(hunt => hunt.to == landmark).reversed()
+  if latest.size < 1 or not latest[0].was_direct() { return 2 }
+  if latest.size < 2 or not latest[1].was_direct() { 1 } else { 0 }
+}
+
+// Returns each task that may be given to someone who has just finished one here.
+fn Model.tasks_at(self, here: Landmark) -> List<Task> {
+  if Landmark.all.all(it => @practice_needed(it) == 0) and @questions().size >= 4 {
+    return @questions().map(leg => Task.point(leg))
+  }
+
+  others = Landmark.all.filter(it => it != here)
+  most = others.map(it => @practice_needed(it)).max()
+  others
+    .filter(it => @practice_needed(it) == most)
+    .map(to => Task.find(Hunt { from: here, to, steps: 0 }))
+}
+
+fn Model.questions(self) -> List<Leg> {
+  var best = Map<(Landmark, Landmark), Leg>()
+  for leg in @legs {
+    if best.get((leg.from, leg.to)) is some(other) and other.moves.size < leg.moves.size {
+      continue
+    }
+
+    best[(leg.from, leg.to)] = leg
+  }
+
+  best.values().filter(leg => {
+    leg.map_angle() is some(by_map)
+      and leg.walked_angle() is some(by_walk)
+      and apart(by_map, by_walk) >= 45
+      and leg.moves.size <= shortest(leg.from, leg.to) + 2
+  })
+}
+
+// ## Angles
+
+fn apart(a: Int, b: Int) -> Int { min((a - b + 360) % 360, (b - a + 360) % 360) }
+
+fn Leg.map_angle(self) -> Int? { angle_from(@from, leaving(@to).spot) }
+
+fn Leg.walked_angle(self) -> Int? {
+  var believed = facing_landmark(@from)
+  for way in @moves { believed = ordinary_step(believed, way) }
+
+  angle_from(@from, believed.spot)
+}
+
+// Returns where a spot lies for someone who has their back to a landmark and looks down its
+// corridor, in degrees to their right.
+fn angle_from(landmark: Landmark, target: Spot) -> Int? {
+  Pose { spot, facing } = leaving(landmark)
+  if target == spot { return none }
+  (east, north) = (target.x - spot.x, target.y - spot.y)
+  (ahead, right) = match facing {
+    :north => (north, east)
+    :east => (east, -north)
+    :south => (-north, -east)
+    :west => (-east, north)
+  }
+
+  ((try F64(right).atan2(F64(ahead)).to_degrees().round().to_int()) + 360) % 360
+}
+
+// ## Getting about
+
+table to_the_right(heading: Heading) -> Heading {
+  :north => :east
+  :east  => :south
+  :south => :west
+  :west  => :north
+}
+
+fn turn(pose: Pose, way: Way) -> Pose {
+  facing = match way {
+    :forward => pose.facing
+    :right => to_the_right(pose.facing)
+    :back => to_the_right(to_the_right(pose.facing))
+    :left => to_the_right(to_the_right(to_the_right(pose.facing)))
+  }
+
+  Pose { ..pose, facing }
+}
+
+fn step(pose: Pose, way: Way) -> Pose? { turn(try study_maze.far_ends.get(turn(pose, way)), :back) }
+
+fn ordinary_step(pose: Pose, way: Way) -> Pose {
+  var next = turn(pose, way)
+  match next.facing {
+    :north => next.spot.y += 1
+    :east => next.spot.x += 1
+    :south => next.spot.y -= 1
+    :west => next.spot.x -= 1
+  }
+
+  next
+}
+
+fn leaving(landmark: Landmark) -> Pose {
+  study_maze.far_ends.keys().first_where(it => study_maze.features[it.spot] == :landmark(landmark))
+    else panic("the maze has every landmark")
+}
+
+fn facing_landmark(landmark: Landmark) -> Pose { turn(leaving(landmark), :back) }
+
+// Returns a shortest walk that ends with a wanted step, which is known by where it arrives.
+fn path(start: Pose, is_wanted: fn(Pose) -> Bool) -> List<Way> {
+  var queue = Deque<(Pose, List<Way>)>(), seen = Set.of([start.spot])
+  queue.push_back((start, []))
+  loop {
+    (pose, moves) = queue.pop_front() else panic("the maze is connected")
+    for way in Way.all {
+      next = step(pose, way) else continue
+      if is_wanted(next) { return moves + [way] }
+      if seen.add(next.spot) { queue.push_back((next, moves + [way])) }
+    }
+  }
+}
+
+fn shortest(from: Landmark, to: Landmark) -> Int {
+  goal = leaving(to).spot
+  path(leaving(from), pose => pose.spot == goal).size
+}
+
+// Returns the best move for the task, or none if the task isn't to walk.
+pub fn Model.best_move(self) -> Way? {
+  match @task {
+    :explore if @stretches_left() > 0 => path(@pose, pose => not @walked.has(turn(pose, :back)))[0]
+    :explore => path(@pose, pose => study_maze.features[pose.spot] is :landmark(_))[0]
+    :find(hunt) => path(@pose, pose => study_maze.features[pose.spot] == :landmark(hunt.to))[0]
+    :point(_) | :nothing => none
+  }
+}
