@@ -270,7 +270,7 @@ fn type_answer(edit model: Model, edit rng: random.Rng) {
 
 // Does anything but what the task calls for.
 fn stray(edit model: Model, code: Str, edit rng: random.Rng) {
-  match rng.below(12) {
+  match rng.below(13) {
     0 => expect exact_reply("ann", "look") == model.prompt()
     1 => expect exact_reply("ann", "") == model.prompt()
     2 => expect exact_reply("ann", "help") == model.help()
@@ -282,6 +282,8 @@ fn stray(edit model: Model, code: Str, edit rng: random.Rng) {
       if rng.below(4) == 0 {
         power_loss()
         start([])
+        close("lab")
+        sign_in_to_lab("lab")
       } else {
         expect exact_reply("ann", "quit") == "Goodbye."
       }
@@ -289,18 +291,22 @@ fn stray(edit model: Model, code: Str, edit rng: random.Rng) {
       close("ann")
       expect resume("ann", code) == model.help()
     }
+    7 => expect exact_reply("lab", "report ann") == model.report("ann")
     else => type_move(edit model, Way.all[rng.below(4)], edit rng)
   }
 }
 
-test "every reply of a whole session is the model's, word for word" {
+test "every reply and report of a whole session is the model's, word for word" {
   set_time_limit(120s)
   var rng = random.new(u64(each(0..20)))
   with_server(() => {
     code = begin("ann")
+    sign_in_to_lab("lab")
     var model = Model {}
     while model.task is not :nothing {
-      if rng.below(if model.task is :point(_) { 2 } else { 6 }) == 0 {
+      if model.task is :find(hunt) and model.hunts.is_empty() and hunt.steps < 4 {
+        type_move(edit model, :back, edit rng)  // This makes sure that one search isn't direct.
+      } else if rng.below(if model.task is :point(_) { 2 } else { 6 }) == 0 {
         stray(edit model, code, edit rng)
       } else if model.best_move() is some(way) {
         type_move(edit model, way, edit rng)
@@ -310,6 +316,12 @@ test "every reply of a whole session is the model's, word for word" {
     }
 
     for _ in 0..10 { stray(edit model, code, edit rng) }
+
+    report = exact_reply("lab", "report ann")
+    expect report == model.report("ann")
+
+    // The session had searches of both kinds.
+    expect report.contains(`"was_direct":true`) and report.contains(`"was_direct":false`)
   })
 }
 

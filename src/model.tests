@@ -1,5 +1,5 @@
 // A slow, plain account of one participant's session, written from README.md and NOTES.md. It says
-// what each reply has to be, word for word.
+// what each reply and the report have to be, word for word.
 //
 // It reads the maze's two tables, and calls none of the program's functions, so that it doesn't
 // share their mistakes. Its words never ask where a spot lies, so they can't give a join away.
@@ -143,6 +143,76 @@ table scenery(feature: Feature) -> Str {
   :landmark(:telescope) => "The corridor ends at a brass telescope."
 }
 
+// ## The report
+
+pub fn Model.report(self, name: Str) -> Text {
+  phase = match @task {
+    :explore => "exploring"
+    :find(_) => "searching"
+    :point(_) => "pointing"
+    :nothing => "finished"
+  }
+
+  steps = @legs.sum(leg => leg.moves.size) + @moves.size
+  questions = if @task is :explore | :find(_) { 0 } else { @questions().size }
+  answers = @answers.map(((leg, pointed)) => answer_json(leg, pointed))
+  searches = @hunts.map(hunt => search_json(hunt))
+  var routes = @legs.map(leg => route_json(leg.from, leg.to, leg.moves))
+  if not @moves.is_empty() { routes.push(route_json(@last_met, none, @moves)) }
+
+  """
+    \{"name":"{name}","phase":"{phase}","steps":{steps},"questions":{questions},{@verdict_json()}
+    "answers":[{answers.join(",")}],"searches":[{searches.join(",")}],"routes":[{routes.join(",")}]}
+    """.replace("\n", "")
+}
+
+fn Model.verdict_json(self) -> Text {
+  if @answers.is_empty() { return "" }
+  map = @answers.sum(((leg, pointed)) => apart(pointed, leg.angles().0))
+  walked = @answers.sum(((leg, pointed)) => apart(pointed, leg.angles().1))
+  closer = if map == walked { "neither" } else if map < walked { "map" } else { "walked" }
+  """
+    "mean_map_error":{mean(map, @answers.size)},"mean_walked_error":{mean(walked, @answers.size)},
+    "closer_to":"{closer}",
+    """
+}
+
+fn mean(total: Int, count: Int) -> Text {
+  tenths = (20 * total + count) / (2 * count)
+  "{tenths / 10}.{tenths % 10}"
+}
+
+fn answer_json(leg: Leg, pointed: Int) -> Text {
+  (map, walked) = leg.angles()
+  """
+    \{"route":{route_json(leg.from, leg.to, leg.moves)},"facing":"{leaving(leg.from).facing.name}",
+    "pointed":{pointed},"map_angle":{map},"walked_angle":{walked},
+    "map_error":{apart(pointed, map)},"walked_error":{apart(pointed, walked)}}
+    """
+}
+
+fn search_json(hunt: Hunt) -> Text {
+  """
+    \{"from":"{hunt.from.name}","to":"{hunt.to.name}","steps":{hunt.steps},
+    "shortest":{shortest(hunt.from, hunt.to)},"was_direct":{hunt.was_direct()}}
+    """
+}
+
+fn route_json(from: Landmark, to: Landmark?, moves: [Way]) -> Text {
+  var pose = facing_landmark(from), joins_at = List<Text>()
+  for i, way in moves {
+    expected = ordinary_step(pose, way)
+    pose = step(pose, way) else panic("it was walked")
+    if pose.spot != expected.spot { joins_at.push("{i + 1}") }
+  }
+
+  end = if to is some(landmark) { "\"to\":\"{landmark.name}\"," } else { "" }
+  """
+    \{"from":"{from.name}",{end}"moves":"{moves.map(way => way.name).join(" ")}",
+    "joins_at":[{joins_at.join(",")}]}
+    """
+}
+
 // ## The rules
 
 fn Model.stretches_left(self) -> Int { (study_maze.far_ends.size - @walked.size) / 2 }
@@ -190,6 +260,11 @@ fn Model.questions(self) -> List<Leg> {
 // ## Angles
 
 fn apart(a: Int, b: Int) -> Int { min((a - b + 360) % 360, (b - a + 360) % 360) }
+
+// Returns the map angle and the walked angle of a leg that was asked about.
+fn Leg.angles(self) -> (Int, Int) {
+  (@map_angle() else panic("it has a direction"), @walked_angle() else panic("it has a direction"))
+}
 
 fn Leg.map_angle(self) -> Int? { angle_from(@from, leaving(@to).spot) }
 
