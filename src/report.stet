@@ -3,9 +3,9 @@ import json { Json }
 import ./compass { Degrees, Gap, Way }
 import ./maze { Landmark, Maze }
 import ./questions { is_miss_by, Question }
-import ./searches { is_direct }
+import ./searches { is_direct, Search }
 import ./session { Phase, Session }
-import ./trail { arrival_pose }
+import ./trail { arrival_pose, Trail }
 
 type Mean = Decimal(1)
 type Explanation = map | walked | neither
@@ -46,6 +46,22 @@ pub fn Report.new(maze: Maze, name: Str, session: Session) -> Report {
     answer.is_right_for(session.questions[i], session.answers[i])
   }
 
+  // The means and the verdict are those of the errors that are reported.
+  claim is_mean_of(result.mean_map_error, result.answers.map(answer => answer.map_error))
+  claim is_mean_of(result.mean_walked_error, result.answers.map(answer => answer.walked_error))
+  claim is_verdict_on(
+    result.closer_to,
+    result.answers.map(answer => answer.map_error),
+    result.answers.map(answer => answer.walked_error),
+  )
+
+  // Every search is reported, and is called direct just if it had at most two steps to spare.
+  claim result.searches.size == session.searches.size
+  claim every i, search in result.searches { search.is_right_for(session.searches[i]) }
+
+  // So is every route, in order, and then any that's unfinished.
+  claim are_routes_of(result.routes, session.trail)
+
   answers = List.filled_by(session.answers.size, i => {
     report_answer(maze, session.questions[i], session.answers[i])
   })
@@ -61,13 +77,7 @@ pub fn Report.new(maze: Maze, name: Str, session: Session) -> Report {
     mean_walked_error: mean(walked_errors),
     closer_to: closer_explanation(map_errors, walked_errors),
     answers,
-    searches: session.searches.map(search => SearchReport {
-      from: search.from.name,
-      to: search.to.name,
-      steps: search.steps,
-      shortest: search.shortest,
-      was_direct: is_direct(search.steps, search.shortest),
-    }),
+    searches: session.searches.map(search => report_search(search)),
     routes: report_routes(maze, session.trail),
   }
 }
@@ -81,7 +91,11 @@ pub table phase_name(phase: Phase) -> Str {
 }
 
 spec fn AnswerReport.is_right_for(self, question: Question, answer: Degrees) -> Bool {
-  @pointed == answer
+  @route.shows(question.route.from, question.route.to, question.route.moves)
+    and @facing == question.facing.name
+    and @pointed == answer
+    and (question.facing.bearing + @map_angle) % 360 == question.map_bearing
+    and (question.facing.bearing + @walked_angle) % 360 == question.walked_bearing
     and is_miss_by(@map_error, question.facing.bearing + answer, question.map_bearing)
     and is_miss_by(@walked_error, question.facing.bearing + answer, question.walked_bearing)
 }
@@ -101,19 +115,75 @@ fn report_answer(maze: Maze, question: Question, answer: Degrees) -> AnswerRepor
   }
 }
 
+spec fn SearchReport.is_right_for(self, search: Search) -> Bool {
+  @from == search.from.name
+    and @to == search.to.name
+    and @steps == search.steps
+    and @shortest == search.shortest
+    and @was_direct == (search.steps <= search.shortest + 2)
+}
+
+fn report_search(search: Search) -> SearchReport {
+  claim result.is_right_for(search)
+
+  SearchReport {
+    from: search.from.name,
+    to: search.to.name,
+    steps: search.steps,
+    shortest: search.shortest,
+    was_direct: is_direct(search.steps, search.shortest),
+  }
+}
+
+// True if this is the errors' mean to the nearest tenth of a degree, or there's nothing to average.
+spec fn is_mean_of(reported: Mean?, errors: [Gap]) -> Bool {
+  tenths = reported?.units else return errors.is_empty()
+  not errors.is_empty() and 2 * (tenths * errors.size - 10 * errors.sum()).abs() <= errors.size
+}
+
 fn mean(errors: [Gap]) -> Mean? {
+  claim is_mean_of(result, errors)
+
   if errors.is_empty() { return none }
   Mean.units(10 * errors.sum()).div(errors.size, :half_up)
 }
 
+spec fn is_verdict_on(verdict: Explanation?, map_errors: [Gap], walked_errors: [Gap]) -> Bool {
+  match verdict {
+    none => map_errors.is_empty()
+    some(:map) => map_errors.sum() < walked_errors.sum()
+    some(:walked) => walked_errors.sum() < map_errors.sum()
+    some(:neither) => not map_errors.is_empty() and map_errors.sum() == walked_errors.sum()
+  }
+}
+
 // This compares totals, since two means that differ could round to the same number.
 fn closer_explanation(map_errors: [Gap], walked_errors: [Gap]) -> Explanation? {
+  claim is_verdict_on(result, map_errors, walked_errors)
+
   if map_errors.is_empty() { return none }
   (map, walked) = (map_errors.sum(), walked_errors.sum())
   if map < walked { :map } else if walked < map { :walked } else { :neither }
 }
 
-fn report_routes(maze: Maze, walked: trail.Trail) -> List<RouteReport> {
+spec fn RouteReport.shows(self, from: Landmark, to: Landmark?, moves: [Way]) -> Bool {
+  @from == from.name and @to == to?.name and @moves == spell(moves)
+}
+
+spec fn are_routes_of(reported: [RouteReport], walked: Trail) -> Bool {
+  reported.size == walked.routes.size + min(walked.moves_since_landmark.size, 1)
+    and every i, report in reported {
+      if walked.routes.get(i) is some(route) {
+        report.shows(route.from, route.to, route.moves)
+      } else {
+        report.shows(walked.last_landmark(), none, walked.moves_since_landmark)
+      }
+    }
+}
+
+fn report_routes(maze: Maze, walked: Trail) -> List<RouteReport> {
+  claim are_routes_of(result, walked)
+
   var routes = walked.routes.map(route => report_route(maze, route.from, route.to, route.moves))
   if not walked.moves_since_landmark.is_empty() {
     routes.push(report_route(maze, walked.last_landmark(), none, walked.moves_since_landmark))
@@ -123,6 +193,8 @@ fn report_routes(maze: Maze, walked: trail.Trail) -> List<RouteReport> {
 }
 
 fn report_route(maze: Maze, from: Landmark, to: Landmark?, moves: [Way]) -> RouteReport {
+  claim result.shows(from, to, moves)
+
   var pose = arrival_pose(maze, from), joins_at = List<Int>()
   for i, way in moves {
     next = maze.step(pose, way) else panic("a saved route was walked in this maze")
@@ -130,10 +202,7 @@ fn report_route(maze: Maze, from: Landmark, to: Landmark?, moves: [Way]) -> Rout
     pose = next
   }
 
-  RouteReport {
-    from: from.name,
-    to: to?.name,
-    moves: moves.map(way => way.name).join(" "),
-    joins_at,
-  }
+  RouteReport { from: from.name, to: to?.name, moves: spell(moves), joins_at }
 }
+
+fn spell(moves: [Way]) -> Text { moves.map(way => way.name).join(" ") }
