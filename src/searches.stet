@@ -10,11 +10,19 @@ const streak_needed = 2
 // A search that has ended. `shortest` is the fewest steps that it could have taken.
 pub data Search { from: Landmark, to: Landmark, steps: Size, shortest: Size }
 
+pub spec fn Search.is_one_step_on_from(self, before: Search) -> Bool {
+  @from == before.from
+    and @to == before.to
+    and @steps == before.steps + 1
+    and @shortest == before.shortest
+}
+
 pub fn is_direct(steps: Size, shortest: Size) -> Bool { steps <= shortest + spare_steps }
 
 // Counts the direct searches for a landmark since the last one that wasn't.
 fn streak(history: [Search], landmark: Landmark) -> Size {
   claim result <= history.count(it => it.to == landmark and it.steps <= it.shortest + 2)
+  claim result == direct_run(history, landmark)
 
   var count = 0
   for search in history {
@@ -25,10 +33,38 @@ fn streak(history: [Search], landmark: Landmark) -> Size {
   count
 }
 
+spec fn direct_run(history: [Search], landmark: Landmark) -> Int {
+  claim result >= 0
+  claim (result >= 1) == ends_with_direct(history.filter(it => it.to == landmark), 1)
+  claim (result >= 2) == ends_with_direct(history.filter(it => it.to == landmark), 2)
+
+  last = history.last() else return 0
+  earlier = direct_run(history[..history.size - 1], landmark)
+  if last.to != landmark {
+    earlier
+  } else if last.steps <= last.shortest + 2 {
+    earlier + 1
+  } else {
+    0
+  }
+}
+
 pub fn finds_each_reliably(history: [Search]) -> Bool {
+  claim result == is_reliable(history)
   claim if result { has_found_each_twice(history) }
 
   Landmark.all.all(landmark => streak(history, landmark) >= streak_needed)
+}
+
+// The last two searches for each landmark each took at most two steps more than the shortest way.
+pub spec fn is_reliable(history: [Search]) -> Bool {
+  every landmark: Landmark { ends_with_direct(history.filter(it => it.to == landmark), 2) }
+}
+
+spec fn ends_with_direct(searches: [Search], count: Size) -> Bool {
+  searches.size >= count and every i in searches.size - count..searches.size {
+    searches[i].steps <= searches[i].shortest + 2
+  }
 }
 
 // Whatever "reliably" comes to mean, one lucky find isn't enough.
@@ -40,6 +76,8 @@ pub spec fn has_found_each_twice(history: [Search]) -> Bool {
 
 // Picks one of the other landmarks that need the most practice.
 pub fn next_target(history: [Search], here: Landmark, edit rng: random.Rng) -> Landmark {
+  claim result != here
+
   var others = Landmark.all.filter(landmark => landmark != here)
   rng.shuffle(edit others)
   others.min_by(landmark => min(streak(history, landmark), streak_needed))

@@ -4,7 +4,9 @@ import server/store
 import ./compass { Degrees, Way }
 import ./maze { Landmark, Maze, View }
 import ./questions { Question }
-import ./searches { finds_each_reliably, has_found_each_twice, is_direct, next_target, Search }
+import ./searches {
+  finds_each_reliably, has_found_each_twice, is_direct, is_reliable, next_target, Search,
+}
 import ./trail { Trail }
 
 // A generous quota, which is hours of typing. Someone who's still learning by then is excused.
@@ -62,6 +64,47 @@ pub fn Session.walk(edit self, maze: Maze, way: Way) -> Find? {
   claim succeeds == ((old @phase).is_learning() and maze.view(old @trail.pose).openings.has(way))
   claim every question in @questions { fails or question.is_true_to(maze) }
 
+  // The step is recorded, and no earlier step or route is changed.
+  claim if succeeds {
+    @trail.pose == maze.step(old @trail.pose, way)
+      and @trail.all_moves() == (old @trail).all_moves() + [way]
+      and @trail.routes.first_items((old @trail).routes.size) == old @trail.routes
+      and @progress() == (old self).progress() + 1
+  }
+
+  // Each step counts toward the search, which ends just when its target is reached.
+  claim if succeeds {
+    here = maze.landmark_at(@trail.pose.spot)
+    match old @phase {
+      :searching(search) if here == search.to => {
+        @searches == old @searches + [@searches[@searches.size - 1]]
+          and @searches[@searches.size - 1].is_one_step_on_from(search)
+          and result is some(find)
+          and find.landmark == search.to
+          and find.was_direct == (search.steps + 1 <= search.shortest + 2)
+          and (@phase is :excused or @has_next_task(maze, search.to))
+      }
+      :searching(search) => {
+        @searches == old @searches
+          and result is none
+          and (@phase is :excused
+            or (@phase is :searching(now) and now.is_one_step_on_from(search)))
+      }
+      else => {
+        @searches == old @searches
+          and result is none
+          and if here is some(landmark) and @trail.corridors_left() == 0 {
+            @phase is :excused or @has_next_task(maze, landmark)
+          } else {
+            @phase is :excused | :exploring
+          }
+      }
+    }
+  }
+
+  // Nobody is sent away early.
+  claim if succeeds and @phase is :excused { @trail.steps >= 5_000 }
+
   if @phase is :pointing { fail Refusal.pointing }
   if not @phase.is_learning() { fail Refusal.over }
   if not @trail.walk(maze, way) { fail Refusal.wall }
@@ -82,6 +125,20 @@ pub fn Session.walk(edit self, maze: Maze, way: Way) -> Find? {
 
   if @phase.is_learning() and @trail.steps >= max_steps { @phase = :excused }
   find
+}
+
+// True of someone who has just been given a task at this landmark. They point if they're ready to,
+// and otherwise begin a search for another landmark.
+pub spec fn Session.has_next_task(self, maze: Maze, here: Landmark) -> Bool {
+  if is_reliable(@searches) and questions.choose(maze, @trail).size >= 4 {
+    @phase is :pointing and is_permutation(@questions, questions.choose(maze, @trail))
+  } else {
+    @phase is :searching(search)
+      and search.from == here
+      and search.to != here
+      and search.steps == 0
+      and search.shortest == maze.distance(here, search.to)
+  }
 }
 
 fn Session.begin_next_task(edit self, maze: Maze, here: Landmark) {
@@ -129,6 +186,8 @@ pub fn Session.prompt(self, maze: Maze) -> Prompt {
   claim if result is :point(from, to, _, _) {
     @trail.has_visited(from) and @trail.has_visited(to) and has_found_each_twice(@searches)
   }
+
+  claim if result is :point(_, _, _, _) { is_reliable(@searches) }
 
   // Its two directions disagree.
   claim if result is :point(_, _, _, _) {

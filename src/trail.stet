@@ -51,6 +51,21 @@ pub fn Trail.walk(edit self, maze: Maze, way: Way) -> Bool {
   claim result == maze.view(old @pose).openings.has(way)
   claim if result { @pose == maze.step(old @pose, way) } else { identical(self, old self) }
 
+  // The step is added to the record, and a route ends just where a landmark is met.
+  claim if result {
+    @all_moves() == (old self).all_moves() + [way] and @steps == old @steps + 1
+  }
+
+  claim if result and maze.landmark_at(@pose.spot) is some(to) {
+    route = @routes[@routes.size - 1]
+    @routes == old @routes + [route]
+      and route.from == (old self).last_landmark()
+      and route.to == to
+      and route.moves == old @moves_since_landmark + [way]
+  } else {
+    @routes == old @routes
+  }
+
   // A landmark only counts as visited once the participant has stood at it.
   claim every landmark: Landmark {
     @has_visited(landmark)
