@@ -24,9 +24,30 @@ pub fn choose(maze: Maze, trail: Trail) -> List<Question> {
     trail.routes.has(question.route) and question.is_true_to(maze)
   }
 
+  // It's about the participant's best route between the two, which has to be a direct one.
+  claim every question in result {
+    best_route(trail.routes, question.route.from, question.route.to) == question.route
+      and tells_apart(maze, question.route)
+  }
+
+  // No pair that would do is left out.
+  claim every from: Landmark {
+    every to: Landmark { covers(result, maze, trail, from, to) }
+  }
+
   var chosen = List<Question>()
-  for from in Landmark.all {
-    for to in Landmark.all {
+  for i, from in Landmark.all {
+    invariant every a: Landmark {
+      every b: Landmark { Int(a) >= i or covers(chosen, maze, trail, a, b) }
+    }
+
+    for j, to in Landmark.all {
+      invariant every a: Landmark {
+        every b: Landmark {
+          if Int(a) < i or (Int(a) == i and Int(b) < j) { covers(chosen, maze, trail, a, b) }
+        }
+      }
+
       route = best_route(trail.routes, from, to) else continue
       if question_for(maze, route) is some(question) { chosen.push(question) }
     }
@@ -35,14 +56,37 @@ pub fn choose(maze: Maze, trail: Trail) -> List<Question> {
   chosen
 }
 
+// True if there's a question for this pair, or its best route wouldn't do for one.
+spec fn covers(chosen: [Question], maze: Maze, trail: Trail, from: Landmark, to: Landmark) -> Bool {
+  if best_route(trail.routes, from, to) is some(route) and tells_apart(maze, route) {
+    any question in chosen { question.route == route }
+  } else {
+    true
+  }
+}
+
 // Returns the shortest route between two landmarks, and the latest of those if there's a tie.
 fn best_route(routes: [Route], from: Landmark, to: Landmark) -> Route? {
   claim if result is some(best) { routes.has(best) and best.from == from and best.to == to }
+  claim every route in routes {
+    if route.from == from and route.to == to {
+      result is some(best) and best.moves.size <= route.moves.size
+    }
+  }
 
   routes.filter(it => it.from == from and it.to == to).reversed().min_by(it => it.moves.size)
 }
 
+// True if the route is direct, and its two directions are at least 45 degrees apart.
+spec fn tells_apart(maze: Maze, route: Route) -> Bool {
+  route.moves.size <= maze.distance(route.from, route.to) + 2
+    and route.map_bearing(maze) is some(by_map)
+    and route.walked_bearing(maze) is some(by_walk)
+    and 45 <= (by_map - by_walk).abs() <= 315
+}
+
 fn question_for(maze: Maze, route: Route) -> Question? {
+  claim (result is not none) == tells_apart(maze, route)
   claim if result is some(question) { question.route == route and question.is_true_to(maze) }
 
   // Someone who only wandered from one landmark to the other doesn't know that as a route.
