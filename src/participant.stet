@@ -72,9 +72,10 @@ fn Visit.catch_up(edit self) { @shown = database.state().session_of(@name) }
 // Saves an action, and returns the words for what happened.
 fn Visit.act(edit self, action: pure fn(edit Session) -> Text fails Refusal uses nothing) -> Text {
   (news, after) = database.change(rules.no_caller(), (state, _) => {
-    edit session = state.session_to_edit(@name, @shown.progress())
-    words = action(edit session)
-    (words, copy session)
+    state.change_session(@name, @shown.progress(), session => {
+      words = action(edit session)
+      (words, copy session)
+    })
   }) catch e {
     match e {
       Refusal(refusal) => return narrator.describe_refusal(refusal)

@@ -1,16 +1,5 @@
 import ./layout { study_maze }
-import ./walker { Walker }
-
-fn ready_to_point(seed: u64) -> Session {
-  var session = Session(study_maze, seed), walker = Walker(study_maze)
-  var ways = walker.explore()
-  loop {
-    for way in ways { _ = session.walk(study_maze, way) }
-
-    :find(_, target) = session.prompt(study_maze) else return session
-    ways = walker.go_to(target)
-  }
-}
+import ./walker { ready_to_point }
 
 test "a report before any answer has the routes so far, and no verdict" {
   var session = Session(study_maze, 1)

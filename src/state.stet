@@ -30,25 +30,53 @@ pub State is store.Tables
 pub const database = saved_state.Database<State>.new()
 
 pub State is saved_state.Stored {
-  // This runs after every change, and nothing is saved if the rule is broken.
+  // This runs after every change, and nothing is saved if a rule is broken. It's also proved that
+  // no change breaks one.
   fn rules(before: State, after: State, edit tx: saved_state.Tx) {
     only_adds = after.participants.all_changes(before.participants, (_, earlier, later) => {
       match (earlier, later) {
         (none, _) => true
         (some(_), none) => false
-        (some(was), some(now)) => continues(was.session, now.session)
+        (some(was), some(now)) => was.code == now.code and continues(was.session, now.session)
       }
     })
 
-    tx.guard_rule("what a participant has done is never changed or removed", only_adds)
+    kept_only_adds =
+      tx.keeps_rule("what a participant has done is never changed or removed", only_adds)
+    proved require kept_only_adds
+
+    stays_put = after.participants.all_changes(before.participants, (_, earlier, later) => {
+      match (earlier, later) {
+        (some(was), some(now)) =>
+          was.session.questions.is_empty() or was.session.trail == now.session.trail
+        else => true
+      }
+    })
+
+    kept_stays_put = tx.keeps_rule("nobody moves once the pointing has begun", stays_put)
+    proved require kept_stays_put
   }
 }
 
 fn continues(earlier: Session, later: Session) -> Bool {
+  // The rule's proof shows that every change passes this test, and these say what passing means.
+  claim if result {
+    keeps_each(earlier.trail.all_moves(), later.trail.all_moves())
+      and keeps_each(earlier.trail.routes, later.trail.routes)
+      and keeps_each(earlier.searches, later.searches)
+      and keeps_each(earlier.questions, later.questions)
+      and keeps_each(earlier.answers, later.answers)
+  }
+
   is_prefix(earlier.trail.all_moves(), later.trail.all_moves())
+    and is_prefix(earlier.trail.routes, later.trail.routes)
     and is_prefix(earlier.searches, later.searches)
     and is_prefix(earlier.answers, later.answers)
     and (earlier.questions.is_empty() or earlier.questions == later.questions)
+}
+
+spec fn keeps_each<T: Exact + Equal>(earlier: [T], later: [T]) -> Bool {
+  earlier.size <= later.size and every i, item in earlier { later[i] == item }
 }
 
 fn is_prefix<T: Equal>(start: [T], whole: [T]) -> Bool { whole.first_items(start.size) == start }
@@ -78,9 +106,15 @@ pub data OutOfDate {}
 
 // A command is a response to what the participant last saw. So it's refused if the session has
 // moved on since then, as when the same code is in use on two connections.
-pub fn State.session_to_edit(edit self, name: Name, progress_seen: Int) -> edit Session
-    fails OutOfDate {
-  edit participant = @participants.get_to_edit(name) else panic("a participant is never removed")
+pub fn State.change_session<T, E>(
+  edit self,
+  name: Name,
+  progress_seen: Int,
+  change: fn(edit Session) -> T fails E,
+) -> T fails OutOfDate | E {
+  var participant = @participants.get(name) else panic("a participant is never removed")
   if participant.session.progress() != progress_seen { fail OutOfDate {} }
-  participant.session
+  outcome = change(edit participant.session)
+  @participants.put(name, participant)
+  outcome
 }

@@ -1,6 +1,8 @@
 // Plans walks for the tests, with a map that no participant has.
 import ./compass { Spot, Way }
+import ./layout { study_maze }
 import ./maze { Landmark, Maze, Pose }
+import ./session { Session }
 import ./trail
 
 pub data Walker { maze: Maze, pose: Pose }
@@ -53,4 +55,16 @@ pub fn Walker.explore(edit self) -> List<Way> {
   }
 
   panic("the plan ends at a landmark")
+}
+
+// Returns the session of someone who never went wrong, as the pointing begins.
+pub fn ready_to_point(seed: u64) -> Session {
+  var session = Session(study_maze, seed), walker = Walker(study_maze)
+  var ways = walker.explore()
+  loop {
+    for way in ways { _ = session.walk(study_maze, way) }
+
+    :find(_, target) = session.prompt(study_maze) else return session
+    ways = walker.go_to(target)
+  }
 }
