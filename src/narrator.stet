@@ -13,6 +13,33 @@ const how_to_point =
 
 const why_to_point = "The walking is over. Now you'll imagine yourself at a landmark, and point."
 
+// What came of a command. Like a Prompt, it has no spot, heading or bearing.
+pub type News =
+  | stepped(way: Way, find: Find?)
+  | noted
+  | looked
+  | asked_for_help
+  | refused(Refusal)
+  | out_of_date
+  | not_an_angle
+  | not_a_command
+
+// Every reply ends by saying what the participant sees now, and what they should do.
+pub fn describe_reply(news: News, prompt: Prompt) -> Text {
+  first_lines: Text = match news {
+    :looked => return describe_prompt(prompt)
+    :asked_for_help => return introduce(prompt)
+    :stepped(way, find) => describe_step(way, find)
+    :noted => "Noted."
+    :refused(refusal) => describe_refusal(refusal)
+    :out_of_date => "Refused: your session has moved on in another connection."
+    :not_an_angle => "Refused: that isn't an angle."
+    :not_a_command => "Refused: that isn't a command. Try help."
+  }
+
+  "{first_lines}\n{describe_prompt(prompt)}"
+}
+
 // Describes a prompt with the instructions that suit it, for someone who arrives or asks for help.
 pub fn introduce(prompt: Prompt) -> Text {
   match prompt {
@@ -21,7 +48,7 @@ pub fn introduce(prompt: Prompt) -> Text {
   }
 }
 
-pub fn describe_step(way: Way, find: Find?) -> Text {
+fn describe_step(way: Way, find: Find?) -> Text {
   Find { landmark, was_direct } = find else return describe_move(way)
   verdict = if was_direct { "That was a good route." } else { "There's a more direct route." }
   "{describe_move(way)}\nYou found the {landmark.name}! {verdict}"
@@ -34,14 +61,14 @@ table describe_move(way: Way) -> Str {
   :back    => "You turn around and walk ten paces."
 }
 
-pub table describe_refusal(refusal: Refusal) -> Str {
+table describe_refusal(refusal: Refusal) -> Str {
   :wall         => "Refused: there's a wall that way."
   :pointing     => "Refused: you can't move while you're pointing."
   :not_pointing => "Refused: there's nothing to point to yet."
   :over         => "Refused: your session is over."
 }
 
-pub fn describe_prompt(prompt: Prompt) -> Text {
+fn describe_prompt(prompt: Prompt) -> Text {
   match prompt {
     :explore(view, _, 0) => {
       "{describe_view(view, [])}\nYou've walked every corridor. Now go to any dead end."

@@ -32,13 +32,8 @@ const folded: Maze = layout.read("""
 fn transcript(maze: Maze, seed: u64, ways: [Way]) -> List<Text> {
   var session = Session(maze, seed), told = List<Text>()
   for way in ways {
-    find = session.walk(maze, way) catch refusal {
-      told.push(describe_refusal(refusal))
-      continue
-    }
-
-    told.push(describe_step(way, find))
-    told.push(describe_prompt(session.prompt(maze)))
+    news = News.stepped(way, session.walk(maze, way)) catch refusal { News.refused(refusal) }
+    told.push(describe_reply(news, session.prompt(maze)))
   }
 
   told

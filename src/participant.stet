@@ -1,11 +1,13 @@
 // The participant's side of the dialogue.
 import error
 import server/rules
+import server/saved_state { Database }
 import ./compass { Degrees, Way }
 import ./layout { study_maze }
-import ./narrator
+import ./maze { Maze }
+import ./narrator { News }
 import ./session { Refusal, Session }
-import ./state { database, Name, OutOfDate }
+import ./state { database, Name, OutOfDate, State }
 
 // A participant who has signed in. `shown` is the session as this connection last described it.
 pub type Visit { name: Name, shown: Session }
@@ -18,29 +20,59 @@ pub fn sign_in(code: Str) -> Visit? {
 
 pub fn Visit.opening(self) -> Text { narrator.introduce(@shown.prompt(study_maze)) }
 
-// Every reply ends by saying what the participant sees now, and what they should do.
 pub fn Visit.respond(edit self, command: Str, arguments: [Text]) -> Text {
-  if way_for(command) is some(way) and arguments.is_empty() {
-    news = @act(session => narrator.describe_step(way, session.walk(study_maze, way)))
-
-    return "{news}\n{@prompt()}"
+  // The reply is the narrator's words and nothing more, and ends with the prompt that `shown` has.
+  claim if succeeds {
+    last Visit.obey returned news
+      and result == narrator.describe_reply(news, @shown.prompt(study_maze))
   }
 
-  if command == "point" and parse_angle(arguments) is some(answer) {
-    news = @act(session => {
-      session.point(answer)
-      "Noted."
-    })
+  news = @obey(command, arguments)
+  narrator.describe_reply(news, @shown.prompt(study_maze))
+}
 
-    return "{news}\n{@prompt()}"
-  }
+fn Visit.obey(edit self, command: Str, arguments: [Text]) -> News {
+  // The action that was typed is the only one that's taken, and its news is passed on as it is.
+  claim before Visit.act(_, action) { action_for(command, arguments) == action }
+  claim Visit.act.calls.size <= 1
+  claim if succeeds and action_for(command, arguments) is not none { Visit.act returned result }
+
+  if action_for(command, arguments) is some(action) { return @act(action) }
 
   @catch_up()
   match (command, arguments) {
-    ("look" | "", []) => @prompt()
-    ("help", []) => @opening()
-    ("point", _) => "Refused: that isn't an angle.\n{@prompt()}"
-    else => "Refused: that isn't a command. Try help.\n{@prompt()}"
+    ("look" | "", []) => :looked
+    ("help", []) => :asked_for_help
+    ("point", _) => :not_an_angle
+    else => :not_a_command
+  }
+}
+
+// A command that changes the session.
+pub type Action = walk(Way) | point(Degrees)
+
+fn action_for(command: Str, arguments: [Text]) -> Action? {
+  if command == "point" { return :point(try parse_angle(arguments)) }
+  if arguments.is_empty() { :walk(try way_for(command)) } else { none }
+}
+
+pub fn Action.apply(self, edit session: Session, maze: Maze) -> News {
+  // What the participant is told they did is what's recorded.
+  claim if succeeds {
+    match self {
+      :walk(way) => result is :stepped(told, _)
+        and told == way
+        and session.trail.all_moves() == (old session).trail.all_moves() + [way]
+      :point(answer) => result is :noted and session.answers == (old session).answers + [answer]
+    }
+  }
+
+  match self {
+    :walk(way) => :stepped(way, session.walk(maze, way))
+    :point(answer) => {
+      session.point(answer)
+      :noted
+    }
   }
 }
 
@@ -65,23 +97,43 @@ fn parse_angle(words: [Text]) -> Degrees? {
   clockwise.floor_mod(360)
 }
 
-fn Visit.prompt(self) -> Text { narrator.describe_prompt(@shown.prompt(study_maze)) }
-
 fn Visit.catch_up(edit self) { @shown = database.state().session_of(@name) }
 
-// Saves an action, and returns the words for what happened.
-fn Visit.act(edit self, action: pure fn(edit Session) -> Text fails Refusal uses nothing) -> Text {
+// Saves an action, and returns what came of it.
+fn Visit.act(edit self, action: Action) -> News {
+  // Nothing is acknowledged until it's on disk, and nothing that was saved is called refused.
+  claim if succeeds {
+    if result is :refused(_) | :out_of_date {
+      Database.change never returned _
+    } else {
+      last Database<State>.change<(News, Session)> returned saved
+        and saved.0 == result
+        and identical(saved.1, @shown)
+    }
+  }
+
+  // It acts on this participant's session, as they were last shown it.
+  claim before State.change_session(_, name, progress_seen, _) {
+    name == old @name and progress_seen == (old @shown).progress()
+  }
+
   (news, after) = database.change(rules.no_caller(), (state, _) => {
     state.change_session(@name, @shown.progress(), session => {
-      words = action(edit session)
-      (words, copy session)
+      claim if succeeds {
+        last Action.apply(action) returned told
+          and told == result.0
+          and identical(result.1, session)
+      }
+
+      outcome = action.apply(edit session, study_maze)
+      (outcome, copy session)
     })
   }) catch e {
     match e {
-      Refusal(refusal) => return narrator.describe_refusal(refusal)
+      Refusal(refusal) => return :refused(refusal)
       OutOfDate(_) => {
         @catch_up()
-        return "Refused: your session has moved on in another connection."
+        return :out_of_date
       }
       error.Error(failure) => fail failure
     }

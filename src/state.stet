@@ -112,6 +112,12 @@ pub fn State.change_session<T, E>(
   progress_seen: Int,
   change: fn(edit Session) -> T fails E,
 ) -> T fails OutOfDate | E {
+  claim if succeeds {
+    (old @participants).row(name) is some(was) and was.session.progress() == progress_seen
+  }
+
+  claim @participants.differs_only_at(old @participants, name)
+
   var participant = @participants.get(name) else panic("a participant is never removed")
   if participant.session.progress() != progress_seen { fail OutOfDate {} }
   outcome = change(edit participant.session)
