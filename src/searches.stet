@@ -75,9 +75,10 @@ pub spec fn has_found_each_twice(history: [Search]) -> Bool {
 }
 
 // Picks one of the other landmarks that need the most practice.
-pub fn next_target(history: [Search], here: Landmark, edit rng: random.Rng) -> Landmark {
+pub fn next_target(history: [Search], here: Landmark, seed: u64) -> Landmark {
   claim result != here
 
+  var rng = random.stream(seed, history.size)
   var others = Landmark.all.filter(landmark => landmark != here)
   rng.shuffle(edit others)
   others.min_by(landmark => min(streak(history, landmark), streak_needed))

@@ -22,8 +22,7 @@ test "one long search for any landmark has to be made up for by two direct ones"
 }
 
 test "the next target is the one that needs practice, unless the participant is there" (seed: u64) {
-  var rng = random.new(seed)
   history = round(0) + [search_for(:piano, 9)]
-  expect next_target(history, :well, edit rng) == :piano
-  expect next_target(history, :piano, edit rng) != :piano
+  expect next_target(history, :well, seed) == :piano
+  expect next_target(history, :piano, seed) != :piano
 }

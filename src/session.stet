@@ -48,6 +48,14 @@ pub fn Session.new(maze: Maze, seed: u64) -> Session {
   Session { seed, trail: Trail(maze, :statue) }
 }
 
+// True of two sessions that have the same task, scores and luck, wherever they've walked.
+pub spec fn Session.is_level_with(self, other: Session) -> Bool {
+  @seed == other.seed
+    and @phase == other.phase
+    and @searches == other.searches
+    and @trail.steps == other.trail.steps
+}
+
 pub type Refusal = wall | pointing | not_pointing | over
 
 // What a participant is told when a search ends.
@@ -136,6 +144,7 @@ pub spec fn Session.has_next_task(self, maze: Maze, here: Landmark) -> Bool {
     @phase is :searching(search)
       and search.from == here
       and search.to != here
+      and search.to == next_target(@searches, here, @seed)
       and search.steps == 0
       and search.shortest == maze.distance(here, search.to)
   }
@@ -144,10 +153,10 @@ pub spec fn Session.has_next_task(self, maze: Maze, here: Landmark) -> Bool {
 fn Session.begin_next_task(edit self, maze: Maze, here: Landmark) {
   proved require @phase.is_learning()
 
-  var rng = random.stream(@seed, @searches.size)
   if finds_each_reliably(@searches) {
     var chosen = questions.choose(maze, @trail)
     if chosen.size >= min_questions {
+      var rng = random.stream(@seed, @searches.size)
       rng.shuffle(edit chosen)
       @questions = chosen
       @phase = :pointing
@@ -155,7 +164,7 @@ fn Session.begin_next_task(edit self, maze: Maze, here: Landmark) {
     }
   }
 
-  to = next_target(@searches, here, edit rng)
+  to = next_target(@searches, here, @seed)
   @phase = :searching(Search { from: here, to, steps: 0, shortest: maze.distance(here, to) })
 }
 

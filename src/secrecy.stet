@@ -1,0 +1,83 @@
+// Proves what a participant's replies don't depend on. Nothing calls this code.
+//
+// A reply is `describe_reply` of an action's news and the session's prompt, as `Visit.respond`
+// claims. Each proof makes that reply twice, with the secret changed, and shows that the two agree.
+import ./compass { Degrees, Way }
+import ./maze { Maze }
+import ./narrator { describe_reply, News }
+import ./participant { Action }
+import ./session { Session }
+
+fn news_of(action: Action, edit session: Session, maze: Maze) -> News {
+  action.apply(edit session, maze) catch refusal { :refused(refusal) }
+}
+
+// True if two people see the same place and exits, and have as much left to explore.
+spec fn look_alike(one: Session, one_maze: Maze, other: Session, other_maze: Maze) -> Bool {
+  one_maze.view(one.trail.pose) == other_maze.view(other.trail.pose)
+    and one.trail.untried_ways() == other.trail.untried_ways()
+    and one.trail.corridors_left() == other.trail.corridors_left()
+}
+
+// Two people who have done equally well try the same move, anywhere in any two mazes. So one may
+// cross a join while the other doesn't. If their surroundings look alike before and after, they're
+// told the same. The exception is when the pointing begins, since that waits for routes whose two
+// directions disagree, and even then they're told the same about the step itself.
+pub fn a_join_changes_no_reply(
+  edit one: Session,
+  one_maze: Maze,
+  edit other: Session,
+  other_maze: Maze,
+  way: Way,
+) -> ProofOnly<Bool> fails nothing {
+  claim result
+
+  spec began_alike = one.phase.is_learning()
+    and one.is_level_with(other)
+    and look_alike(one, one_maze, other, other_maze)
+  one_news = news_of(:walk(way), edit one, one_maze)
+  other_news = news_of(:walk(way), edit other, other_maze)
+
+  // They reach the same landmark or none, so they're scored alike and given the same next task.
+  spec alike = began_alike and look_alike(one, one_maze, other, other_maze)
+  prove if alike {
+    one_maze.landmark_at(one.trail.pose.spot) == other_maze.landmark_at(other.trail.pose.spot)
+  }
+
+  prove if alike { one_news == other_news }
+  prove if alike { identical(one.searches, other.searches) }
+  prove if alike and one.phase is not :pointing and other.phase is not :pointing {
+    (one.phase is :excused) == (other.phase is :excused)
+      and (one.phase is :exploring) == (other.phase is :exploring)
+  }
+
+  prove if alike and one.phase is :searching(a) and other.phase is :searching(b) { a.to == b.to }
+  prove if alike and one.phase is not :pointing and other.phase is not :pointing {
+    identical(one.prompt(one_maze), other.prompt(other_maze))
+  }
+
+  one_reply = describe_reply(one_news, one.prompt(one_maze))
+  other_reply = describe_reply(other_news, other.prompt(other_maze))
+
+  proof_only(
+    if began_alike and look_alike(one, one_maze, other, other_maze) {
+      one_news == other_news
+        and (one_reply == other_reply or one.phase is :pointing or other.phase is :pointing)
+    },
+  )
+}
+
+// Whichever way someone points, they're told the same. So they can't learn how well they did.
+pub fn an_answer_changes_no_reply(
+  session: Session,
+  maze: Maze,
+  answer: Degrees,
+  other_answer: Degrees,
+) -> Bool fails nothing {
+  claim result
+
+  var one = copy session, other = copy session
+  one_news = news_of(:point(answer), edit one, maze)
+  other_news = news_of(:point(other_answer), edit other, maze)
+  describe_reply(one_news, one.prompt(maze)) == describe_reply(other_news, other.prompt(maze))
+}
