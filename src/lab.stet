@@ -16,6 +16,9 @@ pub const help = "Commands: enroll NAME, list, report NAME, quit."
 pub check Researcher {}
 
 pub fn sign_in(socket: net.Conn, token: Str, tokens: config.Tokens) -> Researcher? {
+  // The token that was typed has to be one of the lab's, and any of those will do.
+  claim (result is not none) == (auth_throttle.verify_token_text(token: token) returned :valid(_))
+
   match auth_throttle.verify_token_text(socket, token, tokens) {
     :valid(_) => Researcher {}
     :invalid | :try_later => none

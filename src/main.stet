@@ -9,10 +9,17 @@ import tasks
 import server/config
 import server/listener
 import server/saved_state
+import ./lab
 import ./layout
+import ./report
 import ./secrecy
 import ./state { database }
 import ./talk
+
+// Nobody is enrolled, and no report is made, until a lab token has been accepted.
+claim before lab.Researcher.respond inside talk.handle_connection { lab.sign_in returned some(_) }
+claim never uses state.State.enroll except [lab.Researcher.respond]
+claim never uses report.Report.new except [lab.Researcher.respond]
 
 data Options is cli.Cli {
   listen: net.Address,  // where participants and researchers connect

@@ -120,6 +120,48 @@ test "a stranger is turned away, and their later lines aren't run" {
   })
 }
 
+test "a token or a code that's nearly right is refused" {
+  with_server(() => {
+    code = begin("ann")
+    (command, secret) = each(("lab", Text(lab_token)), ("begin", code))
+    guess = each(
+      Text(secret.first_bytes(31)),
+      "{secret}0",
+      secret.upper_ascii(),
+      "ada:{secret}",
+      "ada",
+      "ann",
+    )
+    connect("stranger")
+    reply = write_bytes("stranger", "{command} {guess}\n", 10s)
+    expect reply.bytes().starts_with("Refused:") and reply.is_closed()
+  })
+}
+
+test "someone who keeps guessing never gets in, and doesn't lock the lab out" {
+  with_server(() => {
+    for i in 0..100 {
+      connect("guess-{i}")
+      expect send("guess-{i}", "lab {i}") == "Refused: that token wasn't accepted."
+    }
+
+    sign_in_to_lab("lab")
+  })
+}
+
+test "whatever fails, a code that was given out works" {
+  with_server(() => {
+    sign_in_to_lab("lab")
+    reply = simulate(() => send("lab", "enroll ann"))
+
+    // If the reply was lost, the lab either finds the code in its list or enrolls her again.
+    sign_in_to_lab("later")
+    listed = send("later", "list").strip_prefix("ann exploring ").map(code => Text(code))
+    if reply.strip_prefix("Enrolled ann with code ") is some(given) { expect listed == given }
+    expect resume("ann", listed else enroll("later", "ann")).contains("a marble statue")
+  })
+}
+
 // ## Walking
 
 test "a participant walks, is stopped by a wall, and looks around" {

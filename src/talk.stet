@@ -18,8 +18,21 @@ pub const options: listener.Options = listener.Options {
 }
 
 const greeting = "Welcome to the corridor study. To start or resume, type: begin CODE"
+const farewell = "Goodbye."
+const trouble = "Trouble: that may not have been saved. Please reconnect."
 
 pub fn handle_connection(edit connection: listener.Connection, lab_tokens: config.Tokens) {
+  // Once a participant has signed in, they're sent their own replies with nothing added.
+  claim before send_reply(_, text) {
+    not participant.sign_in returned some(_)
+      or text == farewell
+      or text == trouble
+      or (last participant.Visit.opening returned opening and text == opening)
+      or (last participant.Visit.respond returned reply and text == reply)
+  }
+
+  claim never uses listener.Connection.send except [send_reply]
+
   send_reply(edit connection, greeting)
 
   // Anything but a valid sign-in closes the connection, since the client may be guessing, or
@@ -51,12 +64,12 @@ fn converse(
   send_reply(edit connection, opening)
   loop {
     request = read_request(edit connection)
-    if request.command == "quit" { return send_reply(edit connection, "Goodbye.") }
+    if request.command == "quit" { return send_reply(edit connection, farewell) }
 
     // This closes the connection, so that commands that were typed ahead don't run out of turn.
     reply = respond(request) catch e {
       Log.line("can't save a change: {e}")
-      return send_reply(edit connection, "Trouble: that may not have been saved. Please reconnect.")
+      return send_reply(edit connection, trouble)
     }
 
     send_reply(edit connection, reply)
