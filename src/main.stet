@@ -21,6 +21,11 @@ claim before lab.Researcher.respond inside talk.handle_connection { lab.sign_in 
 claim never uses state.State.enroll except [lab.Researcher.respond]
 claim never uses report.Report.new except [lab.Researcher.respond]
 
+// Nobody can connect unless any saved results are from this maze.
+claim before listener.serve {
+  state.State.suits_maze(drawing: layout.drawing) returned true
+}
+
 data Options is cli.Cli {
   listen: net.Address,  // where participants and researchers connect
 }

@@ -77,6 +77,13 @@ fn learn(connection: Str) -> Text {
   reply
 }
 
+fn saved_answers(name: Str) -> List<Int> {
+  sign_in_to_lab("reader")
+  report = json.parse(send("reader", "report {name}"))
+  answers = report.at("answers").as_list() else panic("a report has its answers")
+  answers.map(answer => answer.at("pointed").int())
+}
+
 // ## The lab
 
 test "each participant gets a code of their own, and keeps their name after a power failure" {
@@ -275,6 +282,30 @@ test "an answer isn't saved for a question that its connection wasn't shown" {
   })
 }
 
+test "when one code answers on two connections at once, just the noted answer is saved" {
+  with_server(() => {
+    code = begin("ann")
+    _ = learn("ann")
+    _ = resume("twin", code)
+    (ann, twin) = simulate(only: [], () => {
+      tasks.all(() => send("ann", "point 10"), () => send("twin", "point 20"))
+    })
+
+    expect ann.starts_with("Noted.") != twin.starts_with("Noted.")
+    expect ann.contains("Question 2 of") and twin.contains("Question 2 of")
+    expect saved_answers("ann") == [if ann.starts_with("Noted.") { 10 } else { 20 }]
+  })
+}
+
+test "a connection that's behind may act once it has been shown the session" {
+  with_server(() => {
+    _ = resume("twin", begin("ann"))
+    _ = send("ann", "back")
+    expect send("twin", each("look", "", "help", "dance", "point up")).contains("Wind chimes")
+    expect send("twin", "back").starts_with("You turn around")
+  })
+}
+
 test "whatever fails, an answer that was noted is kept, and isn't counted twice" {
   set_time_limit(120s)  // Each run has to learn the maze first.
   with_server(() => {
@@ -285,6 +316,7 @@ test "whatever fails, an answer that was noted is kept, and isn't counted twice"
     prompt = resume("later", code)
     expect prompt.contains("Question 2 of")
       or (prompt.contains("Question 1 of") and not reply.contains("Noted"))
+    expect saved_answers("ann") == if prompt.contains("Question 2 of") { [10] } else { [] }
   })
 }
 
@@ -414,6 +446,34 @@ test "a silent stranger is dropped sooner than someone who has signed in" {
     wait(3m)
     expect receive("stranger").starts_with("Closing: nothing was typed")
     expect send("lab", "quit") == "Goodbye."
+  })
+}
+
+test "a stranger may be silent for two minutes, and a participant for an hour" {
+  with_server(() => {
+    code = begin("ann")
+    _ = send("ann", "back")
+    connect("stranger")
+    wait(110s)
+    expect receive("stranger") == ""
+    wait(20s)
+    expect receive("stranger").starts_with("Closing: nothing was typed")
+
+    wait(56m, jumps: 10)
+    expect receive("ann") == ""
+    wait(3m)
+    expect receive("ann").starts_with("Closing: nothing was typed")
+    expect resume("later", code).contains("Wind chimes")
+  })
+}
+
+test "the longest name and the longest line are accepted" {
+  with_server(() => {
+    sign_in_to_lab("lab")
+    name = "Az09-_".pad_end(40, 'x')
+    expect send("lab", "enroll {name}".pad_end(512) + each("", "\r"))
+      .starts_with("Enrolled {name} ")
+    expect send("lab", "report {name.lower_ascii()}") == "Refused: nobody has that name."
   })
 }
 

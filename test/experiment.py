@@ -200,6 +200,10 @@ def main():
         report = json.loads(lab.send("report pacer"))
         assert report["phase"] == "excused" and len(report["routes"]) == 2500
 
+        # The results and the codes are hidden from this machine's other users.
+        saved = [entry.path for entry in os.scandir("data")]
+        assert saved and all(os.stat(path).st_mode & 0o077 == 0 for path in saved), saved
+
         server.terminate()
         assert server.wait(10) == 0
     finally:
