@@ -8,7 +8,7 @@ import server/rules
 import ./layout { study_maze }
 import ./report { phase_name, Report }
 import ./session { Session }
-import ./state { database, EnrollRefusal, Name, Participant }
+import ./state { database, EnrollRefusal, Name, Participant, State }
 
 pub const help = "Commands: enroll NAME, list, report NAME, quit."
 
@@ -36,6 +36,11 @@ pub fn Researcher.respond(self, command: Str, arguments: [Text]) -> Text {
 }
 
 fn enroll(word: Str) -> Text {
+  // A code can't be guessed, since it's nothing but 16 random bytes.
+  claim before State.enroll(_, _, enrolled) {
+    any Random.bytes(size) returned bytes { size == 16 and enrolled.code == codec.hex(bytes) }
+  }
+
   name = Name.of(word) else return "Refused: a name is 1 to 40 letters, digits, - or _."
   code = codec.hex(Random.bytes(16))
   seed = Random.bytes(8).load_le64(0)

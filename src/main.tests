@@ -99,6 +99,16 @@ test "each participant gets a code of their own, and keeps their name after a po
   })
 }
 
+test "the lab's help, and its reply to anything else, list the commands" {
+  with_server(() => {
+    sign_in_to_lab("lab")
+    help = "Commands: enroll NAME, list, report NAME, quit."
+    expect send("lab", "help") == help
+    expect send("lab", each("back", "enroll", "enroll a b"))
+      == "Refused: that isn't a command. {help}"
+  })
+}
+
 test "a bad name is refused" {
   with_server(() => {
     sign_in_to_lab("lab")
@@ -208,6 +218,18 @@ test "people who walk at once don't move each other" {
 
     expect ann.ends_with("left (new), back.\nExplore every corridor: 24 stretches to go.")
     expect bo.ends_with("right (new), back.\nExplore every corridor: 24 stretches to go.")
+  })
+}
+
+test "people who walk the same way aren't all sent to the same landmark" {
+  with_server(() => {
+    ways = Walker(study_maze).explore()
+    replies = List.filled_by(10, i => {
+      _ = begin("p{i}")
+      walk("p{i}", ways)
+    })
+
+    expect replies.all(reply => reply.contains("Find the")) and Set.of(replies).size > 1
   })
 }
 

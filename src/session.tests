@@ -88,3 +88,8 @@ test "each question is asked once, and nobody moves meanwhile or afterward" (see
   expect session.walk(study_maze, way) fails :over
   expect session.point(0) fails :over
 }
+
+test "the questions aren't asked in the order that they're chosen in" {
+  sessions = List.filled_by(20, seed => after_learning(u64(seed)))
+  expect sessions.count(it => it.questions != questions.choose(study_maze, it.trail)) >= 15
+}
