@@ -13,7 +13,8 @@ The spec is a short brief, so these are decisions that the lab should confirm.
 - **How much must the directions disagree?** By 45 degrees or more.
 - **How hidden is a join?** No description marks one. But someone who keeps a careful chart can work
   out that the maze is impossible, and a search that avoids a useful join is told "There's a more
-  direct route", like any other long one.
+  direct route", like any other long one. When the pointing begins, and which pairs it asks about,
+  also depend on the joins, since only a route through one can disagree with the map.
 
 Settle these before a study begins. Saved sessions are checked against the criterion and the 45
 degrees as they're loaded, so making either stricter needs a new DATA folder.

@@ -88,21 +88,66 @@ This one is cut down to one item in each list.
   route has no `to` if it's unfinished.
 
 ## What's proved
+Each item says where its proof stops. The proofs take the store, the listener and the token check on
+trust, and most say nothing of a call that panics, as one would in a maze that lacked a landmark.
+
+**Joins stay hidden.**
 - What can be seen from a spot doesn't depend on where the corridors lead, and any step can be
   retraced, even through a join.
+- Two people who have done equally well get the same reply to the same move, whether or not either
+  crosses a join, if they see the same and have the same left to explore. The exception is when the
+  pointing begins. Keeping count of what's left to explore is only tested.
+- Nobody's reply depends on which way they pointed.
+- Once a participant has signed in, their replies are the narrator's words with nothing added, apart
+  from fixed lines as a connection ends. What those words say is only tested, and so is handing the
+  store's result to the narrator unchanged.
+
+**Learning comes first.**
+- Each step is recorded, and counts toward the current search, which ends just when its target is
+  reached. Working out the shortest way is only tested.
+- Nobody is asked to point until their last two searches for every landmark were direct. The pointing
+  begins as soon as a search ends with that true and four questions to ask, unless they've used up
+  their 5,000 steps. Nobody is excused any sooner.
 - Once a session has questions, it refuses every move and stays as it was. While someone is still
   learning, only a wall stops them.
-- A question names only landmarks that the participant has stood at, and is about one of their
-  recorded routes. Its two directions are at least 45 degrees apart.
-- Nobody is asked to point until their record has two direct searches for every landmark.
-- An answer is added for the session's current question, and changes no earlier answer or route.
-- A report has every answer, and each error is the short way around from the way that the participant
-  faced and pointed to the question's bearing.
 
-**Checked on every save:** no saved step, search, question or answer is changed or removed.
+**Questions are fair.**
+- A question names only landmarks that the participant has stood at, and is about their shortest
+  recorded route between the two. That route is direct, and its two directions are at least 45
+  degrees apart. No such pair is left out. Working out the two directions is only tested, as are
+  taking the latest route on a tie and asking about each pair once.
+- An answer is added for the session's current question. The facing that it's scored from is the way
+  out of the landmark's dead end. That the question's words describe this facing is only tested.
 
-**Only tested:** the wording, which for a maze with a join is the same as for its ordinary twin;
-working out the bearings and the means; counting a search's steps, and that the direct searches are
-the latest two; which route is chosen for a pair; reading commands; signing in; two connections with
-one code; and that acknowledged steps and answers survive crashes and disk faults. test/experiment.py
-runs thirty participants at once, who know only what they read and work out their own angles.
+**Results are kept.**
+- No change to the store removes a participant, alters their code or a saved step, route, search,
+  question or answer, or moves someone who has been given questions. This is also checked on every
+  save.
+- A step or an answer is acknowledged only after the store has saved it, and is saved only if the
+  session has as many steps and answers as its connection last saw. That a valid one gets through
+  the store, and survives crashes and disk faults, is only tested.
+- The server doesn't listen until it has checked that the results suit its maze. The check itself is
+  only tested.
+
+**The report is right.**
+- It has every answer, search and route, in order. Each error is the short way around from the way
+  that the participant faced and pointed to the question's bearing. The angles, the means,
+  `closer_to` and `was_direct` are as described above. `joins_at`, the phase, the two counts,
+  spelling out the moves and writing the JSON are only tested.
+
+**Only the lab gets in.**
+- The lab's commands run only on a connection whose token was accepted, and nothing else enrolls
+  anyone or makes a report. A code is 16 random bytes. Finding the participant for a code is only
+  tested.
+
+## What's only tested
+Besides what's named above: reading commands and angles, choosing targets, the random orders, two
+connections with one code, the limits on connections, and that other users can't read the data.
+
+- src/model.tests is a plain model that shares no functions with the program. Twenty sessions on the
+  real server, with wrong turns, bad commands and power cuts, have to match its every reply and
+  report, word for word.
+- A maze with a join has to read the same as its ordinary twin.
+- src/state.tests breaks each rule on saves, to show that it would be refused.
+- test/experiment.py runs thirty participants at once against the build. They know only what they
+  read, and work out their own angles.
