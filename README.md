@@ -94,10 +94,10 @@ trust, and most say nothing of a call that panics, as one would in a maze that l
 **Joins stay hidden.**
 - What can be seen from a spot doesn't depend on where the corridors lead, and any step can be
   retraced, even through a join.
-- Two people who have done equally well get the same reply to the same move, whether or not either
+- Two learners who have done equally well get the same reply to the same move, whether or not either
   crosses a join, if they see the same and have the same left to explore. The exception is when the
-  pointing begins. Keeping count of what's left to explore is only tested.
-- Nobody's reply depends on which way they pointed.
+  pointing begins. Keeping track of what's left to explore is only tested.
+- The reply to an answer doesn't depend on which way it pointed.
 - Once a participant has signed in, their replies are the narrator's words with nothing added, apart
   from fixed lines as a connection ends. What those words say is only tested, and so is handing the
   store's result to the narrator unchanged.
