@@ -166,16 +166,36 @@ test "someone who keeps guessing never gets in, and doesn't lock the lab out" {
   })
 }
 
+// The lab enrolls Ann again, which waits for any save that's under way, and reads her code from the
+// list. It has to be the code that was given out, if one was.
+fn expect_working_code(received: Str) {
+  sign_in_to_lab("later")
+  again = send("later", "enroll ann")
+  code = send("later", "list").trim_prefix("ann exploring ")
+  (reply, _) = received.cut_text("\n\n")  // A notice that the server is stopping may follow it.
+  if reply.starts_with("Enrolled") {
+    expect reply == "Enrolled ann with code {code}" and again == "Refused: ann is already enrolled."
+  }
+
+  expect resume("ann", code).contains("a marble statue")
+}
+
 test "whatever fails, a code that was given out works" {
   with_server(() => {
     sign_in_to_lab("lab")
-    reply = simulate(() => send("lab", "enroll ann"))
+    expect_working_code(simulate(() => send("lab", "enroll ann")))
+  })
+}
 
-    // If the reply was lost, the lab either finds the code in its list or enrolls her again.
-    sign_in_to_lab("later")
-    listed = send("later", "list").strip_prefix("ann exploring ").map(code => Text(code))
-    if reply.strip_prefix("Enrolled ann with code ") is some(given) { expect listed == given }
-    expect resume("ann", listed else enroll("later", "ann")).contains("a marble statue")
+test "a code works if the server stops just after giving it, or is slow to save it" {
+  faults = each(
+    "random_fault(step, 1), random_fault(step, 2), order(3788481824), dice(678685)",
+    "random_fault(step, 1), random_fault(step, 2), random_fault(step, 5), order(3866881824), dice(698285)",
+  )
+
+  with_server(() => {
+    sign_in_to_lab("lab")
+    expect_working_code(simulate(replay: faults, () => send("lab", "enroll ann")))
   })
 }
 
@@ -338,7 +358,26 @@ test "whatever fails, an answer that was noted is kept, and isn't counted twice"
     prompt = resume("later", code)
     expect prompt.contains("Question 2 of")
       or (prompt.contains("Question 1 of") and not reply.contains("Noted"))
-    expect saved_answers("ann") == if prompt.contains("Question 2 of") { [10] } else { [] }
+
+    // The first answer may still be on its way to the disk, and then a second has to be refused.
+    is_replaced =
+      prompt.contains("Question 1 of") and send("later", "point 20").starts_with("Noted.")
+    expect saved_answers("ann") == [if is_replaced { 20 } else { 10 }]
+  })
+}
+
+test "a question that's shown again while its answer is being saved can't be answered twice" {
+  with_server(() => {
+    code = begin("ann")
+    _ = learn("ann")
+    set_disk_fault(:slow(5s))
+    expect write_bytes("ann", "point 10\n", 100ms).bytes().is_empty()
+    close("ann")
+
+    expect resume("later", code).contains("Question 1 of")
+    reply = send("later", "point 20")
+    expect reply.starts_with("Refused: your session has moved on") and reply.contains("Question 2")
+    expect saved_answers("ann") == [10]
   })
 }
 
