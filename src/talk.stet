@@ -15,6 +15,10 @@ pub const options: listener.Options = listener.Options {
   idle_timeout: 2m,
   shutdown_timeout: 4s,
   files_per_connection: 0,
+
+  // This keeps the last quarter of the connections for other machines, even on a private network.
+  // Until the server is that full, any number may share an address, as they do through a tunnel.
+  max_per_address: 32,
 }
 
 const greeting = "Welcome to the corridor study. To start or resume, type: begin CODE"
