@@ -14,10 +14,10 @@ GREEDY_ADDRESS = "127.0.0.9"
 
 
 @contextlib.contextmanager
-def server(data, files):
+def server(data, files, memory):
     process = subprocess.Popen(
         [os.environ["PROGRAM"], "--listen", f"127.0.0.1:{PORT}"],
-        env={**os.environ, "LAB_TOKENS": f"ada:{TOKEN}", "DATA": data},
+        env={**os.environ, "LAB_TOKENS": f"ada:{TOKEN}", "DATA": data, "STET_MEMORY": memory},
         stdout=subprocess.PIPE,
         preexec_fn=lambda: resource.setrlimit(resource.RLIMIT_NOFILE, (files, files)),
     )
@@ -70,12 +70,27 @@ def check_that_a_class_takes_part(codes):
 
 
 def one_machine_cannot_take_every_connection():
-    with server("connections", files=256):
+    with server("connections", files=256, memory="1G"):
         greedy, *others = enroll(f"p{i}" for i in range(21))
         crowd = crowd_in(f"begin {greedy}")
         check_that_a_class_takes_part(others)
 
         # A large class may still share one address, as it does through a tunnel.
+        assert len(crowd) >= 100, len(crowd)
+
+
+def one_machine_cannot_take_all_of_the_memory():
+    with server("memory", files=1000, memory="64M"):
+        greedy, *others = enroll(f"p{i}" for i in range(21))
+
+        # Going to and fro makes the largest session, and each connection holds a copy.
+        pacer = Client(f"begin {greedy}")
+        for _ in range(4999):
+            assert pacer.send("back").startswith("You turn around"), pacer.reply
+
+        crowd = crowd_in(f"begin {greedy}")
+        check_that_a_class_takes_part(others)
+        assert Client(f"begin {greedy}").send("back").startswith("You turn around")
         assert len(crowd) >= 100, len(crowd)
 
 
@@ -88,6 +103,7 @@ def main():
         sys.exit(0)
 
     one_machine_cannot_take_every_connection()
+    one_machine_cannot_take_all_of_the_memory()
 
 
 if __name__ == "__main__":
