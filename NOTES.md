@@ -43,7 +43,8 @@ degrees as they're loaded, so making either stricter needs a new DATA folder.
   can't be saved, so that commands that were typed ahead don't run out of turn.
 - A connection is closed after 2 minutes of silence before signing in, or an hour after, or for a
   line of over 512 bytes. The session is kept.
-- Once the server is three quarters full, an address that has 32 connections gets no more.
+- The server takes about 3,000 connections for each GB of memory, if it may open that many files.
+  Once it's three quarters full, an address that has 32 connections gets no more.
 - Commands may be in either case. Names, codes and tokens have to match exactly. A name is 1 to 40
   ASCII letters, digits, - or _.
 - A study holds 10,000 participants, and none is ever removed.

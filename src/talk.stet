@@ -15,6 +15,7 @@ pub const options: listener.Options = listener.Options {
   idle_timeout: 2m,
   shutdown_timeout: 4s,
   files_per_connection: 0,
+  memory_per_connection: 160 << 10,  // A Visit holds its session, and the largest takes 143 KB.
 
   // This keeps the last quarter of the connections for other machines, even on a private network.
   // Until the server is that full, any number may share an address, as they do through a tunnel.
