@@ -381,6 +381,19 @@ test "a question that's shown again while its answer is being saved can't be ans
   })
 }
 
+test "an answer that's typed again while it's being saved doesn't answer the next question" {
+  with_server(() => {
+    _ = begin("ann")
+    _ = learn("ann")
+    set_disk_fault(:slow(5s))
+    expect write_bytes("ann", "point 10\n", 2s).bytes().is_empty()
+    expect send("ann", "point 10").starts_with("Noted.\nQuestion 2 of")
+
+    wait(10s)
+    expect saved_answers("ann") == [10]
+  })
+}
+
 // ## Whole sessions
 
 // Like `send`, but it also checks how the reply ends, and trims nothing else.
