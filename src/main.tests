@@ -4,6 +4,7 @@ import random
 import tasks
 import server/scenarios {
   checkpoint, close, power_loss, send_sigterm, set_disk_fault, start, wait, write_bytes,
+  write_bytes_until,
 }
 import ./compass { Way }
 import ./layout { study_maze }
@@ -391,6 +392,78 @@ test "an answer that's typed again while it's being saved doesn't answer the nex
 
     wait(10s)
     expect saved_answers("ann") == [10]
+  })
+}
+
+// ## Typing ahead
+
+// Someone who types without always waiting for the replies.
+data Typist { connection: Text, unsent: Text = "", replies_due: Int = 0 }
+
+// When the next line is typed: in the same packet, after a moment, or once every reply has come.
+type Pace = at_once | soon | after_reading
+
+fn Typist.enter(edit self, line: Str, pace: Pace) {
+  @unsent.add("{line}\n")
+  @replies_due += 1
+  if pace is :at_once { return }
+
+  timeout = if pace is :soon { 100ms } else { 1m }
+  received = write_bytes_until(@connection, replace(edit @unsent, ""), timeout, reply => {
+    reply.bytes().utf8_lossy().count("\n\n") == @replies_due
+  })
+
+  @replies_due -= received.bytes().utf8_lossy().count("\n\n")
+}
+
+type Beginning = up_to_date | behind | signing_in
+type Line = answer | look | move | bad_angle
+
+test "an answer is saved just if it was typed after reading the session's latest reply" {
+  set_time_limit(120s)  // Each run has to learn the maze first.
+  (beginning, first_line, pace) = (each(Beginning.all), each(Line.all), each(Pace.all))
+  with_server(() => {
+    code = begin("ann")
+    _ = learn("ann")
+    var typist = Typist { connection: "typist" }, expected = List<Int>()
+    connect("typist")
+    typist.enter("begin {code}", if beginning is :signing_in { :at_once } else { :after_reading })
+    if beginning is :behind {
+      _ = send("ann", "point 99")
+      expected.push(99)
+    }
+
+    set_disk_fault(:slow(5s))
+    for i, line in [first_line, :answer, :answer] {
+      has_read_question = typist.replies_due == 0 and (i > 0 or beginning is not :behind)
+      if line is :answer and has_read_question { expected.push(i) }
+      words: Text = match line {
+        :answer => "point {i}"
+        :look => "look"
+        :move => "back"
+        :bad_angle => "point up"
+      }
+
+      typist.enter(words, pace)
+    }
+
+    typist.enter("look", :after_reading)
+    expect typist.replies_due == 0 and saved_answers("ann") == expected
+  })
+}
+
+test "an answer that's typed along with the last step doesn't count for the first question" {
+  with_server(() => {
+    _ = begin("ann")
+    var walker = Walker(study_maze), ways = walker.explore()
+    loop {
+      replies = send("ann", "{ways.map(way => way.name).join("\n")}\npoint 0")
+      reply = replies.split_text("\n\n").last() else panic("a split has a part")
+      target = Landmark.all.first_where(it => reply.contains("Find the {it.name}")) else break
+      ways = walker.go_to(target)
+    }
+
+    expect send("ann", "look").contains("Question 1 of") and saved_answers("ann") == []
   })
 }
 
