@@ -39,6 +39,8 @@ degrees as they're loaded, so making either stricter needs a new DATA folder.
 - A participant is never told how well they pointed, can't change an answer, and can't start again.
 - If one code is used on two connections, a move or an answer from the one that's behind is refused,
   and it's shown the session as it is now.
+- An answer that arrives before the reply to the line before it has been sent is refused, since its
+  question may not have been read. Moves may be typed ahead, even of one that's then refused.
 - A first line that isn't a valid `begin` or `lab` closes the connection. So does a change that
   can't be saved, so that commands that were typed ahead don't run out of turn.
 - A connection is closed after 2 minutes of silence before signing in, or an hour after, or for a

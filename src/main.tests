@@ -388,7 +388,9 @@ test "an answer that's typed again while it's being saved doesn't answer the nex
     _ = learn("ann")
     set_disk_fault(:slow(5s))
     expect write_bytes("ann", "point 10\n", 2s).bytes().is_empty()
-    expect send("ann", "point 10").starts_with("Noted.\nQuestion 2 of")
+    replies = send("ann", "point 10")
+    expect replies.starts_with("Noted.\nQuestion 2 of")
+    expect replies.contains("Refused: wait for each reply before you answer.\nQuestion 2 of")
 
     wait(10s)
     expect saved_answers("ann") == [10]
@@ -433,7 +435,7 @@ test "an answer is saved just if it was typed after reading the session's latest
       expected.push(99)
     }
 
-    set_disk_fault(:slow(5s))
+    set_disk_fault(:slow(5s), optional: true)  // Some runs have nothing to save.
     for i, line in [first_line, :answer, :answer] {
       has_read_question = typist.replies_due == 0 and (i > 0 or beginning is not :behind)
       if line is :answer and has_read_question { expected.push(i) }
@@ -638,5 +640,15 @@ test "a shutdown doesn't wait for an idle client" {
     send_sigterm()
     expect since.exit_codes() == [0]
     expect checkpoint().at - since.at < 3000
+  })
+}
+
+test "a step that's being saved as a shutdown begins is still described" {
+  with_server(() => {
+    _ = begin("ann")
+    set_disk_fault(:slow(1s))
+    expect write_bytes("ann", "back\n", 100ms).bytes().is_empty()
+    send_sigterm()
+    expect receive("ann").starts_with("You turn around")
   })
 }

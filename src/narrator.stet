@@ -21,6 +21,7 @@ pub type News =
   | asked_for_help
   | refused(Refusal)
   | out_of_date
+  | answered_too_soon
   | not_an_angle
   | not_a_command
 
@@ -33,6 +34,7 @@ pub fn describe_reply(news: News, prompt: Prompt) -> Text {
     :noted => "Noted."
     :refused(refusal) => describe_refusal(refusal)
     :out_of_date => "Refused: your session has moved on in another connection."
+    :answered_too_soon => "Refused: wait for each reply before you answer."
     :not_an_angle => "Refused: that isn't an angle."
     :not_a_command => "Refused: that isn't a command. Try help."
   }

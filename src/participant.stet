@@ -20,26 +20,34 @@ pub fn sign_in(code: Str) -> Visit? {
 
 pub fn Visit.opening(self) -> Text { narrator.introduce(@shown.prompt(study_maze)) }
 
-pub fn Visit.respond(edit self, command: Str, arguments: [Text]) -> Text {
+pub fn Visit.respond(edit self, command: Str, arguments: [Text], is_typed_ahead: Bool) -> Text {
   // The reply is the narrator's words and nothing more, and ends with the prompt that `shown` has.
   claim if succeeds {
     last Visit.obey returned news
       and result == narrator.describe_reply(news, @shown.prompt(study_maze))
   }
 
-  news = @obey(command, arguments)
+  news = @obey(command, arguments, is_typed_ahead)
   narrator.describe_reply(news, @shown.prompt(study_maze))
 }
 
-fn Visit.obey(edit self, command: Str, arguments: [Text]) -> News {
+fn Visit.obey(edit self, command: Str, arguments: [Text], is_typed_ahead: Bool) -> News {
   // The action that was typed is the only one that's taken, and its news is passed on as it is.
   claim before Visit.act(_, action) { action_for(command, arguments) == action }
   claim Visit.act.calls.size <= 1
-  claim if succeeds and action_for(command, arguments) is not none { Visit.act returned result }
+  claim if succeeds and action_for(command, arguments) is some(action) {
+    Visit.act returned result or (action is :point(_) and is_typed_ahead)
+  }
 
-  if action_for(command, arguments) is some(action) { return @act(action) }
+  // An answer that was typed ahead could be for a question that the participant hasn't read.
+  claim before Visit.act(_, action) { action is :walk(_) or not is_typed_ahead }
+
+  typed = action_for(command, arguments)
+  is_too_soon = is_typed_ahead and typed is some(:point(_))
+  if typed is some(action) and not is_too_soon { return @act(action) }
 
   @catch_up()
+  if is_too_soon { return :answered_too_soon }
   match (command, arguments) {
     ("look" | "", []) => :looked
     ("help", []) => :asked_for_help

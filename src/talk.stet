@@ -1,6 +1,7 @@
 // Handles one connection. A request is one line, and a reply is some lines and then an empty one.
 import error
 import net
+import tasks
 import server/config
 import server/listener
 import ./lab
@@ -48,37 +49,52 @@ pub fn handle_connection(edit connection: listener.Connection, lab_tokens: confi
       var visit = participant.sign_in(code)
         else return send_reply(edit connection, "Refused: nobody has that code.")
       opening = visit.opening()
-      converse(edit connection, opening, next => visit.respond(next.command, next.arguments))
+      converse(edit connection, opening, (next, is_typed_ahead) => {
+        visit.respond(next.command, next.arguments, is_typed_ahead)
+      })
     }
     ("lab", [token]) => {
       researcher = lab.sign_in(connection.socket, token, lab_tokens)
         else return send_reply(edit connection, "Refused: that token wasn't accepted.")
-      converse(edit connection, lab.help, next => researcher.respond(next.command, next.arguments))
+      converse(edit connection, lab.help, (next, _) => {
+        researcher.respond(next.command, next.arguments)
+      })
     }
     else => send_reply(edit connection, "Refused: the first command has to be begin CODE.")
   }
 }
 
-// Answers the requests of someone who has signed in, until they leave.
+// Answers the requests of someone who has signed in, until they leave. `respond` is also told
+// whether the request was typed ahead, which means that it came before the last reply was sent.
 fn converse(
   edit connection: listener.Connection,
   opening: Str,
-  respond: fn(Request) -> Text fails error.Error,
+  respond: fn(Request, Bool) -> Text fails error.Error,
 ) {
   connection.idle_timeout = signed_in_idle_timeout
+  var is_typed_ahead = may_have_input(edit connection)
   send_reply(edit connection, opening)
   loop {
     request = read_request(edit connection)
     if request.command == "quit" { return send_reply(edit connection, farewell) }
 
     // This closes the connection, so that commands that were typed ahead don't run out of turn.
-    reply = respond(request) catch e {
+    reply = respond(request, is_typed_ahead) catch e {
       Log.line("can't save a change: {e}")
       return send_reply(edit connection, trouble)
     }
 
+    is_typed_ahead = may_have_input(edit connection)
     send_reply(edit connection, reply)
   }
+}
+
+const never_woken = tasks.Notify.new()
+
+// Doesn't wait. If the connection is ending, that's left for the next read to say, so that the
+// client still gets its reply.
+fn may_have_input(edit connection: listener.Connection) -> Bool {
+  (connection.wait_for_input_or(never_woken, 0s, () => false) is :input) catch _ { true }
 }
 
 // The command is in lower case, and is empty if the line was blank.

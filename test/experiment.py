@@ -36,7 +36,8 @@ def start_server():
 
 class Client:
     def __init__(self, sign_in):
-        self.file = socket.create_connection(("127.0.0.1", PORT), timeout=30).makefile("rw")
+        self.socket = socket.create_connection(("127.0.0.1", PORT), timeout=30)
+        self.file = self.socket.makefile("rw")
         self.read()
         self.send(sign_in)
 
@@ -176,6 +177,19 @@ def check_report(report, participant, explanation):
             assert answer[f"{name}_error"] == gap(angles[explanation], angle), answer
 
 
+def check_typing_ahead(lab):
+    hasty = Participant(lab.enroll("hasty"))
+    hasty.learn()
+    assert hasty.send("point 10\npoint 10").startswith("Noted.\nQuestion 2")
+    assert hasty.read().startswith("Refused: wait for each reply")
+
+    # A client that has stopped sending, as one at the end of a pipe does, still gets its reply.
+    hasty.socket.sendall(b"point 20\n")
+    hasty.socket.shutdown(socket.SHUT_WR)
+    assert hasty.read().startswith("Noted.\nQuestion 3")
+    assert [answer["pointed"] for answer in json.loads(lab.send("report hasty"))["answers"]] == [10, 20]
+
+
 def main():
     server = start_server()
     try:
@@ -184,6 +198,8 @@ def main():
         codes = [lab.enroll(f"p{i}") for i in range(len(explanations))]
         with ThreadPoolExecutor(len(codes)) as pool:
             participants = list(pool.map(take_part, codes, explanations))
+
+        check_typing_ahead(lab)
 
         # Going to and fro for the whole quota of steps makes the most routes, and the largest report.
         pacer = Client(f"begin {lab.enroll('pacer')}")
