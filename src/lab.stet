@@ -5,6 +5,7 @@ import net
 import server/auth_throttle
 import server/config
 import server/rules
+import server/saved_state { Database }
 import ./layout { study_maze }
 import ./report { phase_name, Report }
 import ./session { Session }
@@ -17,7 +18,9 @@ pub check Researcher {}
 
 pub fn sign_in(socket: net.Conn, token: Str, tokens: config.Tokens) -> Researcher? {
   // The token that was typed has to be one of the lab's, and any of those will do.
-  claim (result is not none) == (auth_throttle.verify_token_text(token: token) returned :valid(_))
+  claim auth_throttle.verify_token_text(token: token, tokens: tokens) called
+  claim (result is not none)
+    == (auth_throttle.verify_token_text(token: token, tokens: tokens) returned :valid(_))
 
   match auth_throttle.verify_token_text(socket, token, tokens) {
     :valid(_) => Researcher {}
@@ -67,6 +70,16 @@ fn list() -> Text {
 }
 
 fn report_on(word: Str) -> Text {
+  // A report is made from the saved session of the participant who was asked for.
+  claim before Report.new(maze, reported, session) {
+    reported == word
+      and identical(maze, study_maze)
+      and Name.of(word) is some(name)
+      and last Database<State>.state returned saved
+      and saved.participants.row(name) is some(participant)
+      and identical(participant.session, session)
+  }
+
   if Name.of(word) is some(name) and database.state().participants.get(name) is some(participant) {
     return json.encode(Report(study_maze, name, participant.session))
   }

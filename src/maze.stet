@@ -30,7 +30,11 @@ pub type Feature = bare | fixture(Fixture) | landmark(Landmark)
 // Where someone stands, and how they face. It also names the doorway that's in front of them.
 pub data Pose { spot: Spot, facing: Heading }
 
-pub fn Pose.turned(self, way: Way) -> Pose { Pose { spot: @spot, facing: @facing.turned(way) } }
+pub fn Pose.turned(self, way: Way) -> Pose {
+  claim result.spot == @spot and result.facing.bearing == (@facing.bearing + way.angle) % 360
+
+  Pose { spot: @spot, facing: @facing.turned(way) }
+}
 
 // Where a step would lead if space were ordinary.
 pub fn Pose.stepped(self, way: Way) -> Pose {
@@ -76,6 +80,10 @@ pub proof fn steps_can_be_retraced(maze: Maze, pose: Pose, way: Way) {
 }
 
 pub fn Maze.landmark_at(self, spot: Spot) -> Landmark? {
+  claim every landmark: Landmark {
+    (result == landmark) == (@features.get(spot) == Feature.landmark(landmark))
+  }
+
   :landmark(landmark) = try @features.get(spot) else return none
   landmark
 }

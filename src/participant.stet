@@ -18,7 +18,12 @@ pub fn sign_in(code: Str) -> Visit? {
   Visit { name, shown: saved.session_of(name) }
 }
 
-pub fn Visit.opening(self) -> Text { narrator.introduce(@shown.prompt(study_maze)) }
+pub fn Visit.opening(self) -> Text {
+  // Like every later reply, it's the narrator's words and nothing more.
+  claim result == narrator.introduce(@shown.prompt(study_maze))
+
+  narrator.introduce(@shown.prompt(study_maze))
+}
 
 pub fn Visit.respond(edit self, command: Str, arguments: [Text], is_typed_ahead: Bool) -> Text {
   // The reply is the narrator's words and nothing more, and ends with the prompt that `shown` has.

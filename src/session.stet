@@ -69,7 +69,8 @@ pub fn Session.walk(edit self, maze: Maze, way: Way) -> Find? {
 
   // Nobody can move once the pointing has begun, and until then only a wall stops them.
   claim if not (old @questions).is_empty() { fails }
-  claim succeeds == ((old @phase).is_learning() and maze.view(old @trail.pose).openings.has(way))
+  claim succeeds
+    == (old @phase is :exploring | :searching(_) and maze.view(old @trail.pose).openings.has(way))
   claim every question in @questions { fails or question.is_true_to(maze) }
 
   // The step is recorded, and no earlier step or route is changed.
@@ -174,6 +175,7 @@ pub fn Session.point(edit self, answer: Degrees) {
   claim if fails { identical(self, old self) }
   claim if succeeds {
     identical(self, Session { ..old self, answers: old @answers + [answer], phase: @phase })
+      and @progress() == (old self).progress() + 1
   }
 
   if @phase.is_learning() { fail Refusal.not_pointing }
@@ -191,6 +193,13 @@ pub type Prompt =
   | over
 
 pub fn Session.prompt(self, maze: Maze) -> Prompt {
+  // A learner is shown the place where they stand, and sent to the landmark that they're scored on.
+  claim match @phase {
+    :exploring => result is :explore(view, _, _) and view == maze.view(@trail.pose)
+    :searching(search) => result == :find(maze.view(@trail.pose), search.to)
+    :pointing | :finished | :excused => true
+  }
+
   // A question names only landmarks that the participant has visited, and has learned to find.
   claim if result is :point(from, to, _, _) {
     @trail.has_visited(from) and @trail.has_visited(to) and has_found_each_twice(@searches)

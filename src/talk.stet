@@ -38,6 +38,7 @@ pub fn handle_connection(edit connection: listener.Connection, lab_tokens: confi
   }
 
   claim never uses listener.Connection.send except [send_reply]
+  claim never uses Net.write except [send_reply, read_request, may_have_input]
 
   send_reply(edit connection, greeting)
 
@@ -108,6 +109,8 @@ fn read_request(edit connection: listener.Connection) -> Request {
 }
 
 fn send_reply(edit connection: listener.Connection, reply: Str) {
+  claim before listener.Connection.send(_, sent) { sent == "{reply}\n\n".bytes }
+
   connection.send("{reply}\n\n")
   connection.mark_idle()  // A shutdown doesn't wait for a connection that is between requests.
 }
