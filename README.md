@@ -12,13 +12,14 @@ the route that they walked. The lab gets the errors under both explanations, and
     echo "$LAB_TOKENS"
     tmp/main --listen 127.0.0.1:7000
 
-`LAB_TOKENS` has a `name:token` pair for each researcher, with commas between them. Results are saved
-in the folder that `DATA` names, or in ./data. The connection isn't encrypted, so keep it on the
-lab's network or in a tunnel.
+`LAB_TOKENS` has a `name:token` pair for each researcher, with commas between them. A token has to
+be one word of at most 508 bytes, or it can't be typed. Results are saved in the folder that `DATA`
+names, or in ./data. The connection isn't encrypted, so keep it on the lab's network or in a tunnel.
 
 Connect with any line client, such as `nc 127.0.0.1 7000`. A request is one line, and each reply
 ends with an empty line. A reply that begins with `Refused:` changed nothing. `help` and `quit` work
-for anyone who has signed in.
+for anyone who has signed in. Moves may be typed ahead, but an answer has to wait for the reply
+before it.
 
 ## For researchers
 
@@ -104,7 +105,8 @@ trust, and most say nothing of a call that panics, as one would in a maze that l
 
 **Learning comes first.**
 - Each step is recorded, and counts toward the current search, which ends just when its target is
-  reached. Working out the shortest way is only tested.
+  reached. That's the target that the narrator is given. Working out the shortest way is only
+  tested.
 - Nobody is asked to point until their last two searches for every landmark were direct. The pointing
   begins as soon as a search ends with that true and four questions to ask, unless they've used up
   their 5,000 steps. Nobody is excused any sooner.
@@ -118,22 +120,25 @@ trust, and most say nothing of a call that panics, as one would in a maze that l
   taking the latest route on a tie and asking about each pair once.
 - An answer is added for the session's current question. The facing that it's scored from is the way
   out of the landmark's dead end. That the question's words describe this facing is only tested.
+- An answer that's found to have been typed ahead is never saved. Finding that out, and passing it
+  on from the connection, are only tested.
 
 **Results are kept.**
 - No change to the store removes a participant, alters their code or a saved step, route, search,
   question or answer, or moves someone who has been given questions. This is also checked on every
   save.
 - A step or an answer is acknowledged only after the store has saved it, and is saved only if the
-  session has as many steps and answers as its connection last saw. That a valid one gets through
-  the store, and survives crashes and disk faults, is only tested.
+  session has as many steps and answers as when its connection's last reply was made. That a valid
+  one gets through the store, and survives crashes and disk faults, is only tested.
 - The server doesn't listen until it has checked that the results suit its maze. The check itself is
   only tested.
 
 **The report is right.**
-- It has every answer, search and route, in order. Each error is the short way around from the way
-  that the participant faced and pointed to the question's bearing. The angles, the means,
-  `closer_to` and `was_direct` are as described above. `joins_at`, the phase, the two counts,
-  spelling out the moves and writing the JSON are only tested.
+- It's made from the named participant's saved session, and has every answer, search and route, in
+  order. Each error is the short way around from the way that the participant faced and pointed to
+  the question's bearing. The angles, the means, `closer_to` and `was_direct` are as described
+  above. `joins_at`, the name, the phase, the two counts, spelling out the moves and writing the
+  JSON are only tested.
 
 **Only the lab gets in.**
 - The lab's commands run only on a connection whose token was accepted, and nothing else enrolls
@@ -151,3 +156,5 @@ connections with one code, the limits on connections, and that other users can't
 - src/state.tests breaks each rule on saves, to show that it would be refused.
 - test/experiment.py runs thirty participants at once against the build. They know only what they
   read, and work out their own angles.
+- test/crowd.py has one machine take all the connections and memory that it can, and checks that a
+  class can still take part.
