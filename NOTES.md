@@ -3,36 +3,23 @@
 ## Open questions
 The spec is a short brief, so these are decisions that the lab should confirm.
 
-- **Who reads the report?** Only researchers, because it shows where the joins are. A participant is
-  thanked and isn't debriefed.
 - **What is "reliably"?** The last two searches for each landmark each took at most two steps more
   than the shortest way, joins included. So someone who finds every landmark by the best ordinary
   corridors, and avoids the joins, doesn't pass, and is excused after 5,000 steps with no answers.
   That may drop the very people who formed a map. Accepting those ways would keep them, but they'd
   have to be asked about routes that they may have walked only while exploring.
-- **Which route gives the walked direction, if someone took several?** The shortest that they walked
-  from the one landmark to the other without meeting a third, and the latest of those on a tie. It
-  has to be as direct as a good search. The report has every route, so the lab can choose otherwise.
 - **Should a pair be asked about if it was walked in two directions?** It is now. The fountain and
   the piano have a shortest route through each join, as do the clock and the telescope, and their
   directions are about 100 degrees apart. For the fountain and the piano, one of the two is within
   16 degrees of the map's, so pointing along that route counts as evidence of a map. Such pairs
   could be left out, or the maze redrawn.
-- **Which way is the participant "facing"?** The way that the question tells them to imagine, with
-  their back to its first landmark. The alternative is to walk them there, and ask as they arrive.
-- **How much must the directions disagree?** By 45 degrees or more.
-- **How hidden is a join?** No description marks one. But someone who keeps a careful chart can work
-  out that the maze is impossible, and a search that avoids a useful join is told "There's a more
-  direct route", like any other long one. When the pointing begins, and which pairs it asks about,
-  also depend on the joins, since only a route through one can disagree with the map.
-- **Will everyone come through one tunnel?** Then they share an address, and one of them could take
-  the connections that the others need. That would call for a limit at the tunnel, or on each code.
 
 Settle these before a study begins. Saved sessions are checked against the criterion and the 45
 degrees as they're loaded, so making either stricter needs a new DATA folder.
 
 ## Rules that must always hold
-1. Nothing that a participant is told gives away a hidden join.
+1. Nothing that a participant is told gives away a hidden join. What a careful chart could reveal is
+   no giveaway, nor is which pairs are asked, or when the pointing begins.
 2. Nobody is asked to point until they can find each landmark reliably.
 3. Nobody can move once the pointing has begun.
 4. A question names only landmarks that the participant has visited, and its map direction disagrees
@@ -46,6 +33,11 @@ degrees as they're loaded, so making either stricter needs a new DATA folder.
 - Everyone starts at the statue, in the same maze. The server won't start on results from another.
 - The next target is picked at random from the other landmarks that most need practice. Any long
   search starts that landmark's count again. Walking into a wall isn't a step.
+- The walked direction comes from the shortest route that was walked from the one landmark to the
+  other without meeting a third, and the latest of those on a tie.
+- Two directions disagree if they're 45 degrees or more apart.
+- Facing is imagined. It's the way that the question gives, with their back to its first landmark.
+- Only researchers read reports. A participant is thanked, and isn't debriefed.
 - Each ordered pair of landmarks is asked about at most once, and only in a direction that it was
   walked. A route that seems to end where it began gives no question.
 - A participant is never told how well they pointed, can't change an answer, and can't start again.

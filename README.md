@@ -15,6 +15,8 @@ the route that they walked. The lab gets the errors under both explanations, and
 `LAB_TOKENS` has a `name:token` pair for each researcher, with commas between them. A token has to
 be one word of at most 508 bytes, or it can't be typed. Results are saved in the folder that `DATA`
 names, or in ./data. The connection isn't encrypted, so keep it on the lab's network or in a tunnel.
+Everyone who comes through one tunnel shares an address, so the server can't stop one of them from
+taking the connections that the others need.
 
 Connect with any line client, such as `nc 127.0.0.1 7000`. A request is one line, and each reply
 ends with an empty line. A reply that begins with `Refused:` changed nothing. `help` and `quit` work
