@@ -1,0 +1,64 @@
+#!/usr/bin/env python3
+"""Starts the built server on results that its first version saved.
+
+old_results.tar.xz has that version's data folder, with one person who is searching, one who is
+halfway through the pointing and one who has finished. Beside it, expected.json has their codes, and
+the reports and remaining questions that the same version gave.
+"""
+import json
+import pathlib
+import tarfile
+
+from experiment import TOKEN, Client, Participant, start_server
+
+
+def check_that_nothing_changed(report, old):
+    for search, old_search in zip(report["searches"], old["searches"], strict=True):
+        assert search == old_search, search
+    assert {**report, "searches": None} == {**old, "searches": None}, report
+
+
+def check_that_the_searcher_finishes(lab, code):
+    # They're two steps into the best ordinary way from the clock to the telescope.
+    searcher = Client(f"begin {code}")
+    for move in "flrlflrlfl":
+        searcher.send(move)
+    assert "You found the telescope!" in searcher.reply, searcher.reply
+
+    # They go on with someone else's chart.
+    scout = Participant(lab.enroll("scout"))
+    scout.learn()
+    searcher = Participant(code)
+    searcher.exits, searcher.passages = scout.exits, scout.passages
+    searcher.learn()
+    while "Question" in searcher.reply:
+        searcher.send("point 0")
+    report = json.loads(lab.send("report searcher"))
+    assert report["phase"] == "finished" and len(report["answers"]) >= 4, report
+
+
+def check_the_remaining_questions(code, questions):
+    halfway = Client(f"begin {code}")
+    for question in questions:
+        assert halfway.reply == question, halfway.reply
+        halfway.send("point 0")
+    assert "Thank you" in halfway.reply
+
+
+def main():
+    with tarfile.open(pathlib.Path(__file__).with_name("old_results.tar.xz")) as archive:
+        archive.extractall()
+    old = json.loads(pathlib.Path("expected.json").read_text())
+    server = start_server()
+    try:
+        lab = Client(f"lab {TOKEN}")
+        for name, report in old["reports"].items():
+            check_that_nothing_changed(json.loads(lab.send(f"report {name}")), report)
+        check_that_the_searcher_finishes(lab, old["codes"]["searcher"])
+        check_the_remaining_questions(old["codes"]["halfway"], old["remaining_questions"])
+    finally:
+        server.kill()
+
+
+if __name__ == "__main__":
+    main()
