@@ -1,5 +1,6 @@
 import ./compass { Way }
 import ./layout { study_maze }
+import ./walker { ways_of }
 
 // From the fountain to the telescope, and back.
 const through_the_join: List<Way> = [:back, :right, :forward, :forward, :forward]
@@ -55,6 +56,36 @@ test "the shortest route counts, and the latest on a tie" {
   longer = Route { from: :well, to: :piano, moves: [:left, :left, :left] }
   reverse = Route { from: :piano, to: :well, moves: [:left] }
   expect best_route([longer] + routes + [longer, reverse], :well, :piano) == routes[1]
+}
+
+// The two shortest ways from the fountain to the piano, and one of those back.
+const by_the_pillar = "b r f f l f f f f"
+const by_the_mosaic = "b l f f f f f f r"
+const back_by_the_pillar = "b f f f f r f f l"
+
+fn pairs_of(questions: [Question]) -> List<(Landmark, Landmark)> {
+  questions.map(it => (it.route.from, it.route.to))
+}
+
+test "a pair that was walked in two directions is left out, but its reverse isn't" {
+  (first, second) = each((by_the_pillar, by_the_mosaic), (by_the_mosaic, by_the_pillar))
+  asked = questions_after(:fountain, ways_of("{first} {back_by_the_pillar} {second}"))
+  expect pairs_of(asked) == [(:piano, :fountain)]
+}
+
+test "a pair is left out even if both of its directions disagree with the map" {
+  (one, other, back) = ("b l f f f f f f f", "b r f f l f f f l", "b f f f f f f f r")
+  expect pairs_of(questions_after(:clock, ways_of(each(one, other)))) == [(:clock, :telescope)]
+  expect pairs_of(questions_after(:clock, ways_of("{one} {back} {other}")))
+    == [(:telescope, :clock)]
+}
+
+test "a long way in another direction doesn't leave a pair out" {
+  ordinary = "b l f r r l f l r r f f"
+  asked = questions_after(:fountain, ways_of("{by_the_mosaic} {back_by_the_pillar} {ordinary}"))
+  expect pairs_of(asked) == [(:fountain, :piano), (:piano, :fountain)]
+  expect asked[0].facing.angle_to(asked[0].map_bearing) == 11
+  expect asked[0].facing.angle_to(asked[0].walked_bearing) == 286
 }
 
 // Facing south, the map has the telescope 45 degrees to the left, and the walk 76 to the right.

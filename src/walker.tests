@@ -5,6 +5,13 @@ import ./maze { Landmark, Maze, Pose }
 import ./session { Session }
 import ./trail
 
+// Reads moves as they're typed, such as "b l f".
+pub fn ways_of(letters: Str) -> List<Way> {
+  letters.words().map(letter => {
+    Way.all.first_where(way => way.name.starts_with(letter)) else panic("{letter} isn't a move")
+  })
+}
+
 pub data Walker { maze: Maze, pose: Pose }
 
 pub fn Walker.new(maze: Maze) -> Walker { Walker { maze, pose: trail.arrival_pose(maze, :statue) } }
