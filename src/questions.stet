@@ -30,6 +30,17 @@ pub fn choose(maze: Maze, trail: Trail) -> List<Question> {
       and tells_apart(maze, question.route)
   }
 
+  // Pointing along any other direct route that they walked is no great miss of the walked
+  // direction.
+  claim every question in result {
+    every route in trail.routes {
+      if is_direct_route(maze, route, question.route.from, question.route.to)
+          and route.walked_bearing(maze) is some(bearing) {
+        not disagree(bearing, question.walked_bearing)
+      }
+    }
+  }
+
   // No pair that would do is left out.
   claim every from: Landmark {
     every to: Landmark { covers(result, maze, trail, from, to) }
@@ -76,6 +87,12 @@ fn best_route(routes: [Route], from: Landmark, to: Landmark) -> Route? {
 
   routes.filter(it => it.from == from and it.to == to).reversed().min_by(it => it.moves.size)
 }
+
+spec fn is_direct_route(maze: Maze, route: Route, from: Landmark, to: Landmark) -> Bool {
+  route.from == from and route.to == to and route.moves.size <= maze.distance(from, to) + 2
+}
+
+spec fn disagree(a: Degrees, b: Degrees) -> Bool { 45 <= (a - b).abs() <= 315 }
 
 // True if the route is direct, and its two directions are at least 45 degrees apart.
 spec fn tells_apart(maze: Maze, route: Route) -> Bool {

@@ -1,6 +1,7 @@
+import random
 import ./compass { Way }
 import ./layout { study_maze }
-import ./walker { ways_of }
+import ./walker { routes_within, ways_of }
 
 // From the fountain to the telescope, and back.
 const through_the_join: List<Way> = [:back, :right, :forward, :forward, :forward]
@@ -86,6 +87,28 @@ test "a long way in another direction doesn't leave a pair out" {
   expect pairs_of(asked) == [(:fountain, :piano), (:piano, :fountain)]
   expect asked[0].facing.angle_to(asked[0].map_bearing) == 11
   expect asked[0].facing.angle_to(asked[0].walked_bearing) == 286
+}
+
+test "someone who points along any direct route that they walked is closer to the walked angle" {
+  var rng = random.new(u64(each(0..20))), trail = Trail(study_maze, :statue)
+  for _ in 0..60 {
+    from = trail.last_landmark()
+    to = rng.choice(Landmark.all.filter(it => it != from)) else panic("there are others")
+    routes = routes_within(study_maze, from, to, study_maze.distance(from, to) + 2)
+    route = rng.choice(routes) else panic("the maze is connected")
+    for way in route.moves { expect trail.walk(study_maze, way) }
+  }
+
+  asked = choose(study_maze, trail)
+  expect asked.size >= 4
+  for question in asked {
+    for route in trail.routes {
+      if route.from != question.route.from or route.to != question.route.to { continue }
+      bearing = route.walked_bearing(study_maze) else panic("it has a direction")
+      errors = question.errors(question.facing.angle_to(bearing))
+      expect errors.walked < errors.map
+    }
+  }
 }
 
 // Facing south, the map has the telescope 45 degrees to the left, and the walk 76 to the right.

@@ -3,7 +3,7 @@ import ./compass { Spot, Way }
 import ./layout { study_maze }
 import ./maze { Landmark, Maze, Pose }
 import ./session { Session }
-import ./trail
+import ./trail { Route }
 
 // Reads moves as they're typed, such as "b l f".
 pub fn ways_of(letters: Str) -> List<Way> {
@@ -62,6 +62,22 @@ pub fn Walker.explore(edit self) -> List<Way> {
   }
 
   panic("the plan ends at a landmark")
+}
+
+// Returns every route between two landmarks that takes at most this many steps, shortest first.
+pub fn routes_within(maze: Maze, from: Landmark, to: Landmark, steps: Size) -> List<Route> {
+  var queue = Deque<(Pose, List<Way>)>(), routes = List<Route>()
+  queue.push_back((trail.arrival_pose(maze, from), []))
+  while queue.pop_front() is some((pose, moves)) {
+    for way in Way.all {
+      next = maze.step(pose, way) else continue
+      met = maze.landmark_at(next.spot)
+      if met == to { routes.push(Route { from, to, moves: moves + [way] }) }
+      if met is none and moves.size + 1 < steps { queue.push_back((next, moves + [way])) }
+    }
+  }
+
+  routes
 }
 
 // Returns the session of someone who never went wrong, as the pointing begins.
