@@ -8,11 +8,6 @@ The spec is a short brief, so these are decisions that the lab should confirm.
   corridors, and avoids the joins, doesn't pass, and is excused after 5,000 steps with no answers.
   That may drop the very people who formed a map. Accepting those ways would keep them, but they'd
   have to be asked about routes that they may have walked only while exploring.
-- **Should a pair be asked about if it was walked in two directions?** It is now. The fountain and
-  the piano have a shortest route through each join, as do the clock and the telescope, and their
-  directions are about 100 degrees apart. For the fountain and the piano, one of the two is within
-  16 degrees of the map's, so pointing along that route counts as evidence of a map. Such pairs
-  could be left out, or the maze redrawn.
 
 Settle these before a study begins. Saved sessions are checked against the criterion and the 45
 degrees as they're loaded, so making either stricter needs a new DATA folder.
@@ -35,6 +30,8 @@ degrees as they're loaded, so making either stricter needs a new DATA folder.
   search starts that landmark's count again. Walking into a wall isn't a step.
 - The walked direction comes from the shortest route that was walked from the one landmark to the
   other without meeting a third, and the latest of those on a tie.
+- An ordered pair is left out, and doesn't count toward the four, if two of the person's routes for it
+  have walked directions that disagree, and each is within two steps of the shortest way with joins.
 - Two directions disagree if they're 45 degrees or more apart.
 - Facing is imagined. It's the way that the question gives, with their back to its first landmark.
 - Only researchers read reports. A participant is thanked, and isn't debriefed.

@@ -118,7 +118,8 @@ trust, and most say nothing of a call that panics, as one would in a maze that l
 **Questions are fair.**
 - A question names only landmarks that the participant has stood at, and is about their shortest
   recorded route between the two. That route is direct, and its two directions are at least 45
-  degrees apart. No such pair is left out. Working out the two directions is only tested, as are
+  degrees apart. Such a pair is left out just if two of their direct routes for it have walked
+  directions that are 45 degrees or more apart. Working out the two directions is only tested, as are
   taking the latest route on a tie and asking about each pair once.
 - An answer is added for the session's current question. The facing that it's scored from is the way
   out of the landmark's dead end. That the question's words describe this facing is only tested.

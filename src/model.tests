@@ -254,7 +254,20 @@ fn Model.questions(self) -> List<Leg> {
       and leg.walked_angle() is some(by_walk)
       and apart(by_map, by_walk) >= 45
       and leg.moves.size <= shortest(leg.from, leg.to) + 2
+      and not @has_two_answers(leg.from, leg.to)
   })
+}
+
+fn Model.has_two_answers(self, from: Landmark, to: Landmark) -> Bool {
+  var angles = List<Int>()
+  for leg in @legs {
+    if leg.from != from or leg.to != to or leg.moves.size > shortest(from, to) + 2 { continue }
+    angle = leg.walked_angle() else continue
+    if angles.any(earlier => apart(earlier, angle) >= 45) { return true }
+    angles.push(angle)
+  }
+
+  false
 }
 
 // ## Angles

@@ -25,9 +25,11 @@ pub fn choose(maze: Maze, trail: Trail) -> List<Question> {
   }
 
   // It's about the participant's best route between the two, which has to be a direct one.
+  // No two of their direct routes for the pair disagree.
   claim every question in result {
     best_route(trail.routes, question.route.from, question.route.to) == question.route
       and tells_apart(maze, question.route)
+      and is_walked_one_way(maze, trail.routes, question.route.from, question.route.to)
   }
 
   // Pointing along any other direct route that they walked is no great miss of the walked
@@ -59,20 +61,60 @@ pub fn choose(maze: Maze, trail: Trail) -> List<Question> {
         }
       }
 
-      route = best_route(trail.routes, from, to) else continue
-      if question_for(maze, route) is some(question) { chosen.push(question) }
+      if question_about(maze, trail.routes, from, to) is some(question) { chosen.push(question) }
     }
   }
 
   chosen
 }
 
-// True if there's a question for this pair, or its best route wouldn't do for one.
+// True if there's a question for this pair, or its routes wouldn't do for one.
 spec fn covers(chosen: [Question], maze: Maze, trail: Trail, from: Landmark, to: Landmark) -> Bool {
-  if best_route(trail.routes, from, to) is some(route) and tells_apart(maze, route) {
+  if best_route(trail.routes, from, to) is some(route)
+      and tells_apart(maze, route)
+      and is_walked_one_way(maze, trail.routes, from, to) {
     any question in chosen { question.route == route }
   } else {
     true
+  }
+}
+
+// Returns the question that these routes give about one ordered pair, if they give one.
+fn question_about(maze: Maze, routes: [Route], from: Landmark, to: Landmark) -> Question? {
+  claim (result is not none)
+    == (best_route(routes, from, to) is some(route)
+      and tells_apart(maze, route)
+      and is_walked_one_way(maze, routes, from, to))
+  claim if result is some(question) {
+    best_route(routes, from, to) == question.route and question.is_true_to(maze)
+  }
+
+  question = try question_for(maze, try best_route(routes, from, to))
+  if has_two_directions(maze, routes, from, to) { none } else { question }
+}
+
+// Someone who knows two such routes could point along either, so their answer can't be scored.
+fn has_two_directions(maze: Maze, routes: [Route], from: Landmark, to: Landmark) -> Bool {
+  claim result == not is_walked_one_way(maze, routes, from, to)
+
+  shortest = maze.distance(from, to)
+  bearings = routes
+    .filter(it => it.from == from and it.to == to and is_direct(it.moves.size, shortest))
+    .filter_map(it => it.walked_bearing(maze))
+  bearings.any(one => bearings.any(other => gap(one, other) >= min_disagreement))
+}
+
+// True if no two direct routes for this pair have walked directions that disagree.
+spec fn is_walked_one_way(maze: Maze, routes: [Route], from: Landmark, to: Landmark) -> Bool {
+  every one in routes {
+    every other in routes {
+      if is_direct_route(maze, one, from, to)
+          and is_direct_route(maze, other, from, to)
+          and one.walked_bearing(maze) is some(a)
+          and other.walked_bearing(maze) is some(b) {
+        not disagree(a, b)
+      }
+    }
   }
 }
 
