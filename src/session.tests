@@ -1,5 +1,5 @@
 import ./layout { study_maze }
-import ./walker { Walker }
+import ./walker { sent_to_find, Walker, ways_of }
 
 // Returns what the last step found.
 fn Session.follow(edit self, ways: [Way]) -> Find? {
@@ -48,6 +48,25 @@ test "a search may have one wrong step but not two, and bumping into a wall is f
   find = session.follow(walker.go_to(target))
   expect find == Find { landmark: target, was_direct: wrong_steps <= 1 }
   expect session.searches[0].steps == session.searches[0].shortest + 2 * wrong_steps
+}
+
+// The best ways from the clock to the piano, of 12 steps and of 5.
+const by_ordinary_corridors = "b l f l r l f l r r f f"
+const through_the_join = "b r f f r"
+
+test "a search is direct if it's within two steps of the best ordinary way, whichever way it went" {
+  (from, to, moves, was_direct) = each(
+    (Landmark.clock, Landmark.piano, Text(by_ordinary_corridors), true),
+    (Landmark.clock, Landmark.piano, Text(through_the_join), true),
+    (Landmark.clock, Landmark.piano, "b b {by_ordinary_corridors}", true),
+    (Landmark.clock, Landmark.piano, "b b b b b b b b b b {through_the_join}", false),
+    (Landmark.clock, Landmark.piano, "b b b b {by_ordinary_corridors}", false),
+    (Landmark.statue, Landmark.well, "b b b r r l f", true),
+    (Landmark.statue, Landmark.well, "b b b b b r r l f", false),
+  )
+
+  var session = sent_to_find(from, to)
+  expect session.follow(ways_of(moves)) == Find { landmark: to, was_direct }
 }
 
 test "someone who turns at random never passes, and is excused in the end" {

@@ -91,3 +91,20 @@ pub fn ready_to_point(seed: u64) -> Session {
     ways = walker.go_to(target)
   }
 }
+
+// Returns the session of someone who has just been sent from one landmark to find another.
+pub fn sent_to_find(from: Landmark, to: Landmark) -> Session {
+  for seed in 0..1000 {
+    var session = Session(study_maze, u64(seed)), walker = Walker(study_maze)
+    var ways = walker.explore()
+    loop {
+      for way in ways { _ = session.walk(study_maze, way) }
+
+      :find(_, target) = session.prompt(study_maze) else break
+      if session.trail.last_landmark() == from and target == to { return session }
+      ways = walker.go_to(target)
+    }
+  }
+
+  panic("any search may come up")
+}
