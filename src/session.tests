@@ -1,5 +1,5 @@
 import ./layout { study_maze }
-import ./walker { sent_to_find, Walker, ways_of }
+import ./walker { joinless_maze, sent_to_find, Walker, ways_of }
 
 // Returns what the last step found.
 fn Session.follow(edit self, ways: [Way]) -> Find? {
@@ -69,6 +69,21 @@ test "a search is direct if it's within two steps of the best ordinary way, whic
   expect session.follow(ways_of(moves)) == Find { landmark: to, was_direct }
 }
 
+test "every search gets the verdict that it would if the maze had no joins" {
+  (from, to) = (each(Landmark.all), each(Landmark.all))
+  if from == to { return }
+  sent = sent_to_find(from, to)
+  var without_joins = Walker { maze: joinless_maze, pose: sent.trail.pose }
+  fewest = without_joins.go_to(to).size
+  for maze in [study_maze, joinless_maze] {
+    for wrong_steps in 0..7 {
+      var session = copy sent, walker = Walker { maze, pose: sent.trail.pose }
+      ways = List.filled(2 * wrong_steps, Way.back) + walker.go_to(to)
+      expect session.follow(ways) == Find { landmark: to, was_direct: ways.size <= fewest + 2 }
+    }
+  }
+}
+
 test "someone who turns at random never passes, and is excused in the end" {
   seed = u64(each(0..10))
   var session = Session(study_maze, seed), rng = random.new(seed)
@@ -83,7 +98,7 @@ test "someone who turns at random never passes, and is excused in the end" {
 
 test "someone who always takes the long way around the joins goes on searching" {
   var (session, walker) = after_exploring(1)
-  walker.maze = layout.read(layout.drawing.replace("1", " ").replace("2", " "))
+  walker.maze = joinless_maze
   for _ in 0..50 {
     :find(_, target) = session.prompt(study_maze) else panic("the searches should go on")
     _ = session.follow(walker.go_to(target))

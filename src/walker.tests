@@ -5,6 +5,9 @@ import ./maze { Landmark, Maze, Pose }
 import ./session { Session }
 import ./trail { Route }
 
+// The study's maze, drawn again without its joins.
+pub const joinless_maze: Maze = layout.read(layout.drawing.replace("1", " ").replace("2", " "))
+
 // Reads moves as they're typed, such as "b l f".
 pub fn ways_of(letters: Str) -> List<Way> {
   letters.words().map(letter => {
