@@ -1,21 +1,14 @@
 # Notes
 
 ## Open questions
-The spec is a short brief, so these are decisions that the lab should confirm.
-
-- **What is "reliably"?** The last two searches for each landmark each took at most two steps more
-  than the shortest way, joins included. So someone who finds every landmark by the best ordinary
-  corridors, and avoids the joins, doesn't pass, and is excused after 5,000 steps with no answers.
-  That may drop the very people who formed a map. Accepting those ways would keep them, but they'd
-  have to be asked about routes that they may have walked only while exploring.
-
-Settle these before a study begins. Saved sessions are checked against the criterion and the 45
-degrees as they're loaded, so making either stricter needs a new DATA folder.
+None.
 
 ## Rules that must always hold
 1. Nothing that a participant is told gives away a hidden join. What a careful chart could reveal is
-   no giveaway, nor is which pairs are asked, or when the pointing begins.
-2. Nobody is asked to point until they can find each landmark reliably.
+   no giveaway, nor is which pairs are asked, or when the pointing begins. The verdict on a search is
+   the one that it would get if the maze had no joins.
+2. Nobody is asked to point until they can find each landmark reliably, which means that their last
+   two searches for each were direct.
 3. Nobody can move once the pointing has begun.
 4. A question names only landmarks that the participant has visited, and its map direction disagrees
    with the direction of a route that they really walked.
@@ -26,6 +19,10 @@ degrees as they're loaded, so making either stricter needs a new DATA folder.
 
 ## Other rules
 - Everyone starts at the statue, in the same maze. The server won't start on results from another.
+- Saved sessions are checked against "reliably" and the 45 degrees as they're loaded, so making either
+  stricter needs a new DATA folder.
+- Searches that were saved without `shortest_ordinary` are given it, and are judged by it, whatever
+  the person was told at the time. Questions that were already set stay as they are.
 - The next target is picked at random from the other landmarks that most need practice. Any long
   search starts that landmark's count again. Walking into a wall isn't a step.
 - The walked direction comes from the shortest route that was walked from the one landmark to the

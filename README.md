@@ -46,7 +46,7 @@ A session has three parts, and takes someone who never goes wrong about 120 step
 1. **Exploring.** They walk every corridor at least once, and then go to any landmark.
 2. **Searching.** They're sent from landmark to landmark, until the last two searches for each were
    direct, and their routes give at least four questions. A direct search takes at most two steps
-   more than the shortest way.
+   more than the shortest way by ordinary corridors, whichever way they went.
 3. **Pointing.** They answer every question, in a random order, and can't move.
 
 It reads like this:
@@ -75,7 +75,8 @@ This one is cut down to one item in each list.
                         "moves": "back right forward forward right", "joins_at": [3]},
               "facing": "north", "pointed": 90, "map_angle": 239, "walked_angle": 90,
               "map_error": 149, "walked_error": 0}],
- "searches": [{"from": "statue", "to": "telescope", "steps": 7, "shortest": 7, "was_direct": true}],
+ "searches": [{"from": "statue", "to": "telescope", "steps": 7, "shortest": 7,
+               "shortest_ordinary": 7, "was_direct": true}],
  "routes": [{"from": "statue", "to": "well", "moves": "back right right left forward", "joins_at": []}]}
 ```
 
@@ -86,6 +87,8 @@ This one is cut down to one item in each list.
   `route` had been taken in ordinary space. Each error is from 0 to 180.
 - `closer_to` is `map`, `walked` or `neither`, by which total error is smaller. It's no test of
   significance. It and the means are left out until there's an answer.
+- `shortest` is the fewest steps that a search could have taken, and `shortest_ordinary` is the
+  fewest without a join. `was_direct` goes by the second.
 - `routes` is the whole walk in order, cut at each landmark. A route begins facing its landmark, so
   its first move is `back`. `joins_at` says which moves crossed a join, counting from 1. The last
   route has no `to` if it's unfinished.
@@ -117,7 +120,7 @@ trust, and most say nothing of a call that panics, as one would in a maze that l
 
 **Questions are fair.**
 - A question names only landmarks that the participant has stood at, and is about their shortest
-  recorded route between the two. That route is direct, and its two directions are at least 45
+  recorded route between the two. That route is within two steps of the shortest way with joins, and its two directions are at least 45
   degrees apart. Such a pair is left out just if two of their direct routes for it have walked
   directions that are 45 degrees or more apart. Working out the two directions is only tested, as are
   taking the latest route on a tie and asking about each pair once.

@@ -527,7 +527,7 @@ test "every reply and report of a whole session is the model's, word for word" {
     sign_in_to_lab("lab")
     var model = Model {}
     while model.task is not :nothing {
-      if model.task is :find(hunt) and model.hunts.is_empty() and hunt.steps < 4 {
+      if model.task is :find(hunt) and model.hunts.is_empty() and hunt.steps < 10 {
         type_move(edit model, :back, edit rng)  // This makes sure that one search isn't direct.
       } else if rng.below(if model.task is :point(_) { 2 } else { 6 }) == 0 {
         stray(edit model, code, edit rng)

@@ -99,6 +99,21 @@ pub fn Maze.way_out(self, landmark: Landmark) -> Pose {
   panic("a maze has every landmark")
 }
 
+// Returns the same maze with its joins walled up.
+pub fn Maze.without_joins(self) -> Maze {
+  claim identical(result.features, @features)
+  claim every pose: Pose {
+    every way: Way {
+      result.step(pose, way)
+        == if @step(pose, way) == pose.stepped(way) { @step(pose, way) } else { none }
+    }
+  }
+
+  var far_ends = copy @far_ends
+  far_ends.retain((near, far) => far.turned(:back) == near.stepped(:forward))
+  Maze { far_ends, features: @features }
+}
+
 // Returns the fewest steps between two landmarks, using the joins where they help.
 pub fn Maze.distance(self, from: Landmark, to: Landmark) -> Size {
   var reached = Set.of([@way_out(from).spot])

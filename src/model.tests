@@ -194,7 +194,8 @@ fn answer_json(leg: Leg, pointed: Int) -> Text {
 fn search_json(hunt: Hunt) -> Text {
   """
     \{"from":"{hunt.from.name}","to":"{hunt.to.name}","steps":{hunt.steps},
-    "shortest":{shortest(hunt.from, hunt.to)},"was_direct":{hunt.was_direct()}}
+    "shortest":{shortest(hunt.from, hunt.to)},
+    "shortest_ordinary":{shortest_ordinary(hunt.from, hunt.to)},"was_direct":{hunt.was_direct()}}
     """
 }
 
@@ -217,7 +218,7 @@ fn route_json(from: Landmark, to: Landmark?, moves: [Way]) -> Text {
 
 fn Model.stretches_left(self) -> Int { (study_maze.far_ends.size - @walked.size) / 2 }
 
-fn Hunt.was_direct(self) -> Bool { @steps <= shortest(@from, @to) + 2 }
+fn Hunt.was_direct(self) -> Bool { @steps <= shortest_ordinary(@from, @to) + 2 }
 
 // Returns how many more direct searches a landmark needs.
 fn Model.practice_needed(self, landmark: Landmark) -> Int {
@@ -346,13 +347,14 @@ fn leaving(landmark: Landmark) -> Pose {
 fn facing_landmark(landmark: Landmark) -> Pose { turn(leaving(landmark), :back) }
 
 // Returns a shortest walk that ends with a wanted step, which is known by where it arrives.
-fn path(start: Pose, is_wanted: fn(Pose) -> Bool) -> List<Way> {
+fn path(start: Pose, is_wanted: fn(Pose) -> Bool, avoids_joins: Bool = false) -> List<Way> {
   var queue = Deque<(Pose, List<Way>)>(), seen = Set.of([start.spot])
   queue.push_back((start, []))
   loop {
     (pose, moves) = queue.pop_front() else panic("the maze is connected")
     for way in Way.all {
       next = step(pose, way) else continue
+      if avoids_joins and next.spot != ordinary_step(pose, way).spot { continue }
       if is_wanted(next) { return moves + [way] }
       if seen.add(next.spot) { queue.push_back((next, moves + [way])) }
     }
@@ -362,6 +364,11 @@ fn path(start: Pose, is_wanted: fn(Pose) -> Bool) -> List<Way> {
 fn shortest(from: Landmark, to: Landmark) -> Int {
   goal = leaving(to).spot
   path(leaving(from), pose => pose.spot == goal).size
+}
+
+fn shortest_ordinary(from: Landmark, to: Landmark) -> Int {
+  goal = leaving(to).spot
+  path(leaving(from), pose => pose.spot == goal, avoids_joins: true).size
 }
 
 // Returns the best move for the task, or none if the task isn't to walk.

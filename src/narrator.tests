@@ -4,28 +4,31 @@ import ./maze { Maze }
 import ./session { Session }
 
 const ordinary: Maze = layout.read("""
-  F   W
-  |   |
-  r-+-l-S
-      |
-      +
-      |
-      +
-      |
-    P-i-p-T
-        |
-        C
+    F   W
+    |   |
+  P-r-+-l-S
+    |   |
+    +   +
+    |   |
+  C-i-+-p-T
+    |   |
+    +   +
+    |   |
+    +-c-+
   """)
 
-// The same corridors, but the southern half has been cut off, turned, moved and joined on again.
+// The same corridors, but the southern loop has been cut off, turned, moved and joined on again.
 const folded: Maze = layout.read("""
-  F   W       T
-  |   |       |
-  r-+-l-S     p-C
-      |       |
-      +    1+-i
-      1       |
-              P
+    F   W       +1
+    |   |       |
+  P-r-+-l-S     c
+    |   |       |
+    +   +       +2
+    |   |
+  C-i-+-p-T
+    |   |
+    +   +
+    1   2
   """)
 
 // Returns all that someone is told while they try these moves.

@@ -3,7 +3,7 @@ import json { Json }
 import ./compass { Degrees, Gap, Way }
 import ./maze { Landmark, Maze }
 import ./questions { is_miss_by, Question }
-import ./searches { is_direct, Search }
+import ./searches { Search }
 import ./session { Phase, Session }
 import ./trail { arrival_pose, Trail }
 
@@ -34,7 +34,14 @@ data AnswerReport is Json {
   walked_error: Gap,
 }
 
-data SearchReport { from: Text, to: Text, steps: Size, shortest: Size, was_direct: Bool }
+data SearchReport {
+  from: Text,
+  to: Text,
+  steps: Size,
+  shortest: Size,
+  shortest_ordinary: Size,
+  was_direct: Bool,
+}
 
 // `to` is none if no landmark has been reached yet. `joins_at` counts the moves from 1.
 data RouteReport { from: Text, to: Text?, moves: Text, joins_at: List<Int> }
@@ -55,7 +62,8 @@ pub fn Report.new(maze: Maze, name: Str, session: Session) -> Report {
     result.answers.map(answer => answer.walked_error),
   )
 
-  // Every search is reported, and is called direct just if it had at most two steps to spare.
+  // Every search is reported, and is called direct just if it took at most two steps more than the
+  // shortest ordinary way.
   claim result.searches.size == session.searches.size
   claim every i, search in result.searches { search.is_right_for(session.searches[i]) }
 
@@ -120,7 +128,8 @@ spec fn SearchReport.is_right_for(self, search: Search) -> Bool {
     and @to == search.to.name
     and @steps == search.steps
     and @shortest == search.shortest
-    and @was_direct == (search.steps <= search.shortest + 2)
+    and @shortest_ordinary == search.shortest_ordinary
+    and @was_direct == (search.steps <= search.shortest_ordinary + 2)
 }
 
 fn report_search(search: Search) -> SearchReport {
@@ -131,7 +140,8 @@ fn report_search(search: Search) -> SearchReport {
     to: search.to.name,
     steps: search.steps,
     shortest: search.shortest,
-    was_direct: is_direct(search.steps, search.shortest),
+    shortest_ordinary: search.shortest_ordinary,
+    was_direct: search.was_direct(),
   }
 }
 

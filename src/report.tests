@@ -1,5 +1,5 @@
 import ./layout { study_maze }
-import ./walker { ready_to_point }
+import ./walker { ready_to_point, sent_to_find, ways_of }
 
 test "a report before any answer has the routes so far, and no verdict" {
   var session = Session(study_maze, 1)
@@ -9,6 +9,17 @@ test "a report before any answer has the routes so far, and no verdict" {
     == `{"name":"ann","phase":"exploring","steps":4,"questions":0,"answers":[],"searches":[],`
       + `"routes":[{"from":"statue","to":"statue","moves":"back back","joins_at":[]},`
       + `{"from":"statue","moves":"back left","joins_at":[]}]}`
+}
+
+test "a search is reported with both shortest ways" {
+  ways = ways_of(each("b l f l r l f l r r f f", "b r f f r"))
+  var session = sent_to_find(:clock, :piano)
+  for way in ways { _ = session.walk(study_maze, way) }
+
+  search = `"from":"clock","to":"piano","steps":`
+    + "{ways.size}"
+    + `,"shortest":5,"shortest_ordinary":12,"was_direct":true}]`
+  expect json.encode(Report(study_maze, "ann", session)).contains(search)
 }
 
 test "an answer is reported with both errors, and the route that it's about" {

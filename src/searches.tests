@@ -1,5 +1,7 @@
+import ./walker { joinless_maze }
+
 fn search_for(to: Landmark, extra_steps: Size) -> Search {
-  Search { from: :statue, to, steps: 5 + extra_steps, shortest: 5 }
+  Search { from: :statue, to, steps: 5 + extra_steps, shortest: 3, shortest_ordinary: 5 }
 }
 
 fn round(extra_steps: Size) -> List<Search> { Landmark.all.map(to => search_for(to, extra_steps)) }
@@ -25,4 +27,9 @@ test "the next target is the one that needs practice, unless the participant is 
   history = round(0) + [search_for(:piano, 9)]
   expect next_target(history, :well, seed) == :piano
   expect next_target(history, :piano, seed) != :piano
+}
+
+test "an old search is given the shortest ordinary way" {
+  (from, to) = (each(Landmark.all), each(Landmark.all))
+  expect ordinary_distances[Int(from)][Int(to)] == joinless_maze.distance(from, to)
 }

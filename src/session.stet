@@ -4,9 +4,7 @@ import server/store
 import ./compass { Degrees, Way }
 import ./maze { Landmark, Maze, View }
 import ./questions { Question }
-import ./searches {
-  finds_each_reliably, has_found_each_twice, is_direct, is_reliable, next_target, Search,
-}
+import ./searches { finds_each_reliably, has_found_each_twice, is_reliable, next_target, Search }
 import ./trail { Trail }
 
 // A generous quota, which is hours of typing. Someone who's still learning by then is excused.
@@ -90,7 +88,7 @@ pub fn Session.walk(edit self, maze: Maze, way: Way) -> Find? {
           and @searches[@searches.size - 1].is_one_step_on_from(search)
           and result is some(find)
           and find.landmark == search.to
-          and find.was_direct == (search.steps + 1 <= search.shortest + 2)
+          and find.was_direct == (search.steps + 1 <= search.shortest_ordinary + 2)
           and (@phase is :excused or @has_next_task(maze, search.to))
       }
       :searching(search) => {
@@ -124,7 +122,7 @@ pub fn Session.walk(edit self, maze: Maze, way: Way) -> Find? {
     search = Search { ..before, steps: before.steps + 1 }
     @phase = :searching(search)
     if here == search.to {
-      find = Find { landmark: search.to, was_direct: is_direct(search.steps, search.shortest) }
+      find = Find { landmark: search.to, was_direct: search.was_direct() }
       @searches.push(search)
       @begin_next_task(maze, search.to)
     }
@@ -148,6 +146,7 @@ pub spec fn Session.has_next_task(self, maze: Maze, here: Landmark) -> Bool {
       and search.to == next_target(@searches, here, @seed)
       and search.steps == 0
       and search.shortest == maze.distance(here, search.to)
+      and search.shortest_ordinary == maze.without_joins().distance(here, search.to)
   }
 }
 
@@ -166,7 +165,9 @@ fn Session.begin_next_task(edit self, maze: Maze, here: Landmark) {
   }
 
   to = next_target(@searches, here, @seed)
-  @phase = :searching(Search { from: here, to, steps: 0, shortest: maze.distance(here, to) })
+  shortest = maze.distance(here, to)
+  shortest_ordinary = maze.without_joins().distance(here, to)
+  @phase = :searching(Search { from: here, to, steps: 0, shortest, shortest_ordinary })
 }
 
 // Records the answer to the current question.

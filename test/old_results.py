@@ -11,10 +11,19 @@ import tarfile
 
 from experiment import TOKEN, Client, Participant, start_server
 
+# Counted by hand on the drawing. For any other pair, no join is a shortcut.
+LONGER_WITHOUT_JOINS = {
+    frozenset([one, other]): steps
+    for one, steps in [("fountain", 12), ("well", 10), ("clock", 12)]
+    for other in ["piano", "telescope"]
+}
+
 
 def check_that_nothing_changed(report, old):
     for search, old_search in zip(report["searches"], old["searches"], strict=True):
-        assert search == old_search, search
+        ordinary = LONGER_WITHOUT_JOINS.get(frozenset([search["from"], search["to"]]), search["shortest"])
+        judged_again = {"shortest_ordinary": ordinary, "was_direct": search["steps"] <= ordinary + 2}
+        assert search == {**old_search, **judged_again}, search
     assert {**report, "searches": None} == {**old, "searches": None}, report
 
 
@@ -23,7 +32,7 @@ def check_that_the_searcher_finishes(lab, code):
     searcher = Client(f"begin {code}")
     for move in "flrlflrlfl":
         searcher.send(move)
-    assert "You found the telescope!" in searcher.reply, searcher.reply
+    assert "You found the telescope! That was a good route." in searcher.reply, searcher.reply
 
     # They go on with someone else's chart.
     scout = Participant(lab.enroll("scout"))
