@@ -114,19 +114,23 @@ pub fn Maze.without_joins(self) -> Maze {
   Maze { far_ends, features: @features }
 }
 
-// Returns the fewest steps between two landmarks, using the joins where they help.
-pub fn Maze.distance(self, from: Landmark, to: Landmark) -> Size {
-  var reached = Set.of([@way_out(from).spot])
-  var steps = 0
-  while not reached.has(@way_out(to).spot) {
-    next = @far_ends.filter_map((near, far) => {
-      if reached.has(near.spot) and not reached.has(far.spot) { far.spot } else { none }
-    })
-
-    if next.is_empty() { panic("a maze is connected") }
-    reached.extend(next)
-    steps += 1
+// Returns the moves of a shortest walk to a landmark, using the joins where they help.
+pub fn Maze.shortest_way(self, start: Pose, to: Landmark) -> List<Way> {
+  goal = @way_out(to).spot
+  var queue = Deque<(Pose, List<Way>)>(), reached = Set.of([start.spot])
+  queue.push_back((start, []))
+  loop {
+    (pose, moves) = queue.pop_front() else panic("a maze is connected")
+    if pose.spot == goal { return moves }
+    for way in Way.all {
+      if @step(pose, way) is some(next) and reached.add(next.spot) {
+        queue.push_back((next, moves + [way]))
+      }
+    }
   }
+}
 
-  steps
+// Returns the fewest steps between two landmarks.
+pub fn Maze.distance(self, from: Landmark, to: Landmark) -> Size {
+  @shortest_way(@way_out(from), to).size
 }

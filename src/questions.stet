@@ -80,7 +80,7 @@ spec fn covers(chosen: [Question], maze: Maze, trail: Trail, from: Landmark, to:
 }
 
 // Returns the question that these routes give about one ordered pair, if they give one.
-fn question_about(maze: Maze, routes: [Route], from: Landmark, to: Landmark) -> Question? {
+pub fn question_about(maze: Maze, routes: [Route], from: Landmark, to: Landmark) -> Question? {
   claim (result is not none)
     == (best_route(routes, from, to) is some(route)
       and tells_apart(maze, route)

@@ -1,0 +1,34 @@
+// Chooses where to lead someone who has learned the maze, but whose routes give too few questions.
+import ./maze { Landmark, Maze }
+import ./questions { question_about }
+import ./trail { arrival_pose, Route }
+
+// Returns the walks from here that add a question. If there are none, it returns those that lose no
+// question, and end where another walk will add one. So a question takes at most two walks.
+pub fn useful_walks(maze: Maze, routes: [Route], here: Landmark) -> List<Route> {
+  adding = walks_that_add(maze, routes, here)
+  if not adding.is_empty() { return adding }
+  walks_from(maze, here).filter(walk => {
+    questions_gained(maze, routes, walk) == 0
+      and not walks_that_add(maze, routes, walk.to).is_empty()
+  })
+}
+
+fn walks_that_add(maze: Maze, routes: [Route], from: Landmark) -> List<Route> {
+  walks_from(maze, from).filter(walk => questions_gained(maze, routes, walk) == 1)
+}
+
+// Returns a shortest way to each other landmark.
+fn walks_from(maze: Maze, from: Landmark) -> List<Route> {
+  Landmark.all.filter(to => to != from).map(to => {
+    Route { from, to, moves: maze.shortest_way(arrival_pose(maze, from), to) }
+  })
+}
+
+// This is -1 if the walk would give a second direction to a pair that has a question now.
+fn questions_gained(maze: Maze, routes: [Route], walk: Route) -> Int {
+  earlier = routes.filter(it => it.from == walk.from and it.to == walk.to)
+  had_one = question_about(maze, earlier, walk.from, walk.to) is not none
+  has_one = question_about(maze, earlier + [walk], walk.from, walk.to) is not none
+  if had_one == has_one { 0 } else if has_one { 1 } else { -1 }
+}
