@@ -10,7 +10,7 @@ import ./compass { Way }
 import ./layout { study_maze }
 import ./maze { Landmark }
 import ./model { Model }
-import ./walker { Walker }
+import ./walker { joinless_maze, Walker }
 
 with scenarios
 
@@ -284,6 +284,49 @@ test "when a step can't be saved, the moves that were typed ahead of it aren't t
 
     set_disk_fault(:ok)
     expect resume("later", code).ends_with("26 stretches to go.")
+  })
+}
+
+// ## Being led
+
+fn report_on(name: Str) -> Text { send("lab-for-{name}", "report {name}") }
+
+fn searches_in(report: Str) -> Text {
+  report.cut_text(`"searches"`).1?.cut(']').0 else panic("it has them")
+}
+
+// Explores, and then makes twelve searches or more without a join. Returns the last reply.
+fn learn_the_map(connection: Str) -> Text {
+  var walker = Walker(study_maze)
+  var reply = walk(connection, walker.explore())
+  walker.maze = joinless_maze
+  for _ in 0..20 {
+    target = Landmark.all.first_where(it => reply.contains("Find the {it.name}")) else break
+    reply = walk(connection, walker.go_to(target))
+    expect reply.contains("You found the {target.name}! That was a good route.")
+  }
+
+  reply
+}
+
+fn direction_in(reply: Str) -> Str? { (try reply.cut_text(" Next: ").1).strip_suffix(".") }
+
+test "someone who avoids the joins is led until they can point" {
+  with_server(() => {
+    code = begin("ann")
+    var reply = learn_the_map("ann"), walks = 0
+    expect send("lab-for-ann", "list") == "ann following {code}"
+
+    searches = searches_in(report_on("ann"))
+    while direction_in(reply) is some(direction) {
+      reply = send("ann", direction)
+      walks += reply.count("You've reached the")
+      expect reply.starts_with("You ") and walks <= 8
+    }
+
+    report = report_on("ann")
+    expect reply.contains("Question 1 of") and json.parse(report).at("questions").int() >= 4
+    expect searches_in(report) == searches and report.count(`"was_led":true`) == walks
   })
 }
 
