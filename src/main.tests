@@ -564,17 +564,22 @@ fn stray(edit model: Model, code: Str, edit rng: random.Rng) {
 
 test "every reply and report of a whole session is the model's, word for word" {
   set_time_limit(120s)
-  var rng = random.new(u64(each(0..20)))
+  run = each(0..32)
+  var rng = random.new(u64(run))
+
+  // The last twelve people avoid the joins, in every search or in all but each third one.
+  (minds_the_map, has_lapses) = (run >= 20, run >= 26)
   with_server(() => {
     code = begin("ann")
     sign_in_to_lab("lab")
     var model = Model {}
     while model.task is not :nothing {
+      avoids_joins = minds_the_map and not (has_lapses and model.hunts.size % 3 == 0)
       if model.task is :find(hunt) and model.hunts.is_empty() and hunt.steps < 10 {
         type_move(edit model, :back, edit rng)  // This makes sure that one search isn't direct.
       } else if rng.below(if model.task is :point(_) { 2 } else { 6 }) == 0 {
         stray(edit model, code, edit rng)
-      } else if model.best_move() is some(way) {
+      } else if model.best_move(avoids_joins) is some(way) {
         type_move(edit model, way, edit rng)
       } else {
         type_answer(edit model, edit rng)

@@ -8,11 +8,11 @@ import ./layout { study_maze }
 import ./maze { Feature, Landmark, Pose }
 
 // A walk from one landmark to the next.
-pub data Leg { from: Landmark, to: Landmark, moves: List<Way> }
+pub data Leg { from: Landmark, to: Landmark, moves: List<Way>, was_led: Bool }
 
 pub data Hunt { from: Landmark, to: Landmark, steps: Int }
 
-pub type Task = explore | find(Hunt) | point(Leg) | nothing
+pub type Task = explore | find(Hunt) | follow(to: Landmark, next: Way) | point(Leg) | nothing
 
 pub data Model {
   pose: Pose = facing_landmark(:statue),
@@ -36,6 +36,7 @@ pub fn Model.walk(edit self, way: Way, reply: Str) -> Text {
   }
 
   if @task is :nothing { return @say("Refused: your session is over.") }
+  if @task is :follow(_, next) and way != next { return @say("Refused: follow the directions.") }
   arrival = step(@pose, way) else return @say("Refused: there's a wall that way.")
 
   @walked.add(turn(@pose, way))
@@ -49,8 +50,13 @@ pub fn Model.walk(edit self, way: Way, reply: Str) -> Text {
   }
 
   if edit @task is :find(hunt) { hunt.steps += 1 }
-  :landmark(here) = study_maze.features[arrival.spot] else return @say(news)
-  @legs.push(Leg { from: @last_met, to: here, moves: replace(edit @moves, []) })
+  :landmark(here) = study_maze.features[arrival.spot] else {
+    :follow(to, _) = copy @task else return @say(news)
+    return @go_on(news, @directions_to(to), reply)
+  }
+
+  was_led = @task is :follow(_, _)
+  @legs.push(Leg { from: @last_met, to: here, moves: replace(edit @moves, []), was_led })
   @last_met = here
   match copy @task {
     :explore if @stretches_left() == 0 => @go_on(news, @tasks_at(here), reply)
@@ -64,6 +70,7 @@ pub fn Model.walk(edit self, way: Way, reply: Str) -> Text {
 
       @go_on("{news}\nYou found the {here.name}! {verdict}", @tasks_at(here), reply)
     }
+    :follow(to, _) => @go_on("{news}\nYou've reached the {to.name}.", @tasks_at(here), reply)
     else => @say(news)
   }
 }
@@ -105,6 +112,7 @@ pub fn Model.prompt(self) -> Text {
       else => "{@place()}\nExplore every corridor: {@stretches_left()} stretches to go."
     }
     :find(hunt) => "{@place()}\nFind the {hunt.to.name}, as directly as you can."
+    :follow(to, next) => "{@place()}\nFollow the directions to the {to.name}. Next: {next.name}."
     :point(leg) => {
       // These words have to describe the pose that `angle_from` measures from.
       question = """
@@ -149,16 +157,17 @@ pub fn Model.report(self, name: Str) -> Text {
   phase = match @task {
     :explore => "exploring"
     :find(_) => "searching"
+    :follow(_, _) => "following"
     :point(_) => "pointing"
     :nothing => "finished"
   }
 
   steps = @legs.sum(leg => leg.moves.size) + @moves.size
-  questions = if @task is :explore | :find(_) { 0 } else { @questions().size }
+  questions = if @task is :explore | :find(_) | :follow(_, _) { 0 } else { @questions().size }
   answers = @answers.map(((leg, pointed)) => answer_json(leg, pointed))
   searches = @hunts.map(hunt => search_json(hunt))
-  var routes = @legs.map(leg => route_json(leg.from, leg.to, leg.moves))
-  if not @moves.is_empty() { routes.push(route_json(@last_met, none, @moves)) }
+  var routes = @legs.map(leg => route_json(leg.from, leg.to, leg.moves, leg.was_led))
+  if not @moves.is_empty() { routes.push(route_json(@last_met, none, @moves, @task is :follow(_, _))) }
 
   """
     \{"name":"{name}","phase":"{phase}","steps":{steps},"questions":{questions},{@verdict_json()}
@@ -185,7 +194,8 @@ fn mean(total: Int, count: Int) -> Text {
 fn answer_json(leg: Leg, pointed: Int) -> Text {
   (map, walked) = leg.angles()
   """
-    \{"route":{route_json(leg.from, leg.to, leg.moves)},"facing":"{leaving(leg.from).facing.name}",
+    \{"route":{route_json(leg.from, leg.to, leg.moves, leg.was_led)},
+    "facing":"{leaving(leg.from).facing.name}",
     "pointed":{pointed},"map_angle":{map},"walked_angle":{walked},
     "map_error":{apart(pointed, map)},"walked_error":{apart(pointed, walked)}}
     """
@@ -199,7 +209,7 @@ fn search_json(hunt: Hunt) -> Text {
     """
 }
 
-fn route_json(from: Landmark, to: Landmark?, moves: [Way]) -> Text {
+fn route_json(from: Landmark, to: Landmark?, moves: [Way], was_led: Bool) -> Text {
   var pose = facing_landmark(from), joins_at = List<Text>()
   for i, way in moves {
     expected = ordinary_step(pose, way)
@@ -208,9 +218,10 @@ fn route_json(from: Landmark, to: Landmark?, moves: [Way]) -> Text {
   }
 
   end = if to is some(landmark) { "\"to\":\"{landmark.name}\"," } else { "" }
+  led = if was_led { `,"was_led":true` } else { "" }
   """
     \{"from":"{from.name}",{end}"moves":"{moves.map(way => way.name).join(" ")}",
-    "joins_at":[{joins_at.join(",")}]}
+    "joins_at":[{joins_at.join(",")}]{led}}
     """
 }
 
@@ -229,15 +240,24 @@ fn Model.practice_needed(self, landmark: Landmark) -> Int {
 
 // Returns each task that may be given to someone who has just finished one here.
 fn Model.tasks_at(self, here: Landmark) -> List<Task> {
-  if Landmark.all.all(it => @practice_needed(it) == 0) and @questions().size >= 4 {
-    return @questions().map(leg => Task.point(leg))
+  others = Landmark.all.filter(it => it != here)
+  if Landmark.all.all(it => @practice_needed(it) == 0) {
+    if @questions().size >= 4 { return @questions().map(leg => Task.point(leg)) }
+    expect @legs.count(leg => leg.was_led) < 8
+    return others.flat_map(to => @directions_to(to))
   }
 
-  others = Landmark.all.filter(it => it != here)
   most = others.map(it => @practice_needed(it)).max()
   others
     .filter(it => @practice_needed(it) == most)
     .map(to => Task.find(Hunt { from: here, to, steps: 0 }))
+}
+
+// Returns a task for each move that begins a shortest way from here.
+fn Model.directions_to(self, to: Landmark) -> List<Task> {
+  Way.all
+    .filter(way => step(@pose, way) is some(next) and steps_to(next, to) < steps_to(@pose, to))
+    .map(way => Task.follow(to, way))
 }
 
 fn Model.questions(self) -> List<Leg> {
@@ -361,10 +381,12 @@ fn path(start: Pose, is_wanted: fn(Pose) -> Bool, avoids_joins: Bool = false) ->
   }
 }
 
-fn shortest(from: Landmark, to: Landmark) -> Int {
+fn steps_to(start: Pose, to: Landmark) -> Int {
   goal = leaving(to).spot
-  path(leaving(from), pose => pose.spot == goal).size
+  if start.spot == goal { 0 } else { path(start, pose => pose.spot == goal).size }
 }
+
+fn shortest(from: Landmark, to: Landmark) -> Int { steps_to(leaving(from), to) }
 
 fn shortest_ordinary(from: Landmark, to: Landmark) -> Int {
   goal = leaving(to).spot
@@ -372,11 +394,12 @@ fn shortest_ordinary(from: Landmark, to: Landmark) -> Int {
 }
 
 // Returns the best move for the task, or none if the task isn't to walk.
-pub fn Model.best_move(self) -> Way? {
+pub fn Model.best_move(self, avoids_joins: Bool) -> Way? {
   match @task {
     :explore if @stretches_left() > 0 => path(@pose, pose => not @walked.has(turn(pose, :back)))[0]
     :explore => path(@pose, pose => study_maze.features[pose.spot] is :landmark(_))[0]
-    :find(hunt) => path(@pose, pose => study_maze.features[pose.spot] == :landmark(hunt.to))[0]
+    :find(hunt) => path(@pose, pose => pose.spot == leaving(hunt.to).spot, avoids_joins)[0]
+    :follow(_, next) => next
     :point(_) | :nothing => none
   }
 }

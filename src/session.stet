@@ -109,6 +109,9 @@ pub fn Session.walk(edit self, maze: Maze, way: Way) -> Find? {
     }
   }
 
+  // Nobody is sent on another search once they've shown that they can find each landmark.
+  claim if succeeds and result is not none and is_reliable(@searches) { @phase is not :searching(_) }
+
   // Nobody is sent away early.
   claim if succeeds and @phase is :excused { @trail.steps >= 5_000 }
 
