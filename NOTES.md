@@ -5,10 +5,11 @@ None.
 
 ## Rules that must always hold
 1. Nothing that a participant is told gives away a hidden join. What a careful chart could reveal is
-   no giveaway, nor is which pairs are asked, or when the pointing begins. The verdict on a search is
-   the one that it would get if the maze had no joins.
-2. Nobody is asked to point until they can find each landmark reliably, which means that their last
-   two searches for each were direct.
+   no giveaway, nor is being led, which pairs are asked, or when the pointing begins. The verdict on
+   a search is the one that it would get if the maze had no joins, and no direction singles out a
+   join.
+2. Nobody is led, or asked to point, until they can find each landmark reliably, which means that
+   their last two searches for each were direct.
 3. Nobody can move once the pointing has begun.
 4. A question names only landmarks that the participant has visited, and its map direction disagrees
    with the direction of a route that they really walked.
@@ -16,6 +17,8 @@ None.
 6. A step or an answer that was acknowledged is never lost or changed, and an answer counts for the
    question that the participant was shown.
 7. Only the lab can enroll people or read their results.
+8. Anyone who finds each landmark reliably and then follows the directions reaches the pointing, with
+   at least four questions, after at most eight led walks, unless their 5,000 steps run out.
 
 ## Other rules
 - Everyone starts at the statue, in the same maze. The server won't start on results from another.
@@ -32,6 +35,9 @@ None.
 - Two directions disagree if they're 45 degrees or more apart.
 - Facing is imagined. It's the way that the question gives, with their back to its first landmark.
 - Only researchers read reports. A participant is thanked, and isn't debriefed.
+- A led walk is picked at random from those that add a question. If none from here does, it's one that
+  loses no question and ends where another will add one.
+- Someone who was saved partway through a search finishes it, even if they're reliable already.
 - Each ordered pair of landmarks is asked about at most once, and only in a direction that it was
   walked. A route that seems to end where it began gives no question.
 - A participant is never told how well they pointed, can't change an answer, and can't start again.

@@ -41,13 +41,16 @@ before it.
 | `look` | see the place and the task again |
 | `point 40 left`, `point 135 right`, `point 0` | answer a question. An angle with no side is clockwise, from -180 to 360 |
 
-A session has three parts, and takes someone who never goes wrong about 120 steps.
+A session has up to four parts, and takes someone who never goes wrong about 120 steps.
 
 1. **Exploring.** They walk every corridor at least once, and then go to any landmark.
 2. **Searching.** They're sent from landmark to landmark, until the last two searches for each were
-   direct, and their routes give at least four questions. A direct search takes at most two steps
-   more than the shortest way by ordinary corridors, whichever way they went.
-3. **Pointing.** They answer every question, in a random order, and can't move.
+   direct. A direct search takes at most two steps more than the shortest way by ordinary corridors,
+   whichever way they went.
+3. **Following.** If their routes give fewer than four questions, they're led from landmark to
+   landmark, by shortest ways with joins, until they give four. That takes at most eight walks. They're
+   told each move, and any other is refused.
+4. **Pointing.** They answer every question, in a random order, and can't move.
 
 It reads like this:
 
@@ -55,6 +58,9 @@ It reads like this:
     You turn around and walk ten paces.
     Wind chimes tinkle above you. Exits: left (new), right (new), back.
     Explore every corridor: 25 stretches to go.
+    ...
+    A blue mosaic spirals under your feet. Exits: left, right, back.
+    Follow the directions to the piano. Next: right.
     ...
     Question 2 of 5.
     You stand with your back to the clock, looking down its corridor.
@@ -80,8 +86,8 @@ This one is cut down to one item in each list.
  "routes": [{"from": "statue", "to": "well", "moves": "back right right left forward", "joins_at": []}]}
 ```
 
-- `phase` is `exploring`, `searching`, `pointing`, `finished`, or `excused` for someone who was still
-  learning after 5,000 steps.
+- `phase` is `exploring`, `searching`, `following`, `pointing`, `finished`, or `excused` for someone
+  who hadn't reached the pointing after 5,000 steps, counting any that were led.
 - `pointed`, `map_angle` and `walked_angle` are whole degrees clockwise from `facing`. The map angle
   is where the landmark really is. The walked angle is where it would be if the steps and turns of
   `route` had been taken in ordinary space. Each error is from 0 to 180.
@@ -92,6 +98,8 @@ This one is cut down to one item in each list.
 - `routes` is the whole walk in order, cut at each landmark. A route begins facing its landmark, so
   its first move is `back`. `joins_at` says which moves crossed a join, counting from 1. The last
   route has no `to` if it's unfinished.
+- A led walk is a route, and not a search. It has `"was_led": true` wherever it's shown, even if it's
+  unfinished. Other routes have no such field.
 
 ## What's proved
 Each item says where its proof stops. The proofs take the store, the listener and the token check on

@@ -1,11 +1,26 @@
 // Chooses where to lead someone who has learned the maze, but whose routes give too few questions.
+import random
+import ./compass { Way }
 import ./maze { Landmark, Maze }
 import ./questions { question_about }
 import ./trail { arrival_pose, Route }
 
+// What's left of a led walk.
+pub data Lead { to: Landmark, directions: List<Way> } where not directions.is_empty()
+
+// Picks the next led walk, at random from those that would help.
+pub fn next_lead(maze: Maze, routes: [Route], here: Landmark, seed: u64) -> Lead {
+  claim result.to != here
+  claim result.directions == maze.shortest_way(arrival_pose(maze, here), result.to)
+
+  var rng = random.stream(seed, routes.size)
+  walk = rng.choice(useful_walks(maze, routes, here)) else panic("a maze has pairs enough to ask")
+  Lead { to: walk.to, directions: walk.moves }
+}
+
 // Returns the walks from here that add a question. If there are none, it returns those that lose no
 // question, and end where another walk will add one. So a question takes at most two walks.
-pub fn useful_walks(maze: Maze, routes: [Route], here: Landmark) -> List<Route> {
+fn useful_walks(maze: Maze, routes: [Route], here: Landmark) -> List<Route> {
   adding = walks_that_add(maze, routes, here)
   if not adding.is_empty() { return adding }
   walks_from(maze, here).filter(walk => {

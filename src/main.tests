@@ -10,7 +10,7 @@ import ./compass { Way }
 import ./layout { study_maze }
 import ./maze { Landmark }
 import ./model { Model }
-import ./walker { joinless_maze, Walker }
+import ./walker { joinless_maze, Walker, ways_of }
 
 with scenarios
 
@@ -65,7 +65,8 @@ fn walk(connection: Str, ways: [Way]) -> Text {
   reply.split_text("\n\n").last() else panic("a split has a part")
 }
 
-// Explores, and then goes straight to each target. Returns the reply that has the first question.
+// Explores, goes straight to each target, and follows any directions. Returns the reply that has
+// the first question.
 fn learn(connection: Str) -> Text {
   var walker = Walker(study_maze)
   var reply = walk(connection, walker.explore())
@@ -74,9 +75,13 @@ fn learn(connection: Str) -> Text {
     expect reply.contains("You found the {target.name}! That was a good route.")
   }
 
+  while direction_in(reply) is some(direction) { reply = send(connection, direction) }
+
   expect reply.contains("Question 1 of")
   reply
 }
+
+fn direction_in(reply: Str) -> Str? { (try reply.cut_text(" Next: ").1).strip_suffix(".") }
 
 fn saved_answers(name: Str) -> List<Int> {
   sign_in_to_lab("reader")
@@ -309,8 +314,6 @@ fn learn_the_map(connection: Str) -> Text {
   reply
 }
 
-fn direction_in(reply: Str) -> Str? { (try reply.cut_text(" Next: ").1).strip_suffix(".") }
-
 test "someone who avoids the joins is led until they can point" {
   with_server(() => {
     code = begin("ann")
@@ -504,8 +507,12 @@ test "an answer that's typed along with the last step doesn't count for the firs
     loop {
       replies = send("ann", "{ways.map(way => way.name).join("\n")}\npoint 0")
       reply = replies.split_text("\n\n").last() else panic("a split has a part")
-      target = Landmark.all.first_where(it => reply.contains("Find the {it.name}")) else break
-      ways = walker.go_to(target)
+      if direction_in(reply) is some(direction) {
+        ways = ways_of(direction)
+      } else {
+        target = Landmark.all.first_where(it => reply.contains("Find the {it.name}")) else break
+        ways = walker.go_to(target)
+      }
     }
 
     expect send("ann", "look").contains("Question 1 of") and saved_answers("ann") == []

@@ -102,11 +102,9 @@ pub fn Maze.way_out(self, landmark: Landmark) -> Pose {
 // Returns the same maze with its joins walled up.
 pub fn Maze.without_joins(self) -> Maze {
   claim identical(result.features, @features)
-  claim every pose: Pose {
-    every way: Way {
-      result.step(pose, way)
-        == if @step(pose, way) == pose.stepped(way) { @step(pose, way) } else { none }
-    }
+  claim every near, far in result.far_ends { @far_ends.get(near) == far }
+  claim every near, _ in @far_ends {
+    result.far_ends.has(near) == (@step(near, :forward) == near.stepped(:forward))
   }
 
   var far_ends = copy @far_ends

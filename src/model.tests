@@ -167,7 +167,9 @@ pub fn Model.report(self, name: Str) -> Text {
   answers = @answers.map(((leg, pointed)) => answer_json(leg, pointed))
   searches = @hunts.map(hunt => search_json(hunt))
   var routes = @legs.map(leg => route_json(leg.from, leg.to, leg.moves, leg.was_led))
-  if not @moves.is_empty() { routes.push(route_json(@last_met, none, @moves, @task is :follow(_, _))) }
+  if not @moves.is_empty() {
+    routes.push(route_json(@last_met, none, @moves, @task is :follow(_, _)))
+  }
 
   """
     \{"name":"{name}","phase":"{phase}","steps":{steps},"questions":{questions},{@verdict_json()}

@@ -1,7 +1,7 @@
 // The words that a participant reads. This module is never given a maze or a session.
 import ./compass { Way }
 import ./maze { View }
-import ./session { Find, Prompt, Refusal }
+import ./session { Arrival, Prompt, Refusal }
 
 const how_to_walk = """
   Walk with forward, left, right and back, or just f, l, r and b. Each turns you that way and
@@ -15,7 +15,7 @@ const why_to_point = "The walking is over. Now you'll imagine yourself at a land
 
 // What came of a command. Like a Prompt, it has no spot, heading or bearing.
 pub type News =
-  | stepped(way: Way, find: Find?)
+  | stepped(way: Way, arrival: Arrival?)
   | noted
   | looked
   | asked_for_help
@@ -30,7 +30,7 @@ pub fn describe_reply(news: News, prompt: Prompt) -> Text {
   first_lines: Text = match news {
     :looked => return describe_prompt(prompt)
     :asked_for_help => return introduce(prompt)
-    :stepped(way, find) => describe_step(way, find)
+    :stepped(way, arrival) => describe_step(way, arrival)
     :noted => "Noted."
     :refused(refusal) => describe_refusal(refusal)
     :out_of_date => "Refused: your session has moved on in another connection."
@@ -45,15 +45,20 @@ pub fn describe_reply(news: News, prompt: Prompt) -> Text {
 // Describes a prompt with the instructions that suit it, for someone who arrives or asks for help.
 pub fn introduce(prompt: Prompt) -> Text {
   match prompt {
-    :explore(_, _, _) | :find(_, _) => "{how_to_walk}\n{describe_prompt(prompt)}"
+    :explore(_, _, _) | :find(_, _) | :follow(_, _, _) => "{how_to_walk}\n{describe_prompt(prompt)}"
     :point(_, _, _, _) | :over => describe_prompt(prompt)
   }
 }
 
-fn describe_step(way: Way, find: Find?) -> Text {
-  Find { landmark, was_direct } = find else return describe_move(way)
-  verdict = if was_direct { "That was a good route." } else { "There's a more direct route." }
-  "{describe_move(way)}\nYou found the {landmark.name}! {verdict}"
+fn describe_step(way: Way, arrival: Arrival?) -> Text {
+  match arrival {
+    none => describe_move(way)
+    some(:found(landmark, was_direct)) => {
+      verdict = if was_direct { "That was a good route." } else { "There's a more direct route." }
+      "{describe_move(way)}\nYou found the {landmark.name}! {verdict}"
+    }
+    some(:reached(landmark)) => "{describe_move(way)}\nYou've reached the {landmark.name}."
+  }
 }
 
 table describe_move(way: Way) -> Str {
@@ -65,6 +70,7 @@ table describe_move(way: Way) -> Str {
 
 table describe_refusal(refusal: Refusal) -> Str {
   :wall         => "Refused: there's a wall that way."
+  :off_course   => "Refused: follow the directions."
   :pointing     => "Refused: you can't move while you're pointing."
   :not_pointing => "Refused: there's nothing to point to yet."
   :over         => "Refused: your session is over."
@@ -81,6 +87,8 @@ fn describe_prompt(prompt: Prompt) -> Text {
     }
     :find(view, target) =>
       "{describe_view(view, [])}\nFind the {target.name}, as directly as you can."
+    :follow(view, target, next) =>
+      "{describe_view(view, [])}\nFollow the directions to the {target.name}. Next: {next.name}."
     :point(from, to, number, total) => {
       question = """
         Question {number} of {total}.

@@ -26,11 +26,7 @@ pub fn choose(maze: Maze, trail: Trail) -> List<Question> {
 
   // It's about the participant's best route between the two, which has to be a direct one.
   // No two of their direct routes for the pair disagree.
-  claim every question in result {
-    best_route(trail.routes, question.route.from, question.route.to) == question.route
-      and tells_apart(maze, question.route)
-      and is_walked_one_way(maze, trail.routes, question.route.from, question.route.to)
-  }
+  claim every question in result { is_worth_asking(maze, trail.routes, question.route) }
 
   // Pointing along any other direct route that they walked is no great miss of the walked
   // direction.
@@ -68,6 +64,12 @@ pub fn choose(maze: Maze, trail: Trail) -> List<Question> {
   chosen
 }
 
+spec fn is_worth_asking(maze: Maze, routes: [Route], route: Route) -> Bool {
+  best_route(routes, route.from, route.to) == route
+    and tells_apart(maze, route)
+    and is_walked_one_way(maze, routes, route.from, route.to)
+}
+
 // True if there's a question for this pair, or its routes wouldn't do for one.
 spec fn covers(chosen: [Question], maze: Maze, trail: Trail, from: Landmark, to: Landmark) -> Bool {
   if best_route(trail.routes, from, to) is some(route)
@@ -86,7 +88,9 @@ pub fn question_about(maze: Maze, routes: [Route], from: Landmark, to: Landmark)
       and tells_apart(maze, route)
       and is_walked_one_way(maze, routes, from, to))
   claim if result is some(question) {
-    best_route(routes, from, to) == question.route and question.is_true_to(maze)
+    best_route(routes, from, to) == question.route
+      and is_worth_asking(maze, routes, question.route)
+      and question.is_true_to(maze)
   }
 
   question = try question_for(maze, try best_route(routes, from, to))

@@ -5,7 +5,7 @@ import ./maze { Landmark, Maze }
 import ./questions { is_miss_by, Question }
 import ./searches { Search }
 import ./session { Phase, Session }
-import ./trail { arrival_pose, Trail }
+import ./trail { arrival_pose, Route, Trail }
 
 type Mean = Decimal(1)
 type Explanation = map | walked | neither
@@ -44,7 +44,7 @@ data SearchReport {
 }
 
 // `to` is none if no landmark has been reached yet. `joins_at` counts the moves from 1.
-data RouteReport { from: Text, to: Text?, moves: Text, joins_at: List<Int> }
+data RouteReport { from: Text, to: Text?, moves: Text, joins_at: List<Int>, was_led: Bool? }
 
 pub fn Report.new(maze: Maze, name: Str, session: Session) -> Report {
   // Every answer is reported, with how far it missed each direction.
@@ -93,13 +93,14 @@ pub fn Report.new(maze: Maze, name: Str, session: Session) -> Report {
 pub table phase_name(phase: Phase) -> Str {
   :exploring    => "exploring"
   :searching(_) => "searching"
+  :following(_) => "following"
   :pointing     => "pointing"
   :finished     => "finished"
   :excused      => "excused"
 }
 
 spec fn AnswerReport.is_right_for(self, question: Question, answer: Degrees) -> Bool {
-  @route.shows(question.route.from, question.route.to, question.route.moves)
+  @route.shows(question.route)
     and @facing == question.facing.name
     and @pointed == answer
     and (question.facing.bearing + @map_angle) % 360 == question.map_bearing
@@ -113,7 +114,7 @@ fn report_answer(maze: Maze, question: Question, answer: Degrees) -> AnswerRepor
 
   errors = question.errors(answer)
   AnswerReport {
-    route: report_route(maze, question.route.from, question.route.to, question.route.moves),
+    route: report_route(maze, question.route),
     facing: question.facing.name,
     pointed: answer,
     map_angle: question.facing.angle_to(question.map_bearing),
@@ -176,17 +177,27 @@ fn closer_explanation(map_errors: [Gap], walked_errors: [Gap]) -> Explanation? {
   if map < walked { :map } else if walked < map { :walked } else { :neither }
 }
 
-spec fn RouteReport.shows(self, from: Landmark, to: Landmark?, moves: [Way]) -> Bool {
-  @from == from.name and @to == to?.name and @moves == spell(moves)
+spec fn RouteReport.shows(self, route: Route) -> Bool {
+  @from == route.from.name
+    and @to == route.to.name
+    and @moves == spell(route.moves)
+    and @was_led == true_or_none(route.was_led)
+}
+
+spec fn RouteReport.shows_the_end_of(self, walked: Trail) -> Bool {
+  @from == walked.last_landmark().name
+    and @to is none
+    and @moves == spell(walked.moves_since_landmark)
+    and @was_led == true_or_none(walked.was_last_step_led)
 }
 
 spec fn are_routes_of(reported: [RouteReport], walked: Trail) -> Bool {
   reported.size == walked.routes.size + min(walked.moves_since_landmark.size, 1)
     and every i, report in reported {
       if walked.routes.get(i) is some(route) {
-        report.shows(route.from, route.to, route.moves)
+        report.shows(route)
       } else {
-        report.shows(walked.last_landmark(), none, walked.moves_since_landmark)
+        report.shows_the_end_of(walked)
       }
     }
 }
@@ -194,17 +205,33 @@ spec fn are_routes_of(reported: [RouteReport], walked: Trail) -> Bool {
 fn report_routes(maze: Maze, walked: Trail) -> List<RouteReport> {
   claim are_routes_of(result, walked)
 
-  var routes = walked.routes.map(route => report_route(maze, route.from, route.to, route.moves))
+  var routes = walked.routes.map(route => report_route(maze, route))
   if not walked.moves_since_landmark.is_empty() {
-    routes.push(report_route(maze, walked.last_landmark(), none, walked.moves_since_landmark))
+    routes.push(RouteReport {
+      from: walked.last_landmark().name,
+      to: none,
+      moves: spell(walked.moves_since_landmark),
+      joins_at: joins_crossed(maze, walked.last_landmark(), walked.moves_since_landmark),
+      was_led: true_or_none(walked.was_last_step_led),
+    })
   }
 
   routes
 }
 
-fn report_route(maze: Maze, from: Landmark, to: Landmark?, moves: [Way]) -> RouteReport {
-  claim result.shows(from, to, moves)
+fn report_route(maze: Maze, route: Route) -> RouteReport {
+  claim result.shows(route)
 
+  RouteReport {
+    from: route.from.name,
+    to: route.to.name,
+    moves: spell(route.moves),
+    joins_at: joins_crossed(maze, route.from, route.moves),
+    was_led: true_or_none(route.was_led),
+  }
+}
+
+fn joins_crossed(maze: Maze, from: Landmark, moves: [Way]) -> List<Int> {
   var pose = arrival_pose(maze, from), joins_at = List<Int>()
   for i, way in moves {
     next = maze.step(pose, way) else panic("a saved route was walked in this maze")
@@ -212,7 +239,14 @@ fn report_route(maze: Maze, from: Landmark, to: Landmark?, moves: [Way]) -> Rout
     pose = next
   }
 
-  RouteReport { from: from.name, to: to?.name, moves: spell(moves), joins_at }
+  joins_at
+}
+
+// A field that's none is left out of the JSON.
+fn true_or_none(flag: Bool) -> Bool? {
+  claim (result == true) == flag and result != false
+
+  if flag { true } else { none }
 }
 
 fn spell(moves: [Way]) -> Text { moves.map(way => way.name).join(" ") }

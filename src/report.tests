@@ -24,7 +24,7 @@ test "a search is reported with both shortest ways" {
 
 test "an answer is reported with both errors, and the route that it's about" {
   moves: List<Way> = [:back, :right, :forward, :forward, :forward]
-  route = trail.Route { from: :fountain, to: :telescope, moves }
+  route = Route { from: :fountain, to: :telescope, moves }
   question = Question { route, facing: :south, map_bearing: 135, walked_bearing: 256 }
   expect json.encode(report_answer(study_maze, question, 5))
     == `{"route":{"from":"fountain","to":"telescope","moves":"back right forward forward forward",`

@@ -19,10 +19,17 @@ spec fn look_alike(one: Session, one_maze: Maze, other: Session, other_maze: Maz
     and one.trail.corridors_left() == other.trail.corridors_left()
 }
 
+// True if the pointing has begun or a led walk is about to, which the questions so far decide.
+spec fn has_task_from_questions(session: Session, maze: Maze) -> Bool {
+  session.phase is :pointing
+    or (session.phase is :following(_) and maze.landmark_at(session.trail.pose.spot) is not none)
+}
+
 // Two people who have done equally well try the same move, anywhere in any two mazes. So one may
 // cross a join while the other doesn't. If their surroundings look alike before and after, they're
-// told the same. The exception is when the pointing begins, since that waits for routes whose two
-// directions disagree, and even then they're told the same about the step itself.
+// told the same. That includes two who are partway through the same directions. The exception is
+// when the pointing or a led walk begins, since that depends on routes whose two directions
+// disagree, and even then they're told the same about the step itself.
 pub fn a_join_changes_no_reply(
   edit one: Session,
   one_maze: Maze,
@@ -35,6 +42,7 @@ pub fn a_join_changes_no_reply(
   spec began_alike = one.phase.is_learning()
     and one.is_level_with(other)
     and look_alike(one, one_maze, other, other_maze)
+  spec phase_before = one.phase
   one_news = news_of(:walk(way), edit one, one_maze)
   other_news = news_of(:walk(way), edit other, other_maze)
 
@@ -46,23 +54,35 @@ pub fn a_join_changes_no_reply(
 
   prove if alike { one_news == other_news }
   prove if alike { identical(one.searches, other.searches) }
-  prove if alike and one.phase is not :pointing and other.phase is not :pointing {
-    (one.phase is :excused) == (other.phase is :excused)
-      and (one.phase is :exploring) == (other.phase is :exploring)
+  spec is_excepted =
+    has_task_from_questions(one, one_maze) or has_task_from_questions(other, other_maze)
+  prove if alike { one.trail.steps == other.trail.steps }
+  prove if alike { one.phase is not :finished and other.phase is not :finished }
+  prove if alike and not is_excepted { (one.phase is :excused) == (other.phase is :excused) }
+  prove if alike and not is_excepted { (one.phase is :exploring) == (other.phase is :exploring) }
+  prove if alike and not is_excepted and one.phase is :following(a) {
+    other.phase is :following(b) and a == b
   }
 
-  prove if alike and one.phase is :searching(a) and other.phase is :searching(b) { a.to == b.to }
-  prove if alike and one.phase is not :pointing and other.phase is not :pointing {
-    identical(one.prompt(one_maze), other.prompt(other_maze))
+  prove if alike and not is_excepted and other.phase is :following(_) { one.phase is :following(_) }
+  spec here = one_maze.landmark_at(one.trail.pose.spot)
+  spec is_midway = phase_before is :searching(search) and here != search.to
+  prove if alike and is_midway and one.phase is :searching(a) and other.phase is :searching(b) {
+    a.to == b.to
   }
+
+  prove if alike and not is_midway and one.phase is :searching(a) and other.phase is :searching(b) {
+    a.to == b.to
+  }
+
+  prove if alike and not is_excepted { identical(one.prompt(one_maze), other.prompt(other_maze)) }
 
   one_reply = describe_reply(one_news, one.prompt(one_maze))
   other_reply = describe_reply(other_news, other.prompt(other_maze))
 
   proof_only(
     if began_alike and look_alike(one, one_maze, other, other_maze) {
-      one_news == other_news
-        and (one_reply == other_reply or one.phase is :pointing or other.phase is :pointing)
+      one_news == other_news and (one_reply == other_reply or is_excepted)
     },
   )
 }

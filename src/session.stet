@@ -2,25 +2,26 @@
 import random
 import server/store
 import ./compass { Degrees, Way }
+import ./leading { Lead, next_lead }
 import ./maze { Landmark, Maze, View }
 import ./questions { Question }
 import ./searches { finds_each_reliably, has_found_each_twice, is_reliable, next_target, Search }
-import ./trail { Trail }
+import ./trail { arrival_pose, Trail }
 
 // A generous quota, which is hours of typing. Someone who's still learning by then is excused.
 const max_steps = 5_000
 
-// The searches go on until the participant's routes give at least this many questions.
+// Someone who has learned the maze is led about it until their routes give this many questions.
 const min_questions = 4
 
 // Everyone first walks every corridor, so that they've met the joins, and have also had the chance
 // to learn the map from the ordinary corridors. A search's `steps` counts those taken so far.
-pub type Phase = exploring | searching(Search) | pointing | finished | excused
+pub type Phase = exploring | searching(Search) | following(Lead) | pointing | finished | excused
 
-pub fn Phase.is_learning(self) -> Bool { self is :exploring | :searching(_) }
+pub fn Phase.is_learning(self) -> Bool { self is :exploring | :searching(_) | :following(_) }
 
 pub type Session {
-  seed: u64,  // It decides the order of this participant's searches and questions.
+  seed: u64,  // It decides this participant's searches and led walks, and the questions' order.
   pub readonly trail: Trail,
   pub readonly searches: List<Search> = [],
   pub readonly questions: List<Question> = [],
@@ -28,13 +29,15 @@ pub type Session {
   pub readonly phase: Phase = :exploring,
 }
   claim match @phase {
-    :exploring | :searching(_) | :excused => @questions.is_empty() and @answers.is_empty()
+    :exploring | :searching(_) | :following(_) | :excused =>
+      @questions.is_empty() and @answers.is_empty()
     :pointing => @answers.size < @questions.size
     :finished => @answers.size == @questions.size
   }
 
-  // Nobody is asked to point until they can find each landmark reliably.
+  // Nobody is asked to point, or is led, until they can find each landmark reliably.
   claim @questions.is_empty() or finds_each_reliably(@searches)
+  claim @phase is not :following(_) or finds_each_reliably(@searches)
 
   // Every question is about a route that this participant walked.
   // allow(slow-guard): there's at most one question for each of the 30 pairs of landmarks.
@@ -54,22 +57,31 @@ pub spec fn Session.is_level_with(self, other: Session) -> Bool {
     and @trail.steps == other.trail.steps
 }
 
-pub type Refusal = wall | pointing | not_pointing | over
+pub type Refusal = wall | off_course | pointing | not_pointing | over
 
-// What a participant is told when a search ends.
-pub data Find { landmark: Landmark, was_direct: Bool }
+// What a participant is told when a search or a led walk ends.
+pub type Arrival = found(landmark: Landmark, was_direct: Bool) | reached(landmark: Landmark)
 
 // Every accepted command adds one to this.
 pub fn Session.progress(self) -> Int { @trail.steps + @answers.size }
 
-pub fn Session.walk(edit self, maze: Maze, way: Way) -> Find? {
+pub fn Session.walk(edit self, maze: Maze, way: Way) -> Arrival? {
   claim if fails { identical(self, old self) }
 
-  // Nobody can move once the pointing has begun, and until then only a wall stops them.
+  // Nobody can move once the pointing has begun, and until then only a wall or a direction stops
+  // them.
   claim if not (old @questions).is_empty() { fails }
   claim succeeds
-    == (old @phase is :exploring | :searching(_) and maze.view(old @trail.pose).openings.has(way))
+    == (maze.view(old @trail.pose).openings.has(way) and match old @phase {
+      :exploring | :searching(_) => true
+      :following(lead) => way == lead.directions[0]
+      :pointing | :finished | :excused => false
+    })
+
   claim every question in @questions { fails or question.is_true_to(maze) }
+
+  // Someone who's being led gets the same refusal for every other move, even one into a wall.
+  claim if old @phase is :following(lead) and way != lead.directions[0] { fails Refusal.off_course }
 
   // The step is recorded, and no earlier step or route is changed.
   claim if succeeds {
@@ -79,16 +91,24 @@ pub fn Session.walk(edit self, maze: Maze, way: Way) -> Find? {
       and @progress() == (old self).progress() + 1
   }
 
-  // Each step counts toward the search, which ends just when its target is reached.
+  // It's marked as led just if it was, and so is any route that it ends.
+  claim if succeeds {
+    @trail.was_last_step_led == (old @phase is :following(_))
+      and every i in (old @trail).routes.size..@trail.routes.size {
+        @trail.routes[i].was_led == (old @phase is :following(_))
+      }
+  }
+
+  // Each step counts toward the search or the led walk, which ends just when its target is reached.
   claim if succeeds {
     here = maze.landmark_at(@trail.pose.spot)
     match old @phase {
       :searching(search) if here == search.to => {
         @searches == old @searches + [@searches[@searches.size - 1]]
           and @searches[@searches.size - 1].is_one_step_on_from(search)
-          and result is some(find)
-          and find.landmark == search.to
-          and find.was_direct == (search.steps + 1 <= search.shortest_ordinary + 2)
+          and result is some(:found(landmark, was_direct))
+          and landmark == search.to
+          and was_direct == (search.steps + 1 <= search.shortest_ordinary + 2)
           and (@phase is :excused or @has_next_task(maze, search.to))
       }
       :searching(search) => {
@@ -96,6 +116,19 @@ pub fn Session.walk(edit self, maze: Maze, way: Way) -> Find? {
           and result is none
           and (@phase is :excused
             or (@phase is :searching(now) and now.is_one_step_on_from(search)))
+      }
+      :following(lead) if here == lead.to => {
+        @searches == old @searches
+          and result == Arrival.reached(lead.to)
+          and (@phase is :excused or @has_next_task(maze, lead.to))
+      }
+      :following(lead) => {
+        @searches == old @searches
+          and result is none
+          and (@phase is :excused
+            or (@phase is :following(now)
+              and now.to == lead.to
+              and now.directions == lead.directions[1..]))
       }
       else => {
         @searches == old @searches
@@ -110,38 +143,53 @@ pub fn Session.walk(edit self, maze: Maze, way: Way) -> Find? {
   }
 
   // Nobody is sent on another search once they've shown that they can find each landmark.
-  claim if succeeds and result is not none and is_reliable(@searches) { @phase is not :searching(_) }
+  claim if succeeds and result is not none and is_reliable(@searches) {
+    @phase is not :searching(_)
+  }
 
-  // Nobody is sent away early.
+  // Nobody is sent away early, or is kept walking any longer.
   claim if succeeds and @phase is :excused { @trail.steps >= 5_000 }
+  claim if succeeds and @phase.is_learning() { @trail.steps < 5_000 }
 
   if @phase is :pointing { fail Refusal.pointing }
   if not @phase.is_learning() { fail Refusal.over }
-  if not @trail.walk(maze, way) { fail Refusal.wall }
+  if @phase is :following(lead) and way != lead.directions[0] { fail Refusal.off_course }
+  if not @trail.walk(maze, way, is_led: @phase is :following(_)) { fail Refusal.wall }
 
   here = maze.landmark_at(@trail.pose.spot)
-  var find: Find? = none
+  var arrival: Arrival? = none
   if @phase is :searching(before) {
     search = Search { ..before, steps: before.steps + 1 }
     @phase = :searching(search)
     if here == search.to {
-      find = Find { landmark: search.to, was_direct: search.was_direct() }
+      arrival = :found(search.to, search.was_direct())
       @searches.push(search)
       @begin_next_task(maze, search.to)
+    }
+  } else if @phase is :following(lead) {
+    if here == lead.to {
+      arrival = :reached(lead.to)
+      @begin_next_task(maze, lead.to)
+    } else {
+      @phase = :following(Lead { ..lead, directions: copy lead.directions[1..] })
     }
   } else if here is some(landmark) and @trail.corridors_left() == 0 {
     @begin_next_task(maze, landmark)
   }
 
   if @phase.is_learning() and @trail.steps >= max_steps { @phase = :excused }
-  find
+  arrival
 }
 
-// True of someone who has just been given a task at this landmark. They point if they're ready to,
-// and otherwise begin a search for another landmark.
+// True of someone who has just been given a task at this landmark. They point if they're ready to.
+// Otherwise they go to another landmark, and are led there by a shortest way if they're reliable.
 pub spec fn Session.has_next_task(self, maze: Maze, here: Landmark) -> Bool {
   if is_reliable(@searches) and questions.choose(maze, @trail).size >= 4 {
     @phase is :pointing and is_permutation(@questions, questions.choose(maze, @trail))
+  } else if is_reliable(@searches) {
+    @phase is :following(lead)
+      and lead.to != here
+      and lead.directions == maze.shortest_way(arrival_pose(maze, here), lead.to)
   } else {
     @phase is :searching(search)
       and search.from == here
@@ -163,8 +211,11 @@ fn Session.begin_next_task(edit self, maze: Maze, here: Landmark) {
       rng.shuffle(edit chosen)
       @questions = chosen
       @phase = :pointing
-      return
+    } else {
+      @phase = :following(next_lead(maze, @trail.routes, here, @seed))
     }
+
+    return
   }
 
   to = next_target(@searches, here, @seed)
@@ -193,6 +244,7 @@ pub fn Session.point(edit self, answer: Degrees) {
 pub type Prompt =
   | explore(view: View, untried: List<Way>, corridors_left: Size)
   | find(view: View, target: Landmark)
+  | follow(view: View, target: Landmark, next: Way)
   | point(from: Landmark, to: Landmark, number: Size, total: Size)
   | over
 
@@ -201,6 +253,7 @@ pub fn Session.prompt(self, maze: Maze) -> Prompt {
   claim match @phase {
     :exploring => result is :explore(view, _, _) and view == maze.view(@trail.pose)
     :searching(search) => result == :find(maze.view(@trail.pose), search.to)
+    :following(lead) => result == :follow(maze.view(@trail.pose), lead.to, lead.directions[0])
     :pointing | :finished | :excused => true
   }
 
@@ -209,7 +262,7 @@ pub fn Session.prompt(self, maze: Maze) -> Prompt {
     @trail.has_visited(from) and @trail.has_visited(to) and has_found_each_twice(@searches)
   }
 
-  claim if result is :point(_, _, _, _) { is_reliable(@searches) }
+  claim if result is :point(_, _, _, _) | :follow(_, _, _) { is_reliable(@searches) }
 
   // Its two directions disagree.
   claim if result is :point(_, _, _, _) {
@@ -227,6 +280,7 @@ pub fn Session.prompt(self, maze: Maze) -> Prompt {
   match @phase {
     :exploring => :explore(maze.view(@trail.pose), @trail.untried_ways(), @trail.corridors_left())
     :searching(search) => :find(maze.view(@trail.pose), search.to)
+    :following(lead) => :follow(maze.view(@trail.pose), lead.to, lead.directions[0])
     :pointing => {
       route = @questions[@answers.size].route
       :point(route.from, route.to, @answers.size + 1, @questions.size)

@@ -1,12 +1,12 @@
 import ./layout { study_maze }
 import ./walker { joinless_maze, sent_to_find, Walker, ways_of }
 
-// Returns what the last step found.
-fn Session.follow(edit self, ways: [Way]) -> Find? {
-  var find: Find? = none
-  for way in ways { find = @walk(study_maze, way) }
+// Returns where the last step arrived.
+fn Session.follow(edit self, ways: [Way]) -> Arrival? {
+  var arrival: Arrival? = none
+  for way in ways { arrival = @walk(study_maze, way) }
 
-  find
+  arrival
 }
 
 fn after_exploring(seed: u64) -> (Session, Walker) {
@@ -22,8 +22,10 @@ fn after_exploring(seed: u64) -> (Session, Walker) {
 fn after_learning(seed: u64) -> Session {
   var (session, walker) = after_exploring(seed)
   while session.prompt(study_maze) is :find(_, target) {
-    expect session.follow(walker.go_to(target)) == Find { landmark: target, was_direct: true }
+    expect session.follow(walker.go_to(target)) == Arrival.found(target, true)
   }
+
+  while session.prompt(study_maze) is :follow(_, _, next) { _ = session.walk(study_maze, next) }
 
   session
 }
@@ -45,8 +47,8 @@ test "a search may have one wrong step but not two, and bumping into a wall is f
   wrong_steps = each(0..3)
   for _ in 0..wrong_steps { expect session.follow([:back, :back]) is none }
 
-  find = session.follow(walker.go_to(target))
-  expect find == Find { landmark: target, was_direct: wrong_steps <= 1 }
+  arrival = session.follow(walker.go_to(target))
+  expect arrival == Arrival.found(target, wrong_steps <= 1)
   expect session.searches[0].steps == session.searches[0].shortest + 2 * wrong_steps
 }
 
@@ -66,7 +68,7 @@ test "a search is direct if it's within two steps of the best ordinary way, whic
   )
 
   var session = sent_to_find(from, to)
-  expect session.follow(ways_of(moves)) == Find { landmark: to, was_direct }
+  expect session.follow(ways_of(moves)) == Arrival.found(to, was_direct)
 }
 
 test "every search gets the verdict that it would if the maze had no joins" {
@@ -79,7 +81,7 @@ test "every search gets the verdict that it would if the maze had no joins" {
     for wrong_steps in 0..7 {
       var session = copy sent, walker = Walker { maze, pose: sent.trail.pose }
       ways = List.filled(2 * wrong_steps, Way.back) + walker.go_to(to)
-      expect session.follow(ways) == Find { landmark: to, was_direct: ways.size <= fewest + 2 }
+      expect session.follow(ways) == Arrival.found(to, ways.size <= fewest + 2)
     }
   }
 }
@@ -96,15 +98,22 @@ test "someone who turns at random never passes, and is excused in the end" {
   expect session.walk(study_maze, :back) fails :over
 }
 
-test "someone who always takes the long way around the joins goes on searching" {
-  var (session, walker) = after_exploring(1)
+test "someone who always goes around the joins is led, and then points" (seed: u64) {
+  var (session, walker) = after_exploring(seed)
   walker.maze = joinless_maze
-  for _ in 0..50 {
-    :find(_, target) = session.prompt(study_maze) else panic("the searches should go on")
-    _ = session.follow(walker.go_to(target))
+  while session.prompt(study_maze) is :find(_, target) {
+    expect session.follow(walker.go_to(target)) == Arrival.found(target, true)
   }
 
-  expect session.questions == []
+  (searches, unled) = (copy session.searches, session.trail.routes.size)
+  while copy session.phase is :following(lead) {
+    expect questions.choose(study_maze, session.trail).size < 4
+    expect session.follow(lead.directions) == Arrival.reached(lead.to)
+  }
+
+  expect session.phase is :pointing and session.questions.size >= 4 and session.searches == searches
+  expect 1 <= session.trail.routes.size - unled <= 8
+  for i, route in session.trail.routes { expect route.was_led == (i >= unled) }
 }
 
 test "each question is asked once, and nobody moves meanwhile or afterward" (seed: u64, way: Way) {

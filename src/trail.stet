@@ -4,7 +4,7 @@ import ./compass { bearing_between, Degrees, Way }
 import ./maze { Landmark, Maze, Pose }
 
 // A walk from one landmark to the next that was met, which may be the same one.
-pub data Route { from: Landmark, to: Landmark, moves: List<Way> }
+pub data Route { from: Landmark, to: Landmark, moves: List<Way>, was_led: Bool = false }
 
 pub type Trail {
   pub readonly start: Landmark,
@@ -12,6 +12,7 @@ pub type Trail {
   pub readonly routes: List<Route> = [],
   pub readonly moves_since_landmark: List<Way> = [],
   pub readonly steps: Size = 0,
+  pub readonly was_last_step_led: Bool = false,
   unwalked: Set<Pose>,  // Both doorways of each corridor that hasn't been walked either way.
 }
   // Each route begins where the one before it ended.
@@ -47,13 +48,15 @@ pub fn Trail.untried_ways(self) -> List<Way> {
 }
 
 // Takes one step. Returns false if there's a wall that way.
-pub fn Trail.walk(edit self, maze: Maze, way: Way) -> Bool {
+pub fn Trail.walk(edit self, maze: Maze, way: Way, is_led: Bool = false) -> Bool {
   claim result == maze.view(old @pose).openings.has(way)
   claim if result { @pose == maze.step(old @pose, way) } else { identical(self, old self) }
 
   // The step is added to the record, and a route ends just where a landmark is met.
   claim if result {
-    @all_moves() == (old self).all_moves() + [way] and @steps == old @steps + 1
+    @all_moves() == (old self).all_moves() + [way]
+      and @steps == old @steps + 1
+      and @was_last_step_led == is_led
   }
 
   claim if result and maze.landmark_at(@pose.spot) is some(to) {
@@ -62,6 +65,7 @@ pub fn Trail.walk(edit self, maze: Maze, way: Way) -> Bool {
       and route.from == (old self).last_landmark()
       and route.to == to
       and route.moves == old @moves_since_landmark + [way]
+      and route.was_led == is_led
   } else {
     @routes == old @routes
   }
@@ -78,9 +82,15 @@ pub fn Trail.walk(edit self, maze: Maze, way: Way) -> Bool {
   @unwalked.swap_remove(arrival.turned(:back))
   @pose = arrival
   @steps += 1
+  @was_last_step_led = is_led
   @moves_since_landmark.push(way)
   if maze.landmark_at(arrival.spot) is some(to) {
-    @routes.push(Route { from, to, moves: replace(edit @moves_since_landmark, []) })
+    @routes.push(Route {
+      from,
+      to,
+      moves: replace(edit @moves_since_landmark, []),
+      was_led: is_led,
+    })
   }
 
   true

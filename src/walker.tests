@@ -90,8 +90,11 @@ pub fn ready_to_point(seed: u64) -> Session {
   loop {
     for way in ways { _ = session.walk(study_maze, way) }
 
-    :find(_, target) = session.prompt(study_maze) else return session
-    ways = walker.go_to(target)
+    ways = match session.prompt(study_maze) {
+      :find(_, target) => walker.go_to(target)
+      :follow(_, _, next) => [next]
+      else => return session
+    }
   }
 }
 

@@ -95,7 +95,7 @@ class Participant(Client):
             assert self.send(WAYS[turn]).startswith("You"), self.reply
             self.moves.append(WAYS[turn])
             steps += 1
-            if met := re.search(r"(?:ends at a \w+|found the) (\w+)", self.reply):
+            if met := re.search(r"(?:ends at a \w+|found the|reached the) (\w+)", self.reply):
                 self.routes.append((self.landmark, met[1], self.moves))
                 self.landmark, self.moves = met[1], []
             if "Question" in self.reply:
@@ -134,6 +134,8 @@ class Participant(Client):
         while "Question" not in self.reply:
             if target := re.search(r"Find the (\w+)", self.reply):
                 self.leave_by(self.first_side_toward(lambda place: target[1] in place))
+            elif direction := re.search(r"Next: (\w+)", self.reply):
+                self.leave_by((self.heading + WAYS.index(direction[1])) % 4)
             elif "any dead end" in self.reply:
                 self.leave_by(self.first_side_toward(lambda place: "ends at" in place))
             else:
