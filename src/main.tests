@@ -333,6 +333,78 @@ test "someone who avoids the joins is led until they can point" {
   })
 }
 
+// Enrolls people who avoid the joins until one is about to be led as wanted. Returns their name and
+// their code.
+fn find_someone_led(from: Str, to: Str) -> (Text, Text) {
+  for i in 0..30 {
+    name = "p{i}"
+    code = begin(name)
+    var reply = learn_the_map(name)
+    while direction_in(reply) is some(direction) {
+      if reply.contains("{from}. Exits: back.\nFollow the directions to the {to}.") {
+        return (name, code)
+      }
+
+      reply = send(name, direction)
+    }
+  }
+
+  panic("nobody was led from the {from} to the {to}")
+}
+
+test "a led walk refuses other moves, survives a power failure, and is reported as led" {
+  with_server(() => {
+    (name, code) = find_someone_led("clock", "piano")
+    expect direction_in(send(name, "look")) == "back" and direction_in(send(name, "b")) == "right"
+
+    prompt = """
+      The corridor is bare stone. Exits: forward, back.
+      Follow the directions to the piano. Next: forward.
+      """
+    expect send(name, "r") == "You turn right and walk ten paces.\n{prompt}"
+
+    report = report_on(name)
+    expect report.ends_with(`{"from":"clock","moves":"back right","joins_at":[],"was_led":true}]}`)
+    for move in ["b", "l", "r"] {
+      expect send(name, move) == "Refused: follow the directions.\n{prompt}"
+    }
+
+    expect send(name, "point 0") == "Refused: there's nothing to point to yet.\n{prompt}"
+    expect report_on(name) == report
+
+    power_loss()
+    start([])
+    expect resume("later", code).ends_with(prompt)
+    expect send("later", "f") == "You walk ten paces.\n{prompt}"  // This step crosses the join.
+    expect direction_in(send("later", "f")) == "right"
+
+    var reply = send("later", "r")
+    expect reply.starts_with("You turn right and walk ten paces.\nYou've reached the piano.\n")
+    while direction_in(reply) is some(direction) { reply = send("later", direction) }
+
+    while reply.contains("Question") { reply = send("later", "point 0") }
+
+    sign_in_to_lab("reader")
+    expect send("reader", "report {name}").contains(
+      `{"route":{"from":"clock","to":"piano","moves":"back right forward forward right",`
+        + `"joins_at":[3],"was_led":true},"facing":"north","pointed":0,"map_angle":239,`
+        + `"walked_angle":90,`
+    )
+  })
+}
+
+test "when one code follows a direction on two connections at once, only one step is taken" {
+  with_server(() => {
+    code = begin("ann")
+    expect direction_in(learn_the_map("ann")) == "back"
+    _ = resume("twin", code)
+    replies = simulate(only: [], () => tasks.map(["ann", "twin"], name => send(name, "back")))
+    expect replies.count(reply => reply.starts_with("Refused: your session has moved on")) == 1
+    expect direction_in(replies[0]) == direction_in(replies[1])
+    expect report_on("ann").ends_with(`"moves":"back","joins_at":[],"was_led":true}]}`)
+  })
+}
+
 // ## Pointing
 
 test "pointing is refused while learning, and movement is refused while pointing" {

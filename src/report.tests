@@ -1,5 +1,5 @@
 import ./layout { study_maze }
-import ./walker { ready_to_point, sent_to_find, ways_of }
+import ./walker { joinless_maze, ready_to_point, sent_to_find, Walker, ways_of }
 
 test "a report before any answer has the routes so far, and no verdict" {
   var session = Session(study_maze, 1)
@@ -20,6 +20,30 @@ test "a search is reported with both shortest ways" {
     + "{ways.size}"
     + `,"shortest":5,"shortest_ordinary":12,"was_direct":true}]`
   expect json.encode(Report(study_maze, "ann", session)).contains(search)
+}
+
+// Returns the session of someone who avoids the joins, and paces to and fro before they explore.
+fn after_pacing(steps: Size) -> Session {
+  var session = Session(study_maze, 1), walker = Walker(study_maze)
+  for way in List.filled(steps, Way.back) + walker.explore() { _ = session.walk(study_maze, way) }
+
+  walker.maze = joinless_maze
+  while session.prompt(study_maze) is :find(_, target) {
+    for way in walker.go_to(target) { _ = session.walk(study_maze, way) }
+  }
+
+  session
+}
+
+test "led steps count toward the 5,000, and a led walk that they cut short is reported as led" {
+  spare_steps = 5_000 - after_pacing(0).trail.steps
+  var session = after_pacing(spare_steps - 2 - spare_steps % 2)
+  while session.prompt(study_maze) is :follow(_, _, next) { _ = session.walk(study_maze, next) }
+
+  report = Report(study_maze, "ann", session)
+  expect report.phase == "excused" and report.steps == 5_000 and report.questions == 0
+  expect report.routes.last() is some(last) and last.to is none and last.was_led == true
+  expect report.routes.count(route => route.was_led is not none) == 1
 }
 
 test "an answer is reported with both errors, and the route that it's about" {

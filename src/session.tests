@@ -116,6 +116,20 @@ test "someone who always goes around the joins is led, and then points" (seed: u
   for i, route in session.trail.routes { expect route.was_led == (i >= unled) }
 }
 
+test "someone whose routes give four questions as they become reliable isn't led" (seed: u64) {
+  var (session, walker) = after_exploring(seed)
+  expect session.phase is :searching(_)
+
+  // Whatever they're sent to find, they take a tour of four pairs that each give a question.
+  for landmark in [Landmark.well, :piano, :clock, :piano, :well, :telescope] {
+    _ = session.follow(walker.go_to(landmark))
+  }
+
+  while session.prompt(study_maze) is :find(_, target) { _ = session.follow(walker.go_to(target)) }
+
+  expect session.phase is :pointing and not session.trail.routes.any(route => route.was_led)
+}
+
 test "each question is asked once, and nobody moves meanwhile or afterward" (seed: u64, way: Way) {
   var session = after_learning(seed), asked = Set<(Landmark, Landmark)>()
   trail = copy session.trail

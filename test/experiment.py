@@ -83,6 +83,7 @@ class Participant(Client):
         self.exits = {self.place: [2]}
         self.passages = {}  # from an exit to (place reached, heading there, steps)
         self.routes, self.landmark, self.moves = [], "statue", []
+        self.led_walks = 0
 
     def surroundings(self):
         place, ways = re.search(r"^(.*) Exits: (.*)\.$", self.reply, re.M).groups()
@@ -98,6 +99,7 @@ class Participant(Client):
             if met := re.search(r"(?:ends at a \w+|found the|reached the) (\w+)", self.reply):
                 self.routes.append((self.landmark, met[1], self.moves))
                 self.landmark, self.moves = met[1], []
+            self.led_walks += "You've reached" in self.reply
             if "Question" in self.reply:
                 return
             place, turns = self.surroundings()
@@ -172,6 +174,9 @@ def check_report(report, participant, explanation):
     assert report["phase"] == "finished" and report["closer_to"] == explanation, report
     assert report[f"mean_{explanation}_error"] == 0 and len(report["answers"]) >= 4, report
     assert [(r["from"], r["to"], r["moves"].split()) for r in report["routes"]] == participant.routes
+    led = participant.led_walks
+    unled = len(participant.routes) - led
+    assert led <= 8 and [r.get("was_led") for r in report["routes"]] == [None] * unled + [True] * led
     for answer in report["answers"]:
         angles = participant.angles(answer["route"]["from"], answer["route"]["to"])
         assert gap(*angles.values()) >= 45 and answer["route"]["joins_at"], answer
@@ -201,6 +206,7 @@ def main():
         with ThreadPoolExecutor(len(codes)) as pool:
             participants = list(pool.map(take_part, codes, explanations))
 
+        assert any(participant.led_walks for participant in participants)
         check_typing_ahead(lab)
 
         # Going to and fro for the whole quota of steps makes the most routes, and the largest report.
