@@ -50,7 +50,10 @@ pub fn choose(maze: Maze, trail: Trail) -> List<Question> {
       every b: Landmark { Int(a) >= i or covers(chosen, maze, trail, a, b) }
     }
 
+    invariant every question in chosen { is_worth_asking(maze, trail.routes, question.route) }
+
     for j, to in Landmark.all {
+      invariant every question in chosen { is_worth_asking(maze, trail.routes, question.route) }
       invariant every a: Landmark {
         every b: Landmark {
           if Int(a) < i or (Int(a) == i and Int(b) < j) { covers(chosen, maze, trail, a, b) }
