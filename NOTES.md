@@ -22,21 +22,22 @@ None.
 
 ## Other rules
 - Everyone starts at the statue, in the same maze. The server won't start on results from another.
-- Saved sessions are checked against "reliably" and the 45 degrees as they're loaded, so making either
-  stricter needs a new DATA folder.
+- Saved sessions are checked against "reliably" and the 45 degrees as they're loaded, so making
+  either stricter needs a new DATA folder.
 - Searches that were saved without `shortest_ordinary` are given it, and are judged by it, whatever
   the person was told at the time. Questions that were already set stay as they are.
 - The next target is picked at random from the other landmarks that most need practice. Any long
   search starts that landmark's count again. Walking into a wall isn't a step.
 - The walked direction comes from the shortest route that was walked from the one landmark to the
   other without meeting a third, and the latest of those on a tie.
-- An ordered pair is left out, and doesn't count toward the four, if two of the person's routes for it
-  have walked directions that disagree, and each is within two steps of the shortest way with joins.
+- An ordered pair is left out, and doesn't count toward the four, if two of the person's routes for
+  it have walked directions that disagree, and each is within two steps of the shortest way with
+  joins.
 - Two directions disagree if they're 45 degrees or more apart.
 - Facing is imagined. It's the way that the question gives, with their back to its first landmark.
 - Only researchers read reports. A participant is thanked, and isn't debriefed.
-- A led walk is picked at random from those that add a question. If none from here does, it's one that
-  loses no question and ends where another will add one.
+- A led walk is picked at random from those that add a question. If none from here does, it's one
+  that loses no question and ends where another will add one.
 - Someone who was saved partway through a search finishes it, even if they're reliable already.
 - Each ordered pair of landmarks is asked about at most once, and only in a direction that it was
   walked. A route that seems to end where it began gives no question.

@@ -14,9 +14,12 @@ the route that they walked. The lab gets the errors under both explanations, and
 
 `LAB_TOKENS` has a `name:token` pair for each researcher, with commas between them. A token has to
 be one word of at most 508 bytes, or it can't be typed. Results are saved in the folder that `DATA`
-names, or in ./data. The connection isn't encrypted, so keep it on the lab's network or in a tunnel.
-Everyone who comes through one tunnel shares an address, so the server can't stop one of them from
-taking the connections that the others need.
+names, or in ./data. Copy it before you upgrade, since an earlier version can't read what this one
+saves.
+
+The connection isn't encrypted, so keep it on the lab's network or in a tunnel. Everyone who comes
+through one tunnel shares an address, so the server can't stop one of them from taking the
+connections that the others need.
 
 Connect with any line client, such as `nc 127.0.0.1 7000`. A request is one line, and each reply
 ends with an empty line. A reply that begins with `Refused:` changed nothing. `help` and `quit` work
@@ -48,8 +51,8 @@ A session has up to four parts, and takes someone who never goes wrong about 120
    direct. A direct search takes at most two steps more than the shortest way by ordinary corridors,
    whichever way they went.
 3. **Following.** If their routes give fewer than four questions, they're led from landmark to
-   landmark, by shortest ways with joins, until they give four. That takes at most eight walks. They're
-   told each move, and any other is refused.
+   landmark, by shortest ways with joins, until there are four. That takes at most eight walks.
+   They're told each move, and any other is refused.
 4. **Pointing.** They answer every question, in a random order, and can't move.
 
 It reads like this:
@@ -109,29 +112,35 @@ trust, and most say nothing of a call that panics, as one would in a maze that l
 - What can be seen from a spot doesn't depend on where the corridors lead, and any step can be
   retraced, even through a join.
 - Two learners who have done equally well get the same reply to the same move, whether or not either
-  crosses a join, if they see the same and have the same left to explore. The exception is when the
-  pointing begins. Keeping track of what's left to explore is only tested.
+  crosses a join, if they see the same and have the same left to explore. That includes two who are
+  partway through the same directions. The exception is when the pointing or a led walk begins.
+  Keeping track of what's left to explore is only tested.
+- A search is called good just if it took at most two steps more than the shortest way in the maze
+  with its joins walled up. Working out that way is only tested, as is giving it to old searches.
 - The reply to an answer doesn't depend on which way it pointed.
 - Once a participant has signed in, their replies are the narrator's words with nothing added, apart
   from fixed lines as a connection ends. What those words say is only tested, and so is handing the
   store's result to the narrator unchanged.
 
 **Learning comes first.**
-- Each step is recorded, and counts toward the current search, which ends just when its target is
-  reached. That's the target that the narrator is given. Working out the shortest way is only
-  tested.
-- Nobody is asked to point until their last two searches for every landmark were direct. The pointing
-  begins as soon as a search ends with that true and four questions to ask, unless they've used up
-  their 5,000 steps. Nobody is excused any sooner.
-- Once a session has questions, it refuses every move and stays as it was. While someone is still
-  learning, only a wall stops them.
+- Each step is recorded, and counts toward the current search or led walk, which ends just when its
+  target is reached. That's the target that the narrator is given. Steps and routes are marked as
+  led just if they were. Working out the shortest way is only tested.
+- Nobody is led, or asked to point, until their last two searches for every landmark were direct.
+  Once a search ends with that true, they search no more. They point as soon as a search or a led
+  walk ends with four questions to ask, and are led until then. That eight walks always give four
+  questions is only tested.
+- Someone is excused just if they've taken 5,000 steps without reaching the pointing.
+- Once a session has questions, it refuses every move and stays as it was. Someone who's being led
+  can make only the move that the narrator is given. Otherwise only a wall stops a learner.
 
 **Questions are fair.**
 - A question names only landmarks that the participant has stood at, and is about their shortest
-  recorded route between the two. That route is within two steps of the shortest way with joins, and its two directions are at least 45
-  degrees apart. Such a pair is left out just if two of their direct routes for it have walked
-  directions that are 45 degrees or more apart. Working out the two directions is only tested, as are
-  taking the latest route on a tie and asking about each pair once.
+  recorded route between the two. That route is within two steps of the shortest way with joins, and
+  its two directions are at least 45 degrees apart. Such a pair is left out just if they have two
+  routes for it within those two steps, whose walked directions are 45 degrees or more apart.
+  Questions that an earlier version set are kept, and may be about such a pair. Working out the
+  directions is only tested, as are taking the latest route on a tie and asking about each pair once.
 - An answer is added for the session's current question. The facing that it's scored from is the way
   out of the landmark's dead end. That the question's words describe this facing is only tested.
 - An answer that's found to have been typed ahead is never saved. Finding that out, and passing it
@@ -150,9 +159,9 @@ trust, and most say nothing of a call that panics, as one would in a maze that l
 **The report is right.**
 - It's made from the named participant's saved session, and has every answer, search and route, in
   order. Each error is the short way around from the way that the participant faced and pointed to
-  the question's bearing. The angles, the means, `closer_to` and `was_direct` are as described
-  above. `joins_at`, the name, the phase, the two counts, spelling out the moves and writing the
-  JSON are only tested.
+  the question's bearing. The angles, the means, `closer_to`, `was_direct` and `was_led` are as
+  described above. `joins_at`, the name, the phase, the two counts, spelling out the moves and
+  writing the JSON are only tested.
 
 **Only the lab gets in.**
 - The lab's commands run only on a connection whose token was accepted, and nothing else enrolls
@@ -163,12 +172,15 @@ trust, and most say nothing of a call that panics, as one would in a maze that l
 Besides what's named above: reading commands and angles, choosing targets, the random orders, two
 connections with one code, the limits on connections, and that other users can't read the data.
 
-- src/model.tests is a plain model that shares no functions with the program. Twenty sessions on the
-  real server, with wrong turns, bad commands and power cuts, have to match its every reply and
-  report, word for word.
-- A maze with a join has to read the same as its ordinary twin.
+- src/model.tests is a plain model that shares no functions with the program. Thirty-two sessions on
+  the real server, with wrong turns, bad commands and power cuts, have to match its every reply and
+  report, word for word. Twelve of them mostly avoid the joins.
+- A maze with joins has to read the same as its ordinary twin.
+- src/leading.tests tries every set of routes that bears on the questions, from every landmark, and
+  every led walk that could be picked. Eight walks always have to be enough.
 - src/state.tests breaks each rule on saves, to show that it would be refused.
 - test/experiment.py runs thirty participants at once against the build. They know only what they
   read, and work out their own angles.
+- test/old_results.py starts the build on results that the first version saved.
 - test/crowd.py has one machine take all the connections and memory that it can, and checks that a
   class can still take part.
