@@ -54,6 +54,8 @@ pub fn a_join_changes_no_reply(
 
   prove if alike { one_news == other_news }
   prove if alike { identical(one.searches, other.searches) }
+
+  // They're left in the same phase, with the same directions if they're being led.
   spec is_excepted =
     has_task_from_questions(one, one_maze) or has_task_from_questions(other, other_maze)
   prove if alike { one.trail.steps == other.trail.steps }
@@ -65,6 +67,8 @@ pub fn a_join_changes_no_reply(
   }
 
   prove if alike and not is_excepted and other.phase is :following(_) { one.phase is :following(_) }
+
+  // A searcher either keeps their target, or is given one by their searches and their seed.
   spec here = one_maze.landmark_at(one.trail.pose.spot)
   spec is_midway = phase_before is :searching(search) and here != search.to
   prove if alike and is_midway and one.phase is :searching(a) and other.phase is :searching(b) {
