@@ -11,34 +11,46 @@ None.
 2. Nobody is led, or asked to point, until they can find each landmark reliably, which means that
    their last two searches for each were direct.
 3. Nobody can move once the pointing has begun.
-4. A question names only landmarks that the participant has visited, and its map direction disagrees
-   with the direction of a route that they really walked.
+4. A question names only landmarks that the participant has visited, and is about a route that they
+   really walked. A test's map direction disagrees with that route's direction. A control's route
+   crosses no join, so its two directions are equal.
 5. An error is measured the short way around the circle, from the way that the participant faced.
 6. A step or an answer that was acknowledged is never lost or changed, and an answer counts for the
    question that the participant was shown.
 7. Only the lab can enroll people or read their results.
 8. Anyone who finds each landmark reliably and then follows the directions reaches the pointing, with
-   at least four questions, after at most eight led walks, unless their 5,000 steps run out.
+   at least four tests and exactly six controls, after at most sixteen led walks, unless their 5,000
+   steps run out.
+9. Nothing that a participant is told marks a question as a test or a control.
+10. A control's answer never changes `mean_map_error`, `mean_walked_error` or `closer_to`, and nobody
+    is found to be `map` or `walked` unless their six controls missed by at most 50 degrees on
+    average.
+11. The table shows the study at one moment, has every acknowledged answer exactly once, and agrees
+    with the reports.
 
 ## Other rules
 - Everyone starts at the statue, in the same maze. The server won't start on results from another.
 - Saved sessions are checked against "reliably" and the 45 degrees as they're loaded, so making
   either stricter needs a new DATA folder.
 - Searches that were saved without `shortest_ordinary` are given it, and are judged by it, whatever
-  the person was told at the time. Questions that were already set stay as they are.
+  the person was told at the time.
+- Questions that were already set stay as they are. Those from before there were controls are all
+  tests, and no controls are added to them.
 - The next target is picked at random from the other landmarks that most need practice. Any long
   search starts that landmark's count again. Walking into a wall isn't a step.
 - The walked direction comes from the shortest route that was walked from the one landmark to the
   other without meeting a third, and the latest of those on a tie.
 - An ordered pair is left out, and doesn't count toward the four, if two of the person's routes for
   it have walked directions that disagree, and each is within two steps of the shortest way with
-  joins.
+  joins. In the study's maze, that never happens to a pair that would do for a control.
 - Two directions disagree if they're 45 degrees or more apart.
 - Facing is imagined. It's the way that the question gives, with their back to its first landmark.
 - Only researchers read reports. A participant is thanked, and isn't debriefed.
-- A led walk is picked at random from those that add a question. If none from here does, it's one
-  that loses no question and ends where another will add one.
-- Someone who was saved partway through a search finishes it, even if they're reliable already.
+- Someone who is short of both kinds is led for tests first, and then for controls. A led walk is
+  picked at random from those that add a question of that kind. If none from here does, it's one
+  that loses no question of either kind, and ends where another will add one.
+- Someone who was saved partway through a search or a led walk finishes it, even if they're ready to
+  point already.
 - Each ordered pair of landmarks is asked about at most once, and only in a direction that it was
   walked. A route that seems to end where it began gives no question.
 - A participant is never told how well they pointed, can't change an answer, and can't start again.
@@ -54,4 +66,5 @@ None.
   Once it's three quarters full, an address that has 32 connections gets no more.
 - Commands may be in either case. Names, codes and tokens have to match exactly. A name is 1 to 40
   ASCII letters, digits, - or _.
-- A study holds 10,000 participants, and none is ever removed.
+- A study holds 10,000 participants, and none is ever removed. A full study's table arrives within
+  ten seconds.
