@@ -1,12 +1,17 @@
 #!/usr/bin/env python3
-"""Starts the built server on results that its first version saved.
+"""Starts the built server on results that earlier versions saved.
 
-old_results.tar.xz has that version's data folder, with one person who is searching, one who is
+old_results.tar.xz has the first version's data folder, with one person who is searching, one who is
 halfway through the pointing and one who has finished. Beside it, expected.json has their codes, and
 the reports and remaining questions that the same version gave.
+
+results_before_controls.tar.xz has the same from the last version without controls, except that its
+learner is partway through a led walk.
 """
+import contextlib
 import json
 import pathlib
+import shutil
 import tarfile
 
 from experiment import TOKEN, Client, Participant, start_server
@@ -46,6 +51,19 @@ def check_that_the_searcher_finishes(lab, code):
     assert report["phase"] == "finished" and len(report["answers"]) >= 4, report
 
 
+def check_that_the_led_walk_is_finished(lab, code, directions):
+    led = Client(f"begin {code}")
+    for direction in directions:
+        assert led.reply.endswith(f"Next: {direction}."), led.reply
+        led.send(direction)
+    assert "You've reached" in led.reply, led.reply
+
+    while "Question" in led.reply:
+        led.send("point 0")
+    report = json.loads(lab.send("report led"))
+    assert report["phase"] == "finished" and len(report["answers"]) >= 4, report
+
+
 def check_the_remaining_questions(code, questions):
     halfway = Client(f"begin {code}")
     for question in questions:
@@ -54,19 +72,32 @@ def check_the_remaining_questions(code, questions):
     assert "Thank you" in halfway.reply
 
 
-def main():
-    with tarfile.open(pathlib.Path(__file__).with_name("old_results.tar.xz")) as archive:
+@contextlib.contextmanager
+def server_on(archive_name):
+    """Gives a connection for the lab, and what the old version said."""
+    with tarfile.open(pathlib.Path(__file__).with_name(archive_name)) as archive:
         archive.extractall()
-    old = json.loads(pathlib.Path("expected.json").read_text())
     server = start_server()
     try:
-        lab = Client(f"lab {TOKEN}")
+        yield Client(f"lab {TOKEN}"), json.loads(pathlib.Path("expected.json").read_text())
+    finally:
+        server.kill()
+        server.wait()
+        shutil.rmtree("data")
+
+
+def main():
+    with server_on("old_results.tar.xz") as (lab, old):
         for name, report in old["reports"].items():
             check_that_nothing_changed(json.loads(lab.send(f"report {name}")), report)
         check_that_the_searcher_finishes(lab, old["codes"]["searcher"])
         check_the_remaining_questions(old["codes"]["halfway"], old["remaining_questions"])
-    finally:
-        server.kill()
+
+    with server_on("results_before_controls.tar.xz") as (lab, old):
+        for name, report in old["reports"].items():
+            assert json.loads(lab.send(f"report {name}")) == report, name
+        check_that_the_led_walk_is_finished(lab, old["codes"]["led"], old["remaining_directions"])
+        check_the_remaining_questions(old["codes"]["halfway"], old["remaining_questions"])
 
 
 if __name__ == "__main__":
