@@ -43,7 +43,7 @@ fn walks_from(maze: Maze, from: Landmark) -> List<Route> {
 // This is -1 if the walk would give a second direction to a pair that has a question now.
 fn questions_gained(maze: Maze, routes: [Route], walk: Route) -> Int {
   earlier = routes.filter(it => it.from == walk.from and it.to == walk.to)
-  had_one = question_about(maze, earlier, walk.from, walk.to) is not none
-  has_one = question_about(maze, earlier + [walk], walk.from, walk.to) is not none
+  had_one = question_about(maze, earlier, walk.from, walk.to, :test) is not none
+  has_one = question_about(maze, earlier + [walk], walk.from, walk.to, :test) is not none
   if had_one == has_one { 0 } else if has_one { 1 } else { -1 }
 }

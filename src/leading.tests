@@ -14,7 +14,7 @@ fn kinds_of_route() -> List<Route> {
   for from in Landmark.all {
     for to in Landmark.all {
       direct = routes_within(study_maze, from, to, study_maze.distance(from, to) + 2)
-      if direct.all(it => question_about(study_maze, [it], from, to) is none) { continue }
+      if direct.all(it => question_about(study_maze, [it], from, to, :test) is none) { continue }
       for route in direct {
         if not kinds.any(it => is_same_kind(it, route)) { kinds.push(route) }
       }
@@ -26,7 +26,7 @@ fn kinds_of_route() -> List<Route> {
 
 fn count_questions(routes: [Route]) -> Int {
   Landmark.all.sum(from => {
-    Landmark.all.count(to => question_about(study_maze, routes, from, to) is not none)
+    Landmark.all.count(to => question_about(study_maze, routes, from, to, :test) is not none)
   })
 }
 

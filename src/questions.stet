@@ -1,16 +1,28 @@
-// Chooses the pairs of landmarks that tell a map from a collection of routes, and scores the
-// answers.
+// Chooses the pairs of landmarks to ask about, and scores the answers.
 import ./compass { Degrees, gap, Gap, Heading }
 import ./maze { Landmark, Maze }
 import ./searches { is_direct }
-import ./trail { Route, Trail }
+import ./trail { joins_crossed, Route, Trail }
 
 // Directions that are closer than this couldn't be told apart by people's rough pointing.
 const min_disagreement = 45
 
+// A test tells a map from a collection of routes. A control shows how well someone points where
+// nothing is in dispute.
+pub type Kind = test | control
+
 // The participant stands at the route's start, and is asked to point to its end.
-pub data Question { route: Route, facing: Heading, map_bearing: Degrees, walked_bearing: Degrees }
-  where gap(map_bearing, walked_bearing) >= min_disagreement
+pub data Question {
+  route: Route,
+  facing: Heading,
+  map_bearing: Degrees,
+  walked_bearing: Degrees,
+  kind: Kind = :test,  // Every question that was saved without a kind is a test.
+}
+  where match kind {
+    :test => gap(map_bearing, walked_bearing) >= min_disagreement
+    :control => map_bearing == walked_bearing
+  }
 
 pub spec fn Question.is_true_to(self, maze: Maze) -> Bool {
   @facing == maze.way_out(@route.from).facing
@@ -18,15 +30,15 @@ pub spec fn Question.is_true_to(self, maze: Maze) -> Bool {
     and @route.walked_bearing(maze) == @walked_bearing
 }
 
-// Returns a question for each ordered pair of landmarks whose two directions disagree.
-pub fn choose(maze: Maze, trail: Trail) -> List<Question> {
+// Returns a question for each ordered pair of landmarks that will do for this kind.
+pub fn choose(maze: Maze, trail: Trail, kind: Kind) -> List<Question> {
   claim every question in result {
-    trail.routes.has(question.route) and question.is_true_to(maze)
+    question.kind == kind and trail.routes.has(question.route) and question.is_true_to(maze)
   }
 
   // It's about the participant's best route between the two, which has to be a direct one.
   // No two of their direct routes for the pair disagree.
-  claim every question in result { is_worth_asking(maze, trail.routes, question.route) }
+  claim every question in result { is_worth_asking(maze, trail.routes, question.route, kind) }
 
   // Pointing along any other direct route that they walked is no great miss of the walked
   // direction.
@@ -41,42 +53,54 @@ pub fn choose(maze: Maze, trail: Trail) -> List<Question> {
 
   // No pair that would do is left out.
   claim every from: Landmark {
-    every to: Landmark { covers(result, maze, trail, from, to) }
+    every to: Landmark { covers(result, maze, trail, from, to, kind) }
   }
 
   var chosen = List<Question>()
   for i, from in Landmark.all {
     invariant every a: Landmark {
-      every b: Landmark { Int(a) >= i or covers(chosen, maze, trail, a, b) }
+      every b: Landmark { Int(a) >= i or covers(chosen, maze, trail, a, b, kind) }
     }
 
-    invariant every question in chosen { is_worth_asking(maze, trail.routes, question.route) }
+    invariant every question in chosen { is_worth_asking(maze, trail.routes, question.route, kind) }
 
     for j, to in Landmark.all {
-      invariant every question in chosen { is_worth_asking(maze, trail.routes, question.route) }
+      invariant every question in chosen {
+        is_worth_asking(maze, trail.routes, question.route, kind)
+      }
+
       invariant every a: Landmark {
         every b: Landmark {
-          if Int(a) < i or (Int(a) == i and Int(b) < j) { covers(chosen, maze, trail, a, b) }
+          if Int(a) < i or (Int(a) == i and Int(b) < j) { covers(chosen, maze, trail, a, b, kind) }
         }
       }
 
-      if question_about(maze, trail.routes, from, to) is some(question) { chosen.push(question) }
+      if question_about(maze, trail.routes, from, to, kind) is some(question) {
+        chosen.push(question)
+      }
     }
   }
 
   chosen
 }
 
-spec fn is_worth_asking(maze: Maze, routes: [Route], route: Route) -> Bool {
+spec fn is_worth_asking(maze: Maze, routes: [Route], route: Route, kind: Kind) -> Bool {
   best_route(routes, route.from, route.to) == route
-    and tells_apart(maze, route)
+    and will_do(maze, route, kind)
     and is_walked_one_way(maze, routes, route.from, route.to)
 }
 
 // True if there's a question for this pair, or its routes wouldn't do for one.
-spec fn covers(chosen: [Question], maze: Maze, trail: Trail, from: Landmark, to: Landmark) -> Bool {
+spec fn covers(
+  chosen: [Question],
+  maze: Maze,
+  trail: Trail,
+  from: Landmark,
+  to: Landmark,
+  kind: Kind,
+) -> Bool {
   if best_route(trail.routes, from, to) is some(route)
-      and tells_apart(maze, route)
+      and will_do(maze, route, kind)
       and is_walked_one_way(maze, trail.routes, from, to) {
     any question in chosen { question.route == route }
   } else {
@@ -85,18 +109,25 @@ spec fn covers(chosen: [Question], maze: Maze, trail: Trail, from: Landmark, to:
 }
 
 // Returns the question that these routes give about one ordered pair, if they give one.
-pub fn question_about(maze: Maze, routes: [Route], from: Landmark, to: Landmark) -> Question? {
+pub fn question_about(
+  maze: Maze,
+  routes: [Route],
+  from: Landmark,
+  to: Landmark,
+  kind: Kind,
+) -> Question? {
   claim (result is not none)
     == (best_route(routes, from, to) is some(route)
-      and tells_apart(maze, route)
+      and will_do(maze, route, kind)
       and is_walked_one_way(maze, routes, from, to))
   claim if result is some(question) {
     best_route(routes, from, to) == question.route
-      and is_worth_asking(maze, routes, question.route)
+      and question.kind == kind
+      and is_worth_asking(maze, routes, question.route, kind)
       and question.is_true_to(maze)
   }
 
-  question = try question_for(maze, try best_route(routes, from, to))
+  question = try question_for(maze, try best_route(routes, from, to), kind)
   if has_two_directions(maze, routes, from, to) { none } else { question }
 }
 
@@ -143,25 +174,36 @@ spec fn is_direct_route(maze: Maze, route: Route, from: Landmark, to: Landmark) 
 
 spec fn disagree(a: Degrees, b: Degrees) -> Bool { 45 <= (a - b).abs() <= 315 }
 
-// True if the route is direct, and its two directions are at least 45 degrees apart.
-spec fn tells_apart(maze: Maze, route: Route) -> Bool {
+// True if the route is direct and has two directions. For a test they're at least 45 degrees apart,
+// and for a control the route crosses no join.
+spec fn will_do(maze: Maze, route: Route, kind: Kind) -> Bool {
   route.moves.size <= maze.distance(route.from, route.to) + 2
     and route.map_bearing(maze) is some(by_map)
     and route.walked_bearing(maze) is some(by_walk)
-    and 45 <= (by_map - by_walk).abs() <= 315
+    and match kind {
+      :test => 45 <= (by_map - by_walk).abs() <= 315
+      :control => joins_crossed(maze, route.from, route.moves).is_empty()
+    }
 }
 
-fn question_for(maze: Maze, route: Route) -> Question? {
-  claim (result is not none) == tells_apart(maze, route)
-  claim if result is some(question) { question.route == route and question.is_true_to(maze) }
+fn question_for(maze: Maze, route: Route, kind: Kind) -> Question? {
+  claim (result is not none) == will_do(maze, route, kind)
+  claim if result is some(question) {
+    question.route == route and question.kind == kind and question.is_true_to(maze)
+  }
 
   // Someone who only wandered from one landmark to the other doesn't know that as a route.
   if not is_direct(route.moves.size, maze.distance(route.from, route.to)) { return none }
 
   map_bearing = try route.map_bearing(maze)
   walked_bearing = try route.walked_bearing(maze)
-  if gap(map_bearing, walked_bearing) < min_disagreement { return none }
-  Question { route, facing: maze.way_out(route.from).facing, map_bearing, walked_bearing }
+  suits_kind = match kind {
+    :test => gap(map_bearing, walked_bearing) >= min_disagreement
+    :control => joins_crossed(maze, route.from, route.moves).is_empty()
+  }
+
+  if not suits_kind { return none }
+  Question { route, facing: maze.way_out(route.from).facing, map_bearing, walked_bearing, kind }
 }
 
 pub data Errors { map: Gap, walked: Gap }
@@ -171,8 +213,8 @@ pub fn Question.errors(self, answer: Degrees) -> Errors {
   claim is_miss_by(result.map, @facing.bearing + answer, @map_bearing)
   claim is_miss_by(result.walked, @facing.bearing + answer, @walked_bearing)
 
-  // No answer can fit both explanations well.
-  claim result.map + result.walked >= 45
+  // No answer to a test can fit both explanations well, and a control has just one error.
+  claim if @kind is :test { result.map + result.walked >= 45 } else { result.map == result.walked }
 
   Errors {
     map: gap(answer, @facing.angle_to(@map_bearing)),

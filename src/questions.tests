@@ -1,20 +1,20 @@
 import random
 import ./compass { Way }
 import ./layout { study_maze }
-import ./walker { routes_within, ways_of }
+import ./walker { joinless_maze, routes_within, ways_of }
 
 // From the fountain to the telescope, and back.
 const through_the_join: List<Way> = [:back, :right, :forward, :forward, :forward]
 const back_through_the_join: List<Way> = [:back, :forward, :forward, :forward, :left]
 
-fn questions_after(start: Landmark, ways: [Way]) -> List<Question> {
+fn questions_after(start: Landmark, ways: [Way], kind: Kind = :test) -> List<Question> {
   var trail = Trail(study_maze, start)
   for way in ways { expect trail.walk(study_maze, way) }
 
-  choose(study_maze, trail)
+  choose(study_maze, trail, kind)
 }
 
-test "there's no question before any walking, or about ordinary corridors" {
+test "there's no test before any walking, or about ordinary corridors" {
   expect questions_after(:fountain, []) == []
   expect questions_after(:well, [:back, :left, :forward, :right]) == []
 }
@@ -99,7 +99,7 @@ test "someone who points along any direct route that they walked is closer to th
     for way in route.moves { expect trail.walk(study_maze, way) }
   }
 
-  asked = choose(study_maze, trail)
+  asked = choose(study_maze, trail, :test)
   expect asked.size >= 4
   for question in asked {
     for route in trail.routes {
@@ -118,4 +118,58 @@ test "errors are measured from the facing, the short way around" {
   expect question.errors(76) == Errors { map: 121, walked: 0 }
   expect question.errors(5) == Errors { map: 50, walked: 71 }
   expect question.errors(135) == Errors { map: 180, walked: 59 }
+}
+
+// ## Controls
+
+fn controls_after(start: Landmark, letters: Str) -> List<Question> {
+  questions_after(start, ways_of(letters), :control)
+}
+
+test "a route without a join will do for a control if it's within two steps of the shortest way" {
+  moves = each("b r f r", "b r f b b r")
+  expect controls_after(:well, moves) == [
+    Question {
+      route: Route { from: :well, to: :fountain, moves: ways_of(moves) },
+      facing: :south,
+      map_bearing: 270,
+      walked_bearing: 270,
+      kind: :control,
+    },
+  ]
+
+  expect controls_after(:well, "b r f b b b b r") == []
+}
+
+test "a control is about the shortest route, and the latest on a tie" {
+  (long, one, other, back) = ("b r f b b b b r", "b r f b b r", "b r b b f r", "b l f l")
+  asked = controls_after(:well, "{one} {back} {other} {back} {long}")
+  expect pairs_of(asked) == [(:fountain, :well), (:well, :fountain)]
+  expect asked[1].route.moves == ways_of(other)
+}
+
+test "a route may do for neither kind" {
+  (from, moves) = each(
+    // It crosses a join, and its directions are 9 degrees apart.
+    (Landmark.piano, "b l f f f f r"),
+    (Landmark.clock, "b l f l r l f l r r f f"),  // This is the ordinary way to the piano.
+    (Landmark.well, "b b"),
+  )
+
+  expect questions_after(from, ways_of(moves), each(Kind.all)) == []
+}
+
+test "the direct routes for a pair are all controls, or else each crosses a join" {
+  (from, to) = (each(Landmark.all), each(Landmark.all))
+  if from == to { return }
+  shortest = study_maze.distance(from, to)
+  direct = routes_within(study_maze, from, to, shortest + 2)
+  has_ordinary_way = joinless_maze.distance(from, to) <= shortest + 2
+  for route in direct {
+    expect (question_about(study_maze, [route], from, to, :control) is not none) == has_ordinary_way
+    expect not has_ordinary_way or question_about(study_maze, [route], from, to, :test) is none
+  }
+
+  // So no second direction can leave a control out.
+  expect (question_about(study_maze, direct, from, to, :control) is not none) == has_ordinary_way
 }

@@ -5,7 +5,7 @@ import ./maze { Landmark, Maze }
 import ./questions { is_miss_by, Question }
 import ./searches { Search }
 import ./session { Phase, Session }
-import ./trail { arrival_pose, Route, Trail }
+import ./trail { joins_crossed, Route, Trail }
 
 type Mean = Decimal(1)
 type Explanation = map | walked | neither
@@ -229,17 +229,6 @@ fn report_route(maze: Maze, route: Route) -> RouteReport {
     joins_at: joins_crossed(maze, route.from, route.moves),
     was_led: true_or_none(route.was_led),
   }
-}
-
-fn joins_crossed(maze: Maze, from: Landmark, moves: [Way]) -> List<Int> {
-  var pose = arrival_pose(maze, from), joins_at = List<Int>()
-  for i, way in moves {
-    next = maze.step(pose, way) else panic("a saved route was walked in this maze")
-    if next != pose.stepped(way) { joins_at.push(i + 1) }
-    pose = next
-  }
-
-  joins_at
 }
 
 // A field that's none is left out of the JSON.

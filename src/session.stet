@@ -184,8 +184,8 @@ pub fn Session.walk(edit self, maze: Maze, way: Way) -> Arrival? {
 // True of someone who has just been given a task at this landmark. They point if they're ready to.
 // Otherwise they go to another landmark, and are led there by a shortest way if they're reliable.
 pub spec fn Session.has_next_task(self, maze: Maze, here: Landmark) -> Bool {
-  if is_reliable(@searches) and questions.choose(maze, @trail).size >= 4 {
-    @phase is :pointing and is_permutation(@questions, questions.choose(maze, @trail))
+  if is_reliable(@searches) and questions.choose(maze, @trail, :test).size >= 4 {
+    @phase is :pointing and is_permutation(@questions, questions.choose(maze, @trail, :test))
   } else if is_reliable(@searches) {
     @phase is :following(lead)
       and lead.to != here
@@ -205,7 +205,7 @@ fn Session.begin_next_task(edit self, maze: Maze, here: Landmark) {
   proved require @phase.is_learning()
 
   if finds_each_reliably(@searches) {
-    var chosen = questions.choose(maze, @trail)
+    var chosen = questions.choose(maze, @trail, :test)
     if chosen.size >= min_questions {
       var rng = random.stream(@seed, @searches.size)
       rng.shuffle(edit chosen)
@@ -264,11 +264,11 @@ pub fn Session.prompt(self, maze: Maze) -> Prompt {
 
   claim if result is :point(_, _, _, _) | :follow(_, _, _) { is_reliable(@searches) }
 
-  // Its two directions disagree.
+  // A test's two directions disagree, and a control's are equal.
   claim if result is :point(_, _, _, _) {
-    45
-      <= (@questions[@answers.size].map_bearing - @questions[@answers.size].walked_bearing).abs()
-      <= 315
+    question = @questions[@answers.size]
+    apart = (question.map_bearing - question.walked_bearing).abs()
+    if question.kind is :test { 45 <= apart <= 315 } else { apart == 0 }
   }
 
   // It's the question that the next answer will be saved for.

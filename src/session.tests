@@ -107,7 +107,7 @@ test "someone who always goes around the joins is led, and then points" (seed: u
 
   (searches, unled) = (copy session.searches, session.trail.routes.size)
   while copy session.phase is :following(lead) {
-    expect questions.choose(study_maze, session.trail).size < 4
+    expect questions.choose(study_maze, session.trail, :test).size < 4
     expect session.follow(lead.directions) == Arrival.reached(lead.to)
   }
 
@@ -141,12 +141,12 @@ test "each question is asked once, and nobody moves meanwhile or afterward" (see
   }
 
   expect session.phase is :finished and session.trail == trail
-  expect asked.size == questions.choose(study_maze, trail).size
+  expect asked.size == questions.choose(study_maze, trail, :test).size
   expect session.walk(study_maze, way) fails :over
   expect session.point(0) fails :over
 }
 
 test "the questions aren't asked in the order that they're chosen in" {
   sessions = List.filled_by(20, seed => after_learning(u64(seed)))
-  expect sessions.count(it => it.questions != questions.choose(study_maze, it.trail)) >= 15
+  expect sessions.count(it => it.questions != questions.choose(study_maze, it.trail, :test)) >= 15
 }

@@ -110,3 +110,15 @@ pub fn Route.walked_bearing(self, maze: Maze) -> Degrees? {
 pub fn Route.map_bearing(self, maze: Maze) -> Degrees? {
   bearing_between(maze.way_out(@from).spot, maze.way_out(@to).spot)
 }
+
+// Returns which of these moves from a landmark cross a join, counting from 1.
+pub fn joins_crossed(maze: Maze, from: Landmark, moves: [Way]) -> List<Int> {
+  var pose = arrival_pose(maze, from), joins_at = List<Int>()
+  for i, way in moves {
+    next = maze.step(pose, way) else panic("a saved route was walked in this maze")
+    if next != pose.stepped(way) { joins_at.push(i + 1) }
+    pose = next
+  }
+
+  joins_at
+}
