@@ -212,7 +212,7 @@ fn Session.begin_next_task(edit self, maze: Maze, here: Landmark) {
       @questions = chosen
       @phase = :pointing
     } else {
-      @phase = :following(next_lead(maze, @trail.routes, here, @seed))
+      @phase = :following(next_lead(maze, @trail.routes, here, :test, @seed))
     }
 
     return
