@@ -324,11 +324,11 @@ test "someone who avoids the joins is led until they can point" {
     while direction_in(reply) is some(direction) {
       reply = send("ann", direction)
       walks += reply.count("You've reached the")
-      expect reply.starts_with("You ") and walks <= 8
+      expect reply.starts_with("You ") and walks <= 16
     }
 
     report = report_on("ann")
-    expect reply.contains("Question 1 of") and json.parse(report).at("questions").int() >= 4
+    expect reply.contains("Question 1 of") and json.parse(report).at("questions").int() >= 10
     expect searches_in(report) == searches and report.count(`"was_led":true`) == walks
   })
 }

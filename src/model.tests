@@ -80,7 +80,7 @@ pub fn Model.point(edit self, clockwise: Int, reply: Str) -> Text {
   :point(leg) = copy @task else return @say("Refused: there's nothing to point to yet.")
 
   @answers.push((leg, (clockwise + 360) % 360))
-  unasked = @questions().filter(it => not @answers.any(answer => answer.0 == it))
+  unasked = @unasked()
   if unasked.is_empty() { return @go_on("Noted.", [:nothing], reply) }
   @go_on("Noted.", unasked.map(it => Task.point(it)), reply)
 }
@@ -116,7 +116,7 @@ pub fn Model.prompt(self) -> Text {
     :point(leg) => {
       // These words have to describe the pose that `angle_from` measures from.
       question = """
-        Question {@answers.size + 1} of {@questions().size}.
+        Question {@answers.size + 1} of {@tests().size + 6}.
         You stand with your back to the {leg.from.name}, looking down its corridor.
         Which way is the {leg.to.name}, in a straight line through the walls?
         Answer in whole degrees from straight ahead, as in: point 40 left, point 135 right, point 0.
@@ -163,7 +163,7 @@ pub fn Model.report(self, name: Str) -> Text {
   }
 
   steps = @legs.sum(leg => leg.moves.size) + @moves.size
-  questions = if @task is :explore | :find(_) | :follow(_, _) { 0 } else { @questions().size }
+  questions = if @task is :explore | :find(_) | :follow(_, _) { 0 } else { @tests().size + 6 }
   answers = @answers.map(((leg, pointed)) => answer_json(leg, pointed))
   searches = @hunts.map(hunt => search_json(hunt))
   var routes = @legs.map(leg => route_json(leg.from, leg.to, leg.moves, leg.was_led))
@@ -173,33 +173,52 @@ pub fn Model.report(self, name: Str) -> Text {
 
   """
     \{"name":"{name}","phase":"{phase}","steps":{steps},"questions":{questions},{@verdict_json()}
-    "answers":[{answers.join(",")}],"searches":[{searches.join(",")}],"routes":[{routes.join(",")}]}
+    {@control_json()}"answers":[{answers.join(",")}],"searches":[{searches.join(",")}],"routes":[{routes.join(",")}]}
     """.replace("\n", "")
 }
 
+// Returns the errors by the map or by the walk, of the tests or of the controls so far.
+fn Model.errors(self, of_controls: Bool, by_map: Bool) -> List<Int> {
+  @answers
+    .filter(((leg, _)) => leg.has_no_join() == of_controls)
+    .map(((leg, pointed)) => apart(pointed, if by_map { leg.angles().0 } else { leg.angles().1 }))
+}
+
 fn Model.verdict_json(self) -> Text {
-  if @answers.is_empty() { return "" }
-  map = @answers.sum(((leg, pointed)) => apart(pointed, leg.angles().0))
-  walked = @answers.sum(((leg, pointed)) => apart(pointed, leg.angles().1))
-  closer = if map == walked { "neither" } else if map < walked { "map" } else { "walked" }
+  map = @errors(of_controls: false, by_map: true)
+  walked = @errors(of_controls: false, by_map: false)
+  if map.is_empty() { return "" }
+  closer = if map.sum() == walked.sum() {
+    "neither"
+  } else if map.sum() < walked.sum() {
+    "map"
+  } else {
+    "walked"
+  }
+
   """
-    "mean_map_error":{mean(map, @answers.size)},"mean_walked_error":{mean(walked, @answers.size)},
-    "closer_to":"{closer}",
+    "mean_map_error":{mean(map)},"mean_walked_error":{mean(walked)},"closer_to":"{closer}",
     """
 }
 
-fn mean(total: Int, count: Int) -> Text {
-  tenths = (20 * total + count) / (2 * count)
+fn Model.control_json(self) -> Text {
+  errors = @errors(of_controls: true, by_map: false)
+  if errors.is_empty() { "" } else { "\"mean_control_error\":{mean(errors)}," }
+}
+
+fn mean(errors: [Int]) -> Text {
+  tenths = (20 * errors.sum() + errors.size) / (2 * errors.size)
   "{tenths / 10}.{tenths % 10}"
 }
 
 fn answer_json(leg: Leg, pointed: Int) -> Text {
   (map, walked) = leg.angles()
+  control = if leg.has_no_join() { `,"is_control":true` } else { "" }
   """
     \{"route":{route_json(leg.from, leg.to, leg.moves, leg.was_led)},
     "facing":"{leaving(leg.from).facing.name}",
     "pointed":{pointed},"map_angle":{map},"walked_angle":{walked},
-    "map_error":{apart(pointed, map)},"walked_error":{apart(pointed, walked)}}
+    "map_error":{apart(pointed, map)},"walked_error":{apart(pointed, walked)}{control}}
     """
 }
 
@@ -244,8 +263,11 @@ fn Model.practice_needed(self, landmark: Landmark) -> Int {
 fn Model.tasks_at(self, here: Landmark) -> List<Task> {
   others = Landmark.all.filter(it => it != here)
   if Landmark.all.all(it => @practice_needed(it) == 0) {
-    if @questions().size >= 4 { return @questions().map(leg => Task.point(leg)) }
-    expect @legs.count(leg => leg.was_led) < 8
+    if @tests().size >= 4 and @possible_controls().size >= 6 {
+      return @unasked().map(leg => Task.point(leg))
+    }
+
+    expect @legs.count(leg => leg.was_led) < if @tests().size < 4 { 8 } else { 16 }
     return others.flat_map(to => @directions_to(to))
   }
 
@@ -262,7 +284,14 @@ fn Model.directions_to(self, to: Landmark) -> List<Task> {
     .map(way => Task.follow(to, way))
 }
 
-fn Model.questions(self) -> List<Leg> {
+// Returns each leg that may be asked about next.
+fn Model.unasked(self) -> List<Leg> {
+  has_had_six = @answers.count(((leg, _)) => leg.has_no_join()) == 6
+  legs = if has_had_six { @tests() } else { @tests() + @possible_controls() }
+  legs.filter(it => not @answers.any(answer => answer.0 == it))
+}
+
+fn Model.best_legs(self) -> List<Leg> {
   var best = Map<(Landmark, Landmark), Leg>()
   for leg in @legs {
     if best.get((leg.from, leg.to)) is some(other) and other.moves.size < leg.moves.size {
@@ -272,7 +301,27 @@ fn Model.questions(self) -> List<Leg> {
     best[(leg.from, leg.to)] = leg
   }
 
-  best.values().filter(leg => {
+  best.values()
+}
+
+fn Model.possible_controls(self) -> List<Leg> {
+  @best_legs().filter(leg => {
+    leg.from != leg.to and leg.has_no_join() and leg.moves.size <= shortest(leg.from, leg.to) + 2
+  })
+}
+
+fn Leg.has_no_join(self) -> Bool {
+  var pose = facing_landmark(@from)
+  for way in @moves {
+    if step(pose, way) != ordinary_step(pose, way) { return false }
+    pose = ordinary_step(pose, way)
+  }
+
+  true
+}
+
+fn Model.tests(self) -> List<Leg> {
+  @best_legs().filter(leg => {
     leg.map_angle() is some(by_map)
       and leg.walked_angle() is some(by_walk)
       and apart(by_map, by_walk) >= 45

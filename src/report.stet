@@ -18,6 +18,7 @@ pub data Report is Json {
   mean_map_error: Mean?,
   mean_walked_error: Mean?,
   closer_to: Explanation?,
+  mean_control_error: Mean?,
   answers: List<AnswerReport>,
   searches: List<SearchReport>,
   routes: List<RouteReport>,
@@ -32,6 +33,7 @@ data AnswerReport is Json {
   walked_angle: Degrees,
   map_error: Gap,
   walked_error: Gap,
+  is_control: Bool?,
 }
 
 data SearchReport {
@@ -53,14 +55,19 @@ pub fn Report.new(maze: Maze, name: Str, session: Session) -> Report {
     answer.is_right_for(session.questions[i], session.answers[i])
   }
 
-  // The means and the verdict are those of the errors that are reported.
-  claim is_mean_of(result.mean_map_error, result.answers.map(answer => answer.map_error))
-  claim is_mean_of(result.mean_walked_error, result.answers.map(answer => answer.walked_error))
+  // The two means and the verdict are those of the tests that are reported, and no control counts.
+  spec tests = result.answers.filter(answer => answer.is_control is none)
+  claim is_mean_of(result.mean_map_error, tests.map(answer => answer.map_error))
+  claim is_mean_of(result.mean_walked_error, tests.map(answer => answer.walked_error))
   claim is_verdict_on(
     result.closer_to,
-    result.answers.map(answer => answer.map_error),
-    result.answers.map(answer => answer.walked_error),
+    tests.map(answer => answer.map_error),
+    tests.map(answer => answer.walked_error),
   )
+
+  // The controls have a mean of their own.
+  spec controls = result.answers.filter(answer => answer.is_control is not none)
+  claim is_mean_of(result.mean_control_error, controls.map(answer => answer.map_error))
 
   // Every search is reported, and is called direct just if it took at most two steps more than the
   // shortest ordinary way.
@@ -74,8 +81,11 @@ pub fn Report.new(maze: Maze, name: Str, session: Session) -> Report {
     report_answer(maze, session.questions[i], session.answers[i])
   })
 
-  map_errors = answers.map(answer => answer.map_error)
-  walked_errors = answers.map(answer => answer.walked_error)
+  to_tests = answers.filter(answer => answer.is_control is none)
+  to_controls = answers.filter(answer => answer.is_control is not none)
+  map_errors = to_tests.map(answer => answer.map_error)
+  walked_errors = to_tests.map(answer => answer.walked_error)
+  control_errors = to_controls.map(answer => answer.map_error)
   Report {
     name,
     phase: phase_name(session.phase),
@@ -84,6 +94,7 @@ pub fn Report.new(maze: Maze, name: Str, session: Session) -> Report {
     mean_map_error: mean(map_errors),
     mean_walked_error: mean(walked_errors),
     closer_to: closer_explanation(map_errors, walked_errors),
+    mean_control_error: mean(control_errors),
     answers,
     searches: session.searches.map(search => report_search(search)),
     routes: report_routes(maze, session.trail),
@@ -107,6 +118,7 @@ spec fn AnswerReport.is_right_for(self, question: Question, answer: Degrees) -> 
     and (question.facing.bearing + @walked_angle) % 360 == question.walked_bearing
     and is_miss_by(@map_error, question.facing.bearing + answer, question.map_bearing)
     and is_miss_by(@walked_error, question.facing.bearing + answer, question.walked_bearing)
+    and @is_control == true_or_none(question.kind is :control)
 }
 
 fn report_answer(maze: Maze, question: Question, answer: Degrees) -> AnswerReport {
@@ -121,6 +133,7 @@ fn report_answer(maze: Maze, question: Question, answer: Degrees) -> AnswerRepor
     walked_angle: question.facing.angle_to(question.walked_bearing),
     map_error: errors.map,
     walked_error: errors.walked,
+    is_control: true_or_none(question.kind is :control),
   }
 }
 

@@ -66,7 +66,10 @@ test "someone who points by one explanation is found to be closer to it" (seed: 
   report = Report(study_maze, "ann", session)
   expect report.closer_to == if by_map { Explanation.map } else { Explanation.walked }
   expect (if by_map { report.mean_map_error } else { report.mean_walked_error }) == 10.0
-  expect report.answers.all(answer => not answer.route.joins_at.is_empty())
+  expect report.mean_control_error == 10.0
+  expect report.answers.all(
+    answer => answer.route.joins_at.is_empty() == (answer.is_control == true)
+  )
   expect report.answers.all(answer => report.routes.has(answer.route))
 }
 

@@ -4,15 +4,17 @@ import server/store
 import ./compass { Degrees, Way }
 import ./leading { Lead, next_lead }
 import ./maze { Landmark, Maze, View }
-import ./questions { Question }
+import ./questions { Kind, Question }
 import ./searches { finds_each_reliably, has_found_each_twice, is_reliable, next_target, Search }
 import ./trail { arrival_pose, Trail }
 
 // A generous quota, which is hours of typing. Someone who's still learning by then is excused.
 const max_steps = 5_000
 
-// Someone who has learned the maze is led about it until their routes give this many questions.
-const min_questions = 4
+// Someone who has learned the maze is led about it until their routes give this many questions of
+// each kind. They're asked every test, and just this many of the controls.
+const min_tests = 4
+const controls_asked = 6
 
 // Everyone first walks every corridor, so that they've met the joins, and have also had the chance
 // to learn the map from the ordinary corridors. A search's `steps` counts those taken so far.
@@ -21,7 +23,7 @@ pub type Phase = exploring | searching(Search) | following(Lead) | pointing | fi
 pub fn Phase.is_learning(self) -> Bool { self is :exploring | :searching(_) | :following(_) }
 
 pub type Session {
-  seed: u64,  // It decides this participant's searches and led walks, and the questions' order.
+  seed: u64,  // It decides this participant's searches, led walks, controls and questions' order.
   pub readonly trail: Trail,
   pub readonly searches: List<Search> = [],
   pub readonly questions: List<Question> = [],
@@ -184,8 +186,10 @@ pub fn Session.walk(edit self, maze: Maze, way: Way) -> Arrival? {
 // True of someone who has just been given a task at this landmark. They point if they're ready to.
 // Otherwise they go to another landmark, and are led there by a shortest way if they're reliable.
 pub spec fn Session.has_next_task(self, maze: Maze, here: Landmark) -> Bool {
-  if is_reliable(@searches) and questions.choose(maze, @trail, :test).size >= 4 {
-    @phase is :pointing and is_permutation(@questions, questions.choose(maze, @trail, :test))
+  tests = questions.choose(maze, @trail, :test)
+  controls = questions.choose(maze, @trail, :control)
+  if is_reliable(@searches) and tests.size >= 4 and controls.size >= 6 {
+    @phase is :pointing and is_series_from(@questions, tests, controls)
   } else if is_reliable(@searches) {
     @phase is :following(lead)
       and lead.to != here
@@ -201,18 +205,28 @@ pub spec fn Session.has_next_task(self, maze: Maze, here: Landmark) -> Bool {
   }
 }
 
+// True if the series has every test, six of the controls and nothing else.
+spec fn is_series_from(series: [Question], tests: [Question], controls: [Question]) -> Bool {
+  is_permutation(series.filter(it => it.kind is :test), tests)
+    and series.count(it => it.kind is :control) == 6
+    and every question in series { tests.has(question) or controls.has(question) }
+}
+
 fn Session.begin_next_task(edit self, maze: Maze, here: Landmark) {
   proved require @phase.is_learning()
 
   if finds_each_reliably(@searches) {
-    var chosen = questions.choose(maze, @trail, :test)
-    if chosen.size >= min_questions {
+    tests = questions.choose(maze, @trail, :test)
+    controls = questions.choose(maze, @trail, :control)
+    if tests.size >= min_tests and controls.size >= controls_asked {
       var rng = random.stream(@seed, @searches.size)
-      rng.shuffle(edit chosen)
-      @questions = chosen
+      var series = tests + rng.sample(controls, controls_asked)
+      rng.shuffle(edit series)
+      @questions = series
       @phase = :pointing
     } else {
-      @phase = :following(next_lead(maze, @trail.routes, here, :test, @seed))
+      wanted: Kind = if tests.size < min_tests { :test } else { :control }
+      @phase = :following(next_lead(maze, @trail.routes, here, wanted, @seed))
     }
 
     return
@@ -240,7 +254,7 @@ pub fn Session.point(edit self, answer: Degrees) {
 }
 
 // All that a participant may be told about their session. It has no spot, heading or bearing, so
-// words that are made from it can't give a join away.
+// words that are made from it can't give a join away. Nor does it have a question's kind.
 pub type Prompt =
   | explore(view: View, untried: List<Way>, corridors_left: Size)
   | find(view: View, target: Landmark)

@@ -1,5 +1,7 @@
 import ./layout { study_maze }
-import ./walker { joinless_maze, sent_to_find, Walker, ways_of }
+import ./walker {
+  four_tests, joinless_maze, Pair, reliable_with, sent_to_find, Walker, ways_of, with_ten_questions,
+}
 
 // Returns where the last step arrived.
 fn Session.follow(edit self, ways: [Way]) -> Arrival? {
@@ -8,6 +10,10 @@ fn Session.follow(edit self, ways: [Way]) -> Arrival? {
 
   arrival
 }
+
+fn Session.pairs_for(self, kind: Kind) -> Size { questions.choose(study_maze, @trail, kind).size }
+
+fn Session.asks(self, kind: Kind) -> Size { @questions.count(it => it.kind == kind) }
 
 fn after_exploring(seed: u64) -> (Session, Walker) {
   var session = Session(study_maze, seed), walker = Walker(study_maze)
@@ -32,7 +38,7 @@ fn after_learning(seed: u64) -> Session {
 
 test "someone who never goes wrong searches for each landmark at least twice" (seed: u64) {
   session = after_learning(seed)
-  expect session.phase is :pointing and session.questions.size >= 4
+  expect session.phase is :pointing and session.asks(:test) >= 4
   expect Landmark.all.all(landmark => session.searches.count(it => it.to == landmark) >= 2)
   expect session.searches.all(
     search => search.steps == search.shortest and search.from != search.to
@@ -107,20 +113,22 @@ test "someone who always goes around the joins is led, and then points" (seed: u
 
   (searches, unled) = (copy session.searches, session.trail.routes.size)
   while copy session.phase is :following(lead) {
-    expect questions.choose(study_maze, session.trail, :test).size < 4
+    expect session.pairs_for(:test) < 4 or session.pairs_for(:control) < 6
+    expect session.pairs_for(:test) >= 4 or session.trail.routes.size - unled < 8
     expect session.follow(lead.directions) == Arrival.reached(lead.to)
   }
 
-  expect session.phase is :pointing and session.questions.size >= 4 and session.searches == searches
-  expect 1 <= session.trail.routes.size - unled <= 8
+  expect session.phase is :pointing and session.asks(:test) >= 4 and session.searches == searches
+  expect 1 <= session.trail.routes.size - unled <= 16 and session.asks(:control) == 6
   for i, route in session.trail.routes { expect route.was_led == (i >= unled) }
 }
 
-test "someone whose routes give four questions as they become reliable isn't led" (seed: u64) {
+test "someone whose routes give enough questions as they become reliable isn't led" (seed: u64) {
   var (session, walker) = after_exploring(seed)
   expect session.phase is :searching(_)
 
-  // Whatever they're sent to find, they take a tour of four pairs that each give a question.
+  // Whatever they're sent to find, they take a tour of four pairs that each give a test. With those
+  // from the exploring, they also have six pairs for controls.
   for landmark in [Landmark.well, :piano, :clock, :piano, :well, :telescope] {
     _ = session.follow(walker.go_to(landmark))
   }
@@ -141,12 +149,71 @@ test "each question is asked once, and nobody moves meanwhile or afterward" (see
   }
 
   expect session.phase is :finished and session.trail == trail
-  expect asked.size == questions.choose(study_maze, trail, :test).size
+  expect asked.size == session.pairs_for(:test) + 6
   expect session.walk(study_maze, way) fails :over
   expect session.point(0) fails :over
 }
 
 test "the questions aren't asked in the order that they're chosen in" {
   sessions = List.filled_by(20, seed => after_learning(u64(seed)))
-  expect sessions.count(it => it.questions != questions.choose(study_maze, it.trail, :test)) >= 15
+  shuffled = sessions.count(session => {
+    session.questions.filter(it => it.kind is :test)
+      != questions.choose(study_maze, session.trail, :test)
+  })
+
+  expect shuffled >= 15
+}
+
+// ## Controls
+
+// Returns someone who has just become reliable with these tests, and this many pairs for controls.
+fn reliable_with_exactly(tests: [Pair], controls: Size) -> Session {
+  for seed in 0..1000 {
+    session = reliable_with(tests, u64(seed))
+    if session.pairs_for(:control) == controls {
+      expect session.pairs_for(:test) == tests.size
+      return session
+    }
+  }
+
+  panic("the searches are picked at random")
+}
+
+test "someone who has four tests but too few pairs for controls is led until they have six" {
+  var session = reliable_with_exactly(four_tests, each(4, 5))
+  expect session.phase is :following(_)
+  while copy session.phase is :following(lead) {
+    expect session.pairs_for(:control) < 6
+    expect session.follow(lead.directions) == Arrival.reached(lead.to)
+  }
+
+  expect session.phase is :pointing and session.asks(:test) >= 4 and session.asks(:control) == 6
+}
+
+test "someone who has seven tests and six pairs for controls or more has 13 questions at once" {
+  more: List<Pair> = [(:well, :telescope), (:telescope, :well), (:clock, :telescope)]
+  session = reliable_with_exactly(four_tests + more, each(6, 9))
+  expect session.prompt(study_maze) is :point(_, _, 1, 13) and session.asks(:control) == 6
+  expect not session.trail.routes.any(route => route.was_led)
+}
+
+test "among a hundred people, each kind comes at each place in the series" {
+  sessions = List.filled_by(100, seed => with_ten_questions(u64(seed)))
+  for place in 0..10 {
+    expect 25 <= sessions.count(it => it.questions[place].kind is :test) <= 55
+  }
+}
+
+test "any pair that will do may be drawn for a control, and may be passed over" {
+  var drawn = Set<Size>(), passed_over = Set<Size>()
+  for seed in 0..100 {
+    session = with_ten_questions(u64(seed))
+    controls = questions.choose(study_maze, session.trail, :control)
+    if controls.size != 7 { continue }
+    for i, control in controls {
+      _ = if session.questions.has(control) { drawn.add(i) } else { passed_over.add(i) }
+    }
+  }
+
+  expect drawn.size == 7 and passed_over.size == 7
 }

@@ -67,6 +67,31 @@ pub fn Walker.explore(edit self) -> List<Way> {
   panic("the plan ends at a landmark")
 }
 
+// Returns the same walk with some pacing after each step, so that none of its routes is direct.
+fn dawdle(ways: [Way]) -> List<Way> { ways.flat_map(way => [way] + ways_of("b b b b")) }
+
+pub type Pair = (Landmark, Landmark)
+
+// The tests that the cases of the ticket on controls are about.
+pub const four_tests: List<Pair> = [
+  (:clock, :piano),
+  (:piano, :clock),
+  (:fountain, :telescope),
+  (:telescope, :fountain),
+]
+
+// Returns moves that cover every corridor, and whose only direct routes are for these pairs.
+pub fn Walker.explore_with(edit self, pairs: [Pair]) -> List<Way> {
+  var plan = List<Way>()
+  for (from, to) in pairs {
+    plan.append(dawdle(@go_to(from)))
+    plan.append(@go_to(to))
+  }
+
+  plan.append(dawdle(@go_to(:statue)))
+  plan + dawdle(@explore())
+}
+
 // Returns every route between two landmarks that takes at most this many steps, shortest first.
 pub fn routes_within(maze: Maze, from: Landmark, to: Landmark, steps: Size) -> List<Route> {
   var queue = Deque<(Pose, List<Way>)>(), routes = List<Route>()
@@ -96,6 +121,28 @@ pub fn ready_to_point(seed: u64) -> Session {
       else => return session
     }
   }
+}
+
+// Returns the session of someone who has just become reliable. They walked these pairs directly as
+// they explored, and searched without the joins.
+pub fn reliable_with(pairs: [Pair], seed: u64) -> Session {
+  var session = Session(study_maze, seed), walker = Walker(study_maze)
+  for way in walker.explore_with(pairs) { _ = session.walk(study_maze, way) }
+
+  walker.maze = joinless_maze
+  while session.prompt(study_maze) is :find(_, target) {
+    for way in walker.go_to(target) { _ = session.walk(study_maze, way) }
+  }
+
+  session
+}
+
+// Returns the session of someone who is about to answer the four tests and six controls.
+pub fn with_ten_questions(seed: u64) -> Session {
+  var session = reliable_with(four_tests, seed)
+  while session.prompt(study_maze) is :follow(_, _, next) { _ = session.walk(study_maze, next) }
+
+  session
 }
 
 // Returns the session of someone who has just been sent from one landmark to find another.

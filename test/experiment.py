@@ -172,14 +172,19 @@ def take_part(code, explanation):
 
 def check_report(report, participant, explanation):
     assert report["phase"] == "finished" and report["closer_to"] == explanation, report
-    assert report[f"mean_{explanation}_error"] == 0 and len(report["answers"]) >= 4, report
+    assert report[f"mean_{explanation}_error"] == 0 and report["mean_control_error"] == 0, report
+    kinds = [answer.get("is_control") for answer in report["answers"]]
+    assert kinds.count(None) >= 4 and kinds.count(True) == 6, report
     assert [(r["from"], r["to"], r["moves"].split()) for r in report["routes"]] == participant.routes
     led = participant.led_walks
     unled = len(participant.routes) - led
-    assert led <= 8 and [r.get("was_led") for r in report["routes"]] == [None] * unled + [True] * led
+    assert led <= 16 and [r.get("was_led") for r in report["routes"]] == [None] * unled + [True] * led
     for answer in report["answers"]:
         angles = participant.angles(answer["route"]["from"], answer["route"]["to"])
-        assert gap(*angles.values()) >= 45 and answer["route"]["joins_at"], answer
+        if "is_control" in answer:
+            assert gap(*angles.values()) == 0 and not answer["route"]["joins_at"], answer
+        else:
+            assert gap(*angles.values()) >= 45 and answer["route"]["joins_at"], answer
         for name, angle in angles.items():
             assert answer[f"{name}_error"] == gap(angles[explanation], angle), answer
 

@@ -32,6 +32,14 @@ def check_that_nothing_changed(report, old):
     assert {**report, "searches": None} == {**old, "searches": None}, report
 
 
+def check_that_both_kinds_are_asked(lab, name, participant):
+    while "Question" in participant.reply:
+        participant.send("point 0")
+    report = json.loads(lab.send(f"report {name}"))
+    kinds = [answer.get("is_control") for answer in report["answers"]]
+    assert report["phase"] == "finished" and kinds.count(None) >= 4 and kinds.count(True) == 6, report
+
+
 def check_that_the_searcher_finishes(lab, code):
     # They're two steps into the best ordinary way from the clock to the telescope.
     searcher = Client(f"begin {code}")
@@ -45,10 +53,7 @@ def check_that_the_searcher_finishes(lab, code):
     searcher = Participant(code)
     searcher.exits, searcher.passages = scout.exits, scout.passages
     searcher.learn()
-    while "Question" in searcher.reply:
-        searcher.send("point 0")
-    report = json.loads(lab.send("report searcher"))
-    assert report["phase"] == "finished" and len(report["answers"]) >= 4, report
+    check_that_both_kinds_are_asked(lab, "searcher", searcher)
 
 
 def check_that_the_led_walk_is_finished(lab, code, directions):
@@ -57,11 +62,7 @@ def check_that_the_led_walk_is_finished(lab, code, directions):
         assert led.reply.endswith(f"Next: {direction}."), led.reply
         led.send(direction)
     assert "You've reached" in led.reply, led.reply
-
-    while "Question" in led.reply:
-        led.send("point 0")
-    report = json.loads(lab.send("report led"))
-    assert report["phase"] == "finished" and len(report["answers"]) >= 4, report
+    check_that_both_kinds_are_asked(lab, "led", led)
 
 
 def check_the_remaining_questions(code, questions):
