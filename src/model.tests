@@ -173,7 +173,8 @@ pub fn Model.report(self, name: Str) -> Text {
 
   """
     \{"name":"{name}","phase":"{phase}","steps":{steps},"questions":{questions},{@verdict_json()}
-    {@control_json()}"answers":[{answers.join(",")}],"searches":[{searches.join(",")}],"routes":[{routes.join(",")}]}
+    {@control_json()}{@finding_json()}
+    "answers":[{answers.join(",")}],"searches":[{searches.join(",")}],"routes":[{routes.join(",")}]}
     """.replace("\n", "")
 }
 
@@ -205,6 +206,26 @@ fn Model.control_json(self) -> Text {
   errors = @errors(of_controls: true, by_map: false)
   if errors.is_empty() { "" } else { "\"mean_control_error\":{mean(errors)}," }
 }
+
+fn Model.finding_json(self) -> Text {
+  if @task is not :nothing { return "" }
+  control = exact_mean(@errors(of_controls: true, by_map: false))
+  map = exact_mean(@errors(of_controls: false, by_map: true))
+  walked = exact_mean(@errors(of_controls: false, by_map: false))
+  finding = if control > 50.0 {
+    "failed_controls"
+  } else if map == walked or min(map, walked) > 50.0 {
+    "unclear"
+  } else if map < walked {
+    "map"
+  } else {
+    "walked"
+  }
+
+  "\"finding\":\"{finding}\","
+}
+
+fn exact_mean(errors: [Int]) -> F64 { F64(errors.sum()) / F64(errors.size) }
 
 fn mean(errors: [Int]) -> Text {
   tenths = (20 * errors.sum() + errors.size) / (2 * errors.size)

@@ -9,6 +9,10 @@ import ./trail { joins_crossed, Route, Trail }
 
 type Mean = Decimal(1)
 type Explanation = map | walked | neither
+type Finding = unchecked | failed_controls | map | walked | unclear
+
+// Someone who points at random misses by 90 degrees on average.
+const max_mean_error = 50
 
 pub data Report is Json {
   name: Text,
@@ -19,6 +23,7 @@ pub data Report is Json {
   mean_walked_error: Mean?,
   closer_to: Explanation?,
   mean_control_error: Mean?,
+  finding: Finding?,
   answers: List<AnswerReport>,
   searches: List<SearchReport>,
   routes: List<RouteReport>,
@@ -69,6 +74,14 @@ pub fn Report.new(maze: Maze, name: Str, session: Session) -> Report {
   spec controls = result.answers.filter(answer => answer.is_control is not none)
   claim is_mean_of(result.mean_control_error, controls.map(answer => answer.map_error))
 
+  // Someone has a finding just if they've finished.
+  claim result.finding == finding_due(session.phase, result.answers)
+
+  // Nobody is found to have a map or routes unless they pointed well where nothing was in dispute.
+  claim if result.finding is some(:map | :walked) {
+    controls.size == 6 and controls.sum(answer => answer.map_error) <= 6 * 50
+  }
+
   // Every search is reported, and is called direct just if it took at most two steps more than the
   // shortest ordinary way.
   claim result.searches.size == session.searches.size
@@ -81,20 +94,17 @@ pub fn Report.new(maze: Maze, name: Str, session: Session) -> Report {
     report_answer(maze, session.questions[i], session.answers[i])
   })
 
-  to_tests = answers.filter(answer => answer.is_control is none)
-  to_controls = answers.filter(answer => answer.is_control is not none)
-  map_errors = to_tests.map(answer => answer.map_error)
-  walked_errors = to_tests.map(answer => answer.walked_error)
-  control_errors = to_controls.map(answer => answer.map_error)
+  misses = Misses(answers)
   Report {
     name,
     phase: phase_name(session.phase),
     steps: session.trail.steps,
     questions: session.questions.size,
-    mean_map_error: mean(map_errors),
-    mean_walked_error: mean(walked_errors),
-    closer_to: closer_explanation(map_errors, walked_errors),
-    mean_control_error: mean(control_errors),
+    mean_map_error: mean(misses.map),
+    mean_walked_error: mean(misses.walked),
+    closer_to: closer_explanation(misses.map, misses.walked),
+    mean_control_error: mean(misses.control),
+    finding: finding_for(session.phase, answers),
     answers,
     searches: session.searches.map(search => report_search(search)),
     routes: report_routes(maze, session.trail),
@@ -159,6 +169,19 @@ fn report_search(search: Search) -> SearchReport {
   }
 }
 
+// The errors of the tests under each explanation, and those of the controls.
+data Misses { map: List<Gap>, walked: List<Gap>, control: List<Gap> }
+
+fn Misses.new(answers: [AnswerReport]) -> Misses {
+  tests = answers.filter(answer => answer.is_control is none)
+  controls = answers.filter(answer => answer.is_control is not none)
+  Misses {
+    map: tests.map(answer => answer.map_error),
+    walked: tests.map(answer => answer.walked_error),
+    control: controls.map(answer => answer.map_error),
+  }
+}
+
 // True if this is the errors' mean to the nearest tenth of a degree, or there's nothing to average.
 spec fn is_mean_of(reported: Mean?, errors: [Gap]) -> Bool {
   tenths = reported?.units else return errors.is_empty()
@@ -189,6 +212,36 @@ fn closer_explanation(map_errors: [Gap], walked_errors: [Gap]) -> Explanation? {
   (map, walked) = (map_errors.sum(), walked_errors.sum())
   if map < walked { :map } else if walked < map { :walked } else { :neither }
 }
+
+spec fn finding_due(phase: Phase, answers: [AnswerReport]) -> Finding? {
+  tests = answers.filter(answer => answer.is_control is none)
+  controls = answers.filter(answer => answer.is_control is not none)
+  by_map = tests.map(answer => answer.map_error).sum()
+  by_walk = tests.map(answer => answer.walked_error).sum()
+  if phase is not :finished { return none }
+  if controls.is_empty() { return :unchecked }
+  if controls.map(answer => answer.map_error).sum() > 50 * controls.size { return :failed_controls }
+  if by_map < by_walk and by_map <= 50 * tests.size { return :map }
+  if by_walk < by_map and by_walk <= 50 * tests.size { return :walked }
+  :unclear
+}
+
+fn finding_for(phase: Phase, answers: [AnswerReport]) -> Finding? {
+  claim result == finding_due(phase, answers)
+
+  if phase is not :finished { return none }
+  misses = Misses(answers)
+  if misses.control.is_empty() { return :unchecked }
+  if not are_small(misses.control) { return :failed_controls }
+  match closer_explanation(misses.map, misses.walked) {
+    some(:map) if are_small(misses.map) => :map
+    some(:walked) if are_small(misses.walked) => :walked
+    else => :unclear
+  }
+}
+
+// This goes by the total, since a mean that's just over the limit could round to it.
+fn are_small(errors: [Gap]) -> Bool { errors.sum() <= max_mean_error * errors.size }
 
 spec fn RouteReport.shows(self, route: Route) -> Bool {
   @from == route.from.name

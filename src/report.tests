@@ -1,5 +1,7 @@
 import ./layout { study_maze }
-import ./walker { joinless_maze, ready_to_point, sent_to_find, Walker, ways_of }
+import ./walker {
+  four_tests, joinless_maze, ready_to_point, sent_to_find, Walker, ways_of, with_ten_questions,
+}
 
 test "a report before any answer has the routes so far, and no verdict" {
   var session = Session(study_maze, 1)
@@ -42,6 +44,7 @@ test "led steps count toward the 5,000, and a led walk that they cut short is re
 
   report = Report(study_maze, "ann", session)
   expect report.phase == "excused" and report.steps == 5_000 and report.questions == 0
+  expect report.finding is none
   expect report.routes.last() is some(last) and last.to is none and last.was_led == true
   expect report.routes.count(route => route.was_led is not none) == 1
 }
@@ -75,3 +78,77 @@ test "someone who points by one explanation is found to be closer to it" (seed: 
 
 expect mean([1, 1, 0]) == 0.7
 expect closer_explanation([10, 50], [40, 20]) == :neither
+
+// ## Findings
+
+// Answers the four tests as given, in the order of `four_tests`, and misses each control in turn by
+// the given angle. There's no finding until the last answer.
+fn report_after(to_tests: [Degrees], control_misses: [Int], seed: u64) -> Report {
+  var session = with_ten_questions(seed), controls_answered = 0
+  expect session.questions.size == 10
+  for question in copy session.questions {
+    expect Report(study_maze, "ann", session).finding is none
+    if four_tests.find((question.route.from, question.route.to)) is some(i) {
+      session.point(to_tests[i])
+    } else {
+      angle = question.facing.angle_to(question.map_bearing)
+      session.point((angle + control_misses[controls_answered]).floor_mod(360))
+      controls_answered += 1
+    }
+  }
+
+  Report(study_maze, "ann", session)
+}
+
+const by_the_map: List<Degrees> = [239, 329, 315, 135]
+const by_the_walk: List<Degrees> = [90, 270, 76, 346]
+
+test "someone who always points along the map angle is found to have a map" {
+  report = report_after(by_the_map, [0; 6], u64(each(0..5)))
+  expect report.answers.count(answer => answer.is_control == true) == 6
+  expect json.encode(report).contains(
+    `"questions":10,"mean_map_error":0.0,"mean_walked_error":119.5,"closer_to":"map",`
+      + `"mean_control_error":0.0,"finding":"map",`
+  )
+}
+
+test "a mean error of just 50 degrees passes, and any more makes a finding unclear" {
+  misses = [50, -50, 50, -50, 50, -50]
+  passing = report_after([40, 220, 126, 296], misses, 1)
+  expect passing.mean_map_error == 150.5 and passing.mean_walked_error == 50.0
+  expect passing.mean_control_error == 50.0 and passing.finding == Finding.walked
+
+  over = report_after([39, 220, 126, 296], misses, 1)
+  expect over.mean_walked_error == 50.3 and over.closer_to == Explanation.walked
+  expect over.finding == Finding.unclear
+
+  expect report_after([289, 19, 265, 85], misses, 1).finding == Finding.map
+  expect report_after([290, 19, 265, 85], misses, 1).finding == Finding.unclear
+}
+
+test "someone who misses the controls by over 50 degrees fails them, however they did in the tests" {
+  report = report_after(by_the_walk, [50, 50, 50, 50, 50, 51], 1)
+  expect json.encode(report).contains(
+    `"mean_map_error":119.5,"mean_walked_error":0.0,"closer_to":"walked",`
+      + `"mean_control_error":50.2,"finding":"failed_controls",`
+  )
+}
+
+test "someone who is as close to both explanations is unclear" {
+  report = report_after([239, 300, 16, 346], [0; 6], 1)
+  expect report.closer_to == Explanation.neither and report.finding == Finding.unclear
+}
+
+test "the controls change nothing that comes from the tests" (
+  to_tests: [Degrees; 4],
+  misses: [Gap; 6],
+) {
+  one = report_after(to_tests, misses, 1)
+  other = report_after(to_tests, [0; 6], 1)
+  expect one.mean_map_error == other.mean_map_error
+  expect one.mean_walked_error == other.mean_walked_error and one.closer_to == other.closer_to
+  expect one.finding == if misses.sum() > 300 { Finding.failed_controls } else { other.finding }
+}
+
+// Twenty-one errors with this total have a mean of 50.0, once it's rounded.
+expect not are_small(List.filled(20, Gap(50)) + [51])

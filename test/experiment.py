@@ -171,7 +171,7 @@ def take_part(code, explanation):
 
 
 def check_report(report, participant, explanation):
-    assert report["phase"] == "finished" and report["closer_to"] == explanation, report
+    assert report["phase"] == "finished" and report["closer_to"] == report["finding"] == explanation, report
     assert report[f"mean_{explanation}_error"] == 0 and report["mean_control_error"] == 0, report
     kinds = [answer.get("is_control") for answer in report["answers"]]
     assert kinds.count(None) >= 4 and kinds.count(True) == 6, report

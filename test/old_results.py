@@ -24,12 +24,17 @@ LONGER_WITHOUT_JOINS = {
 }
 
 
+def with_finding(old):
+    """Someone who finished before there were controls is unchecked."""
+    return {**old, "finding": "unchecked"} if old["phase"] == "finished" else old
+
+
 def check_that_nothing_changed(report, old):
     for search, old_search in zip(report["searches"], old["searches"], strict=True):
         ordinary = LONGER_WITHOUT_JOINS.get(frozenset([search["from"], search["to"]]), search["shortest"])
         judged_again = {"shortest_ordinary": ordinary, "was_direct": search["steps"] <= ordinary + 2}
         assert search == {**old_search, **judged_again}, search
-    assert {**report, "searches": None} == {**old, "searches": None}, report
+    assert {**report, "searches": None} == {**with_finding(old), "searches": None}, report
 
 
 def check_that_both_kinds_are_asked(lab, name, participant):
@@ -65,12 +70,13 @@ def check_that_the_led_walk_is_finished(lab, code, directions):
     check_that_both_kinds_are_asked(lab, "led", led)
 
 
-def check_the_remaining_questions(code, questions):
+def check_the_remaining_questions(lab, code, questions):
     halfway = Client(f"begin {code}")
     for question in questions:
         assert halfway.reply == question, halfway.reply
         halfway.send("point 0")
     assert "Thank you" in halfway.reply
+    assert json.loads(lab.send("report halfway"))["finding"] == "unchecked"
 
 
 @contextlib.contextmanager
@@ -92,13 +98,13 @@ def main():
         for name, report in old["reports"].items():
             check_that_nothing_changed(json.loads(lab.send(f"report {name}")), report)
         check_that_the_searcher_finishes(lab, old["codes"]["searcher"])
-        check_the_remaining_questions(old["codes"]["halfway"], old["remaining_questions"])
+        check_the_remaining_questions(lab, old["codes"]["halfway"], old["remaining_questions"])
 
     with server_on("results_before_controls.tar.xz") as (lab, old):
         for name, report in old["reports"].items():
-            assert json.loads(lab.send(f"report {name}")) == report, name
+            assert json.loads(lab.send(f"report {name}")) == with_finding(report), name
         check_that_the_led_walk_is_finished(lab, old["codes"]["led"], old["remaining_directions"])
-        check_the_remaining_questions(old["codes"]["halfway"], old["remaining_questions"])
+        check_the_remaining_questions(lab, old["codes"]["halfway"], old["remaining_questions"])
 
 
 if __name__ == "__main__":
