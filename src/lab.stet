@@ -8,10 +8,11 @@ import server/rules
 import server/saved_state { Database }
 import ./layout { study_maze }
 import ./report { phase_name, Report }
+import ./results
 import ./session { Session }
 import ./state { database, EnrollRefusal, Name, Participant, State }
 
-pub const help = "Commands: enroll NAME, list, report NAME, quit."
+pub const help = "Commands: enroll NAME, list, report NAME, results, quit."
 
 // Only `sign_in` can make one, so nobody reaches the lab's commands without a token.
 pub check Researcher {}
@@ -33,6 +34,7 @@ pub fn Researcher.respond(self, command: Str, arguments: [Text]) -> Text {
     ("enroll", [name]) => enroll(name)
     ("list", []) => list()
     ("report", [name]) => report_on(name)
+    ("results", []) => study_table()
     ("help", []) => help
     else => "Refused: that isn't a command. {help}"
   }
@@ -85,4 +87,16 @@ fn report_on(word: Str) -> Text {
   }
 
   "Refused: nobody has that name."
+}
+
+fn study_table() -> Text {
+  saved = database.state()  // It's read once, so the table shows the study at one moment.
+  var text = Text(results.header)
+  for row in saved.participants.all() {
+    for line in results.lines_for(study_maze, row.key(), row.value().session) {
+      text.add("\n{line}")
+    }
+  }
+
+  text
 }

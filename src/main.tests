@@ -108,9 +108,9 @@ test "each participant gets a code of their own, and keeps their name after a po
 test "the lab's help, and its reply to anything else, list the commands" {
   with_server(() => {
     sign_in_to_lab("lab")
-    help = "Commands: enroll NAME, list, report NAME, quit."
+    help = "Commands: enroll NAME, list, report NAME, results, quit."
     expect send("lab", "help") == help
-    expect send("lab", each("back", "enroll", "enroll a b"))
+    expect send("lab", each("back", "enroll", "enroll a b", "results p1"))
       == "Refused: that isn't a command. {help}"
   })
 }
@@ -227,8 +227,8 @@ test "a participant walks, is stopped by a wall, and looks around" {
 test "a participant has none of the lab's commands" {
   with_server(() => {
     code = begin("ann")
-    expect send("ann", each("enroll bo", "list", "report ann"))
-      .starts_with("Refused: that isn't a command.")
+    expect send("ann", each("enroll bo", "list", "report ann", "results"))
+      .starts_with("Refused: that isn't a command. Try help.\n")
 
     connect("other")
     expect send("other", "lab {code}") == "Refused: that token wasn't accepted."
@@ -636,7 +636,10 @@ fn stray(edit model: Model, code: Str, edit rng: random.Rng) {
       close("ann")
       expect resume("ann", code) == model.help()
     }
-    7 => expect exact_reply("lab", "report ann") == model.report("ann")
+    7 => {
+      expect exact_reply("lab", "report ann") == model.report("ann")
+      expect exact_reply("lab", "results") == model.results("ann")
+    }
     else => type_move(edit model, Way.all[rng.below(4)], edit rng)
   }
 }
@@ -668,7 +671,7 @@ test "every reply and report of a whole session is the model's, word for word" {
     for _ in 0..10 { stray(edit model, code, edit rng) }
 
     report = exact_reply("lab", "report ann")
-    expect report == model.report("ann")
+    expect report == model.report("ann") and exact_reply("lab", "results") == model.results("ann")
 
     // The session had searches of both kinds.
     expect report.contains(`"was_direct":true`) and report.contains(`"was_direct":false`)
@@ -710,6 +713,75 @@ test "the report has each answer beside the question that was asked" {
       expect question.contains("your back to the {answer.at("route").at("from").text()},")
       expect question.contains("Which way is the {answer.at("route").at("to").text()},")
     }
+  })
+}
+
+const header = "name,phase,finding,number,kind,from,to,was_led,"
+  + "pointed,map_angle,walked_angle,map_error,walked_error"
+
+// Returns the name, the number and the answer on each line of a table.
+fn answers_in(table_text: Str) -> List<Text> {
+  lines = table_text.lines()
+  expect lines[0] == header
+  lines[1..].map(line => {
+    values = line.split(',').list()
+    "{values[0]} {values[3]} {values[8]}"
+  })
+}
+
+test "the table has only its first line until someone has answered" {
+  with_server(() => {
+    sign_in_to_lab("lab")
+    expect exact_reply("lab", "results") == header
+
+    for name in ["ann", "bo"] { _ = begin(name) }
+
+    _ = learn("bo")
+    expect exact_reply("lab", "RESULTS") == header
+  })
+}
+
+test "the table has people in the order of the list, and is the same after a power failure" {
+  with_server(() => {
+    for name in ["p2", "p10", "P3"] {
+      _ = begin(name)
+      _ = learn(name)
+    }
+
+    for i, name in ["p2", "p10", "p2", "P3", "p10"] { _ = send(name, "point {i}") }
+
+    sign_in_to_lab("lab")
+    expect send("lab", "list").lines().map(line => line.cut(' ').0) == ["P3", "p10", "p2"]
+    before = send("lab", "results")
+    expect answers_in(before) == ["P3 1 3", "p10 1 1", "p10 2 4", "p2 1 0", "p2 2 2"]
+
+    power_loss()
+    start([])
+    sign_in_to_lab("later")
+    expect send("later", "results") == before
+  })
+}
+
+test "a table that's made while people answer shows one moment, with all that had been noted" {
+  set_time_limit(120s)  // Each run has to learn the maze first.
+  with_server(() => {
+    for name in ["ann", "bo"] {
+      _ = begin(name)
+      _ = learn(name)
+    }
+
+    sign_in_to_lab("lab")
+    expect send("bo", "point 1").starts_with("Noted.")
+    (_, during) = simulate(only: [], () => {
+      tasks.all(
+        () => expect send("ann", "point 2").starts_with("Noted.")
+          and send("bo", "point 3").starts_with("Noted."),
+        () => send("lab", "results"),
+      )
+    })
+
+    moments: List<List<Text>> = [["bo 1 1"], ["ann 1 2", "bo 1 1"], ["ann 1 2", "bo 1 1", "bo 2 3"]]
+    expect moments.has(answers_in(during)) and answers_in(send("lab", "results")) == moments[2]
   })
 }
 

@@ -153,15 +153,37 @@ table scenery(feature: Feature) -> Str {
 
 // ## The report
 
-pub fn Model.report(self, name: Str) -> Text {
-  phase = match @task {
+fn Model.phase(self) -> Str {
+  match @task {
     :explore => "exploring"
     :find(_) => "searching"
     :follow(_, _) => "following"
     :point(_) => "pointing"
     :nothing => "finished"
   }
+}
 
+// Returns the table of a study in which nobody else has answered.
+pub fn Model.results(self, name: Str) -> Text {
+  var lines: List<Text> = [
+    "name,phase,finding,number,kind,from,to,was_led,pointed,map_angle,walked_angle,map_error,walked_error",
+  ]
+  for (leg, pointed) in @answers {
+    (map, walked) = leg.angles()
+    kind = if leg.has_no_join() { "control" } else { "test" }
+    numbers = [pointed, map, walked, apart(pointed, map), apart(pointed, walked)].map(it => "{it}")
+    lines.push(
+      """
+        {name},{@phase()},{@finding() else ""},{lines.size},{kind},{leg.from.name},{leg.to.name},
+        {leg.was_led},{numbers.join(",")}
+        """.replace("\n", "")
+    )
+  }
+
+  lines.join("\n")
+}
+
+pub fn Model.report(self, name: Str) -> Text {
   steps = @legs.sum(leg => leg.moves.size) + @moves.size
   questions = if @task is :explore | :find(_) | :follow(_, _) { 0 } else { @tests().size + 6 }
   answers = @answers.map(((leg, pointed)) => answer_json(leg, pointed))
@@ -172,7 +194,7 @@ pub fn Model.report(self, name: Str) -> Text {
   }
 
   """
-    \{"name":"{name}","phase":"{phase}","steps":{steps},"questions":{questions},{@verdict_json()}
+    \{"name":"{name}","phase":"{@phase()}","steps":{steps},"questions":{questions},{@verdict_json()}
     {@control_json()}{@finding_json()}
     "answers":[{answers.join(",")}],"searches":[{searches.join(",")}],"routes":[{routes.join(",")}]}
     """.replace("\n", "")
@@ -208,11 +230,15 @@ fn Model.control_json(self) -> Text {
 }
 
 fn Model.finding_json(self) -> Text {
-  if @task is not :nothing { return "" }
+  if @finding() is some(finding) { "\"finding\":\"{finding}\"," } else { "" }
+}
+
+fn Model.finding(self) -> Text? {
+  if @task is not :nothing { return none }
   control = exact_mean(@errors(of_controls: true, by_map: false))
   map = exact_mean(@errors(of_controls: false, by_map: true))
   walked = exact_mean(@errors(of_controls: false, by_map: false))
-  finding = if control > 50.0 {
+  if control > 50.0 {
     "failed_controls"
   } else if map == walked or min(map, walked) > 50.0 {
     "unclear"
@@ -221,8 +247,6 @@ fn Model.finding_json(self) -> Text {
   } else {
     "walked"
   }
-
-  "\"finding\":\"{finding}\","
 }
 
 fn exact_mean(errors: [Int]) -> F64 { F64(errors.sum()) / F64(errors.size) }

@@ -9,7 +9,7 @@ import ./trail { joins_crossed, Route, Trail }
 
 type Mean = Decimal(1)
 type Explanation = map | walked | neither
-type Finding = unchecked | failed_controls | map | walked | unclear
+pub type Finding = unchecked | failed_controls | map | walked | unclear
 
 // Someone who points at random misses by 90 degrees on average.
 const max_mean_error = 50
@@ -30,7 +30,7 @@ pub data Report is Json {
 }
 
 // The angles are clockwise from `facing`.
-data AnswerReport is Json {
+pub data AnswerReport is Json {
   route: RouteReport,
   facing: Text,
   pointed: Degrees,
@@ -51,7 +51,7 @@ data SearchReport {
 }
 
 // `to` is none if no landmark has been reached yet. `joins_at` counts the moves from 1.
-data RouteReport { from: Text, to: Text?, moves: Text, joins_at: List<Int>, was_led: Bool? }
+pub data RouteReport { from: Text, to: Text?, moves: Text, joins_at: List<Int>, was_led: Bool? }
 
 pub fn Report.new(maze: Maze, name: Str, session: Session) -> Report {
   // Every answer is reported, with how far it missed each direction.
@@ -90,10 +90,10 @@ pub fn Report.new(maze: Maze, name: Str, session: Session) -> Report {
   // So is every route, in order, and then any that's unfinished.
   claim are_routes_of(result.routes, session.trail)
 
-  answers = List.filled_by(session.answers.size, i => {
-    report_answer(maze, session.questions[i], session.answers[i])
-  })
+  // The table's lines are made from the same answers.
+  claim result.answers == report_answers(maze, session)
 
+  answers = report_answers(maze, session)
   misses = Misses(answers)
   Report {
     name,
@@ -129,6 +129,12 @@ spec fn AnswerReport.is_right_for(self, question: Question, answer: Degrees) -> 
     and is_miss_by(@map_error, question.facing.bearing + answer, question.map_bearing)
     and is_miss_by(@walked_error, question.facing.bearing + answer, question.walked_bearing)
     and @is_control == true_or_none(question.kind is :control)
+}
+
+pub fn report_answers(maze: Maze, session: Session) -> List<AnswerReport> {
+  List.filled_by(session.answers.size, i => {
+    report_answer(maze, session.questions[i], session.answers[i])
+  })
 }
 
 fn report_answer(maze: Maze, question: Question, answer: Degrees) -> AnswerReport {
@@ -226,7 +232,7 @@ spec fn finding_due(phase: Phase, answers: [AnswerReport]) -> Finding? {
   :unclear
 }
 
-fn finding_for(phase: Phase, answers: [AnswerReport]) -> Finding? {
+pub fn finding_for(phase: Phase, answers: [AnswerReport]) -> Finding? {
   claim result == finding_due(phase, answers)
 
   if phase is not :finished { return none }

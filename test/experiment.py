@@ -189,6 +189,21 @@ def check_report(report, participant, explanation):
             assert answer[f"{name}_error"] == gap(angles[explanation], angle), answer
 
 
+def check_table(lab):
+    """Makes the table again from the list and the reports."""
+    angles = ["pointed", "map_angle", "walked_angle", "map_error", "walked_error"]
+    lines = [["name", "phase", "finding", "number", "kind", "from", "to", "was_led", *angles]]
+    for name in [line.split()[0] for line in lab.send("list").splitlines()]:
+        report = json.loads(lab.send(f"report {name}"))
+        for number, answer in enumerate(report["answers"], 1):
+            kind, route = "control" if "is_control" in answer else "test", answer["route"]
+            lines.append([
+                name, report["phase"], report.get("finding", ""), number, kind, route["from"], route["to"],
+                json.dumps("was_led" in route), *(answer[angle] for angle in angles),
+            ])
+    assert lab.send("results").splitlines() == [",".join(map(str, line)) for line in lines]
+
+
 def check_typing_ahead(lab):
     hasty = Participant(lab.enroll("hasty"))
     hasty.learn()
@@ -228,6 +243,7 @@ def main():
             check_report(json.loads(lab.send(f"report p{i}")), participant, explanations[i])
         report = json.loads(lab.send("report pacer"))
         assert report["phase"] == "excused" and len(report["routes"]) == 2500
+        check_table(lab)
 
         # The results and the codes are hidden from this machine's other users.
         saved = [entry.path for entry in os.scandir("data")]

@@ -37,6 +37,15 @@ def check_that_nothing_changed(report, old):
     assert {**report, "searches": None} == {**with_finding(old), "searches": None}, report
 
 
+def check_that_old_answers_are_tests(lab, reports):
+    lines = [line.split(",") for line in lab.send("results").splitlines()[1:]]
+    assert [line[:5] for line in lines] == [
+        [name, old["phase"], with_finding(old).get("finding", ""), str(i + 1), "test"]
+        for name, old in sorted(reports.items())
+        for i in range(len(old["answers"]))
+    ], lines
+
+
 def check_that_both_kinds_are_asked(lab, name, participant):
     while "Question" in participant.reply:
         participant.send("point 0")
@@ -97,12 +106,14 @@ def main():
     with server_on("old_results.tar.xz") as (lab, old):
         for name, report in old["reports"].items():
             check_that_nothing_changed(json.loads(lab.send(f"report {name}")), report)
+        check_that_old_answers_are_tests(lab, old["reports"])
         check_that_the_searcher_finishes(lab, old["codes"]["searcher"])
         check_the_remaining_questions(lab, old["codes"]["halfway"], old["remaining_questions"])
 
     with server_on("results_before_controls.tar.xz") as (lab, old):
         for name, report in old["reports"].items():
             assert json.loads(lab.send(f"report {name}")) == with_finding(report), name
+        check_that_old_answers_are_tests(lab, old["reports"])
         check_that_the_led_walk_is_finished(lab, old["codes"]["led"], old["remaining_directions"])
         check_the_remaining_questions(lab, old["codes"]["halfway"], old["remaining_questions"])
 
