@@ -1,5 +1,6 @@
 // The researchers' side of the dialogue.
 import codec
+import cores
 import json
 import net
 import server/auth_throttle
@@ -90,7 +91,13 @@ fn report_on(word: Str) -> Text {
 }
 
 fn study_table() -> Text {
-  saved = database.state()  // It's read once, so the table shows the study at one moment.
+  // The state that's read here never changes, so the table shows the study at one moment, even
+  // though people go on answering while it's made.
+  saved = database.state()
+  cores.compute(() => table_of(saved)) else "Refused: the server is busy. Try again."
+}
+
+fn table_of(saved: State) -> Text {
   var text = Text(results.header)
   for row in saved.participants.all() {
     for line in results.lines_for(study_maze, row.key(), row.value().session) {
