@@ -10,7 +10,7 @@ import ./compass { Way }
 import ./layout { study_maze }
 import ./maze { Landmark }
 import ./model { Model }
-import ./walker { joinless_maze, Walker, ways_of }
+import ./walker { four_tests, joinless_maze, Walker, ways_of }
 
 with scenarios
 
@@ -301,9 +301,14 @@ fn searches_in(report: Str) -> Text {
 }
 
 // Explores, and then makes twelve searches or more without a join. Returns the last reply.
-fn learn_the_map(connection: Str) -> Text {
+fn learn_the_map(connection: Str, has_four_tests: Bool = false) -> Text {
   var walker = Walker(study_maze)
-  var reply = walk(connection, walker.explore())
+  ways = if has_four_tests { walker.explore_with(four_tests) } else { walker.explore() }
+  var reply = ""
+
+  // More would be answered in parts.
+  for part in ways.chunks(200) { reply = walk(connection, part) }
+
   walker.maze = joinless_maze
   for _ in 0..20 {
     target = Landmark.all.first_where(it => reply.contains("Find the {it.name}")) else break
@@ -330,6 +335,33 @@ test "someone who avoids the joins is led until they can point" {
     report = report_on("ann")
     expect reply.contains("Question 1 of") and json.parse(report).at("questions").int() >= 10
     expect searches_in(report) == searches and report.count(`"was_led":true`) == walks
+  })
+}
+
+test "someone who is short only of controls is led, and then asked ten questions as one series" {
+  set_time_limit(120s)  // Most people's searches give them enough controls.
+  with_server(() => {
+    for i in 0..50 {
+      name = "p{i}"
+      code = begin(name)
+      var reply = learn_the_map(name, has_four_tests: true)
+      if reply.contains("Question 1 of 10.") { continue }
+
+      expect send("lab-for-{name}", "list").lines().has("{name} following {code}")
+      while direction_in(reply) is some(direction) { reply = send(name, direction) }
+
+      for number in 1..=10 {
+        expect reply.contains("Question {number} of 10.")
+          and not report_on(name).contains("finding")
+        reply = send(name, "point 0")
+      }
+
+      report = report_on(name)
+      expect report.count(`"is_control":true`) == 6 and report.contains(`"finding"`)
+      return
+    }
+
+    panic("nobody was short of controls")
   })
 }
 

@@ -105,3 +105,29 @@ pub fn an_answer_changes_no_reply(
   other_news = news_of(:point(other_answer), edit other, maze)
   describe_reply(one_news, one.prompt(maze)) == describe_reply(other_news, other.prompt(maze))
 }
+
+// Two people are asked about the same pairs in the same order, and are at the same question.
+// They're told the same, before and after anything that they try, whichever of their questions are
+// controls.
+pub fn a_kind_changes_no_reply(
+  edit one: Session,
+  edit other: Session,
+  maze: Maze,
+  action: Action,
+) -> ProofOnly<Bool> fails nothing {
+  claim result
+
+  spec began_alike = one.phase is :pointing
+    and other.phase is :pointing
+    and one.answers.size == other.answers.size
+    and one.questions.size == other.questions.size
+    and every i, question in one.questions {
+      question.route.from == other.questions[i].route.from
+        and question.route.to == other.questions[i].route.to
+    }
+
+  spec were_asked_alike = identical(one.prompt(maze), other.prompt(maze))
+  one_reply = describe_reply(news_of(action, edit one, maze), one.prompt(maze))
+  other_reply = describe_reply(news_of(action, edit other, maze), other.prompt(maze))
+  proof_only(if began_alike { were_asked_alike and one_reply == other_reply })
+}

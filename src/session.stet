@@ -41,6 +41,10 @@ pub type Session {
   claim @questions.is_empty() or finds_each_reliably(@searches)
   claim @phase is not :following(_) or finds_each_reliably(@searches)
 
+  // Everyone who has questions has six controls, unless theirs were set before there were any.
+  // allow(slow-guard): there's at most one question for each of the 30 pairs of landmarks.
+  claim @questions.count(question => question.kind is :control) is 0 | 6
+
   // Every question is about a route that this participant walked.
   // allow(slow-guard): there's at most one question for each of the 30 pairs of landmarks.
   claim every question in @questions { @trail.routes.has(question.route) }

@@ -54,7 +54,11 @@ pub fn Walker.explore(edit self) -> List<Way> {
   }
 
   plan.append(@go_to(:statue))
+  @until_explored(start, plan)
+}
 
+// Returns the part of a plan that a participant needs for the exploring, and stops there.
+fn Walker.until_explored(edit self, start: Pose, plan: [Way]) -> List<Way> {
   @pose = start
   var unwalked = Set.of(@maze.far_ends.keys())
   for i, way in plan {
@@ -82,6 +86,7 @@ pub const four_tests: List<Pair> = [
 
 // Returns moves that cover every corridor, and whose only direct routes are for these pairs.
 pub fn Walker.explore_with(edit self, pairs: [Pair]) -> List<Way> {
+  start = copy @pose
   var plan = List<Way>()
   for (from, to) in pairs {
     plan.append(dawdle(@go_to(from)))
@@ -89,7 +94,8 @@ pub fn Walker.explore_with(edit self, pairs: [Pair]) -> List<Way> {
   }
 
   plan.append(dawdle(@go_to(:statue)))
-  plan + dawdle(@explore())
+  plan.append(dawdle(@explore()))
+  @until_explored(start, plan)
 }
 
 // Returns every route between two landmarks that takes at most this many steps, shortest first.
