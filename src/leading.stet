@@ -23,6 +23,10 @@ pub fn next_lead(maze: Maze, routes: [Route], here: Landmark, wanted: Kind, seed
 // those that lose no question of either kind, and end where another walk will add one. So a
 // question takes at most two walks.
 fn useful_walks(maze: Maze, routes: [Route], here: Landmark, wanted: Kind) -> List<Route> {
+  claim every walk in result {
+    walk.to != here and walk.moves == maze.shortest_way(arrival_pose(maze, here), walk.to)
+  }
+
   adding = walks_that_add(maze, routes, here, wanted)
   if not adding.is_empty() { return adding }
   walks_from(maze, here).filter(walk => {

@@ -94,6 +94,7 @@ pub fn Report.new(maze: Maze, name: Str, session: Session) -> Report {
   claim result.answers == report_answers(maze, session)
 
   answers = report_answers(maze, session)
+  proof as_many_controls(answers, session.questions[..answers.size])
   misses = Misses(answers)
   Report {
     name,
@@ -108,6 +109,19 @@ pub fn Report.new(maze: Maze, name: Str, session: Session) -> Report {
     answers,
     searches: session.searches.map(search => report_search(search)),
     routes: report_routes(maze, session.trail),
+  }
+}
+
+proof fn as_many_controls(answers: [AnswerReport], asked: [Question]) {
+  require answers.size == asked.size
+  require every i, answer in answers {
+    (answer.is_control is not none) == (asked[i].kind is :control)
+  }
+
+  claim answers.count(it => it.is_control is not none) == asked.count(it => it.kind is :control)
+
+  if answers.size > 0 {
+    as_many_controls(answers[..answers.size - 1], asked[..asked.size - 1])
   }
 }
 

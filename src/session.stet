@@ -216,6 +216,22 @@ spec fn is_series_from(series: [Question], tests: [Question], controls: [Questio
     and every question in series { tests.has(question) or controls.has(question) }
 }
 
+fn draw_series(tests: [Question], controls: [Question], edit rng: random.Rng) -> List<Question> {
+  proved require tests.all(it => it.kind is :test)
+  proved require controls.all(it => it.kind is :control) and controls.size >= controls_asked
+  claim is_series_from(result, tests, controls)
+
+  drawn = rng.sample(controls, controls_asked)
+  prove drawn.all(it => it.kind is :control)
+  var series = tests + drawn
+  prove series.filter(it => it.kind is :test) == tests
+  prove series.count(it => it.kind is :control) == 6
+  spec unshuffled = series
+  rng.shuffle(edit series)
+  proof permutation_filter(series, unshuffled, it => it.kind is :test)
+  series
+}
+
 fn Session.begin_next_task(edit self, maze: Maze, here: Landmark) {
   proved require @phase.is_learning()
 
@@ -224,9 +240,7 @@ fn Session.begin_next_task(edit self, maze: Maze, here: Landmark) {
     controls = questions.choose(maze, @trail, :control)
     if tests.size >= min_tests and controls.size >= controls_asked {
       var rng = random.stream(@seed, @searches.size)
-      var series = tests + rng.sample(controls, controls_asked)
-      rng.shuffle(edit series)
-      @questions = series
+      @questions = draw_series(tests, controls, edit rng)
       @phase = :pointing
     } else {
       wanted: Kind = if tests.size < min_tests { :test } else { :control }
