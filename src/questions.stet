@@ -58,10 +58,12 @@ pub fn choose(maze: Maze, trail: Trail, kind: Kind) -> List<Question> {
 
   var chosen = List<Question>()
   for i, from in Landmark.all {
+    // Every pair that begins at an earlier landmark has been dealt with.
     invariant every a: Landmark {
       every b: Landmark { Int(a) >= i or covers(chosen, maze, trail, a, b, kind) }
     }
 
+    // Without this, the proof takes a long search.
     invariant every question in chosen { is_worth_asking(maze, trail.routes, question.route, kind) }
 
     for j, to in Landmark.all {

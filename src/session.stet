@@ -222,13 +222,10 @@ fn draw_series(tests: [Question], controls: [Question], edit rng: random.Rng) ->
   claim is_series_from(result, tests, controls)
 
   drawn = rng.sample(controls, controls_asked)
-  prove drawn.all(it => it.kind is :control)
   var series = tests + drawn
   prove series.filter(it => it.kind is :test) == tests
   prove series.count(it => it.kind is :control) == 6
-  spec unshuffled = series
   rng.shuffle(edit series)
-  proof permutation_filter(series, unshuffled, it => it.kind is :test)
   series
 }
 
