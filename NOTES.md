@@ -18,13 +18,13 @@ None.
 6. A step or an answer that was acknowledged is never lost or changed, and an answer counts for the
    question that the participant was shown.
 7. Only the lab can enroll people or read their results.
-8. Anyone who finds each landmark reliably and then follows the directions reaches the pointing, with
-   at least four tests and exactly six controls, after at most sixteen led walks, unless their 5,000
-   steps run out.
+8. Anyone who finds each landmark reliably and then follows the directions reaches the pointing,
+   with at least four tests and exactly six controls, after at most sixteen led walks, unless their
+   5,000 steps run out.
 9. Nothing that a participant is told marks a question as a test or a control.
-10. A control's answer never changes `mean_map_error`, `mean_walked_error` or `closer_to`, and nobody
-    is found to be `map` or `walked` unless their six controls missed by at most 50 degrees on
-    average.
+10. A control's answer never changes `mean_map_error`, `mean_walked_error` or `closer_to`, and
+    nobody is found to be `map` or `walked` unless their six controls missed by at most 50 degrees
+    on average.
 11. The table shows the study at one moment, has every acknowledged answer exactly once, and agrees
     with the reports.
 

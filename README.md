@@ -3,7 +3,9 @@
 A TCP server that tests whether people remember a place as a map or as a collection of routes.
 Participants learn a text maze in which two corridors secretly join distant spots. Then they point
 from one landmark to another, for pairs whose direction on the map disagrees with the direction of
-the route that they walked. The lab gets the errors under both explanations, and every route.
+the route that they walked. Those are the *tests*. Six *controls*, where the two directions are
+equal, show how well they point. The lab gets the errors under both explanations, every route, a
+finding for each person, and a table of the whole study.
 
 ## Running it
 
@@ -34,6 +36,7 @@ before it.
 | `enroll NAME` | add a participant, and get the code to give them |
 | `list` | see everyone's name, phase and code |
 | `report NAME` | get someone's results so far, as one line of JSON |
+| `results` | get every answer in the study, as comma-separated lines |
 
 ## For participants
 
@@ -50,10 +53,16 @@ A session has up to four parts, and takes someone who never goes wrong about 120
 2. **Searching.** They're sent from landmark to landmark, until the last two searches for each were
    direct. A direct search takes at most two steps more than the shortest way by ordinary corridors,
    whichever way they went.
-3. **Following.** If their routes give fewer than four questions, they're led from landmark to
-   landmark, by shortest ways with joins, until there are four. That takes at most eight walks.
-   They're told each move, and any other is refused.
-4. **Pointing.** They answer every question, in a random order, and can't move.
+3. **Following.** If their routes give fewer than four tests, or fewer than six pairs that will do
+   for controls, they're led from landmark to landmark, by shortest ways with joins, until there are
+   enough of both. That takes at most sixteen walks. They're told each move, and any other is
+   refused.
+4. **Pointing.** They answer every test and six controls, shuffled together and worded alike, and
+   can't move.
+
+A question is about the shortest route that they walked from one landmark to another, which has to
+be within two steps of the shortest way with joins. It's a test if its two directions are at least
+45 degrees apart, and will do for a control if it crosses no join. The six are drawn at random.
 
 It reads like this:
 
@@ -65,7 +74,7 @@ It reads like this:
     A blue mosaic spirals under your feet. Exits: left, right, back.
     Follow the directions to the piano. Next: right.
     ...
-    Question 2 of 5.
+    Question 2 of 11.
     You stand with your back to the clock, looking down its corridor.
     Which way is the piano, in a straight line through the walls?
     Answer in whole degrees from straight ahead, as in: point 40 left, point 135 right, point 0.
@@ -78,15 +87,13 @@ The maze is drawn in src/layout.stet. Don't show it to participants.
 This one is cut down to one item in each list.
 
 ```json
-{"name": "p1", "phase": "finished", "steps": 123, "questions": 4,
- "mean_map_error": 120.0, "mean_walked_error": 0.0, "closer_to": "walked",
- "answers": [{"route": {"from": "clock", "to": "piano",
-                        "moves": "back right forward forward right", "joins_at": [3]},
-              "facing": "north", "pointed": 90, "map_angle": 239, "walked_angle": 90,
-              "map_error": 149, "walked_error": 0}],
- "searches": [{"from": "statue", "to": "telescope", "steps": 7, "shortest": 7,
-               "shortest_ordinary": 7, "was_direct": true}],
- "routes": [{"from": "statue", "to": "well", "moves": "back right right left forward", "joins_at": []}]}
+{"name": "p1", "phase": "finished", "steps": 123, "questions": 10, "mean_map_error": 119.5,
+"mean_walked_error": 0.0, "closer_to": "walked", "mean_control_error": 12.5, "finding": "walked",
+"answers": [{"route": {"from": "clock", "to": "piano", "moves": "back right forward forward right",
+"joins_at": [3]}, "facing": "north", "pointed": 90, "map_angle": 239, "walked_angle": 90,
+"map_error": 149, "walked_error": 0}], "searches": [{"from": "statue", "to": "telescope", "steps":
+7, "shortest": 7, "shortest_ordinary": 7, "was_direct": true}], "routes": [{"from": "statue", "to":
+"well", "moves": "back right right left forward", "joins_at": []}]}
 ```
 
 - `phase` is `exploring`, `searching`, `following`, `pointing`, `finished`, or `excused` for someone
@@ -94,15 +101,38 @@ This one is cut down to one item in each list.
 - `pointed`, `map_angle` and `walked_angle` are whole degrees clockwise from `facing`. The map angle
   is where the landmark really is. The walked angle is where it would be if the steps and turns of
   `route` had been taken in ordinary space. Each error is from 0 to 180.
+- `questions` counts both kinds, and `answers` has both, in the order asked. A control's answer has
+  `"is_control": true`, and a test's has no such field.
 - `closer_to` is `map`, `walked` or `neither`, by which total error is smaller. It's no test of
-  significance. It and the means are left out until there's an answer.
+  significance. It, `mean_map_error` and `mean_walked_error` come from the tests alone, and are left
+  out until a test is answered. `mean_control_error` is left out until a control is.
+- Only someone who has finished has a `finding`. It's the first of these that applies, by unrounded
+  means:
+  1. `unchecked`, if they had no controls, because an earlier version set their questions.
+  2. `failed_controls`, if their mean control error is over 50 degrees.
+  3. `map` or `walked`, if that's their `closer_to`, and its mean error is at most 50 degrees.
+  4. `unclear`.
 - `shortest` is the fewest steps that a search could have taken, and `shortest_ordinary` is the
   fewest without a join. `was_direct` goes by the second.
 - `routes` is the whole walk in order, cut at each landmark. A route begins facing its landmark, so
   its first move is `back`. `joins_at` says which moves crossed a join, counting from 1. The last
   route has no `to` if it's unfinished.
-- A led walk is a route, and not a search. It has `"was_led": true` wherever it's shown, even if it's
-  unfinished. Other routes have no such field.
+- A led walk is a route, and not a search. It has `"was_led": true` wherever it's shown, even if
+  it's unfinished. Other routes have no such field.
+
+## The table
+
+    name,phase,finding,number,kind,from,to,was_led,pointed,map_angle,walked_angle,map_error,walked_error
+    p1,finished,walked,3,test,clock,piano,true,90,239,90,149,0
+    p2,pointing,,1,control,well,fountain,false,70,90,90,20,20
+
+There's a line for each saved answer, with people in the order of `list`, and their answers in the
+order asked. `number` is the question's number as it was shown, and `finding` is empty for someone
+who hasn't finished. The other values are the report's.
+
+The table shows the study at one moment, and people can go on answering while it's made. A full
+study's is up to 19 MB, and takes well under a second and about 45 MB of memory. If the server can't
+spare that, it closes the researcher's connection, so check that the table ended with an empty line.
 
 ## What's proved
 Each item says where its proof stops. The proofs take the store, the listener and the token check on
@@ -118,6 +148,8 @@ trust, and most say nothing of a call that panics, as one would in a maze that l
 - A search is called good just if it took at most two steps more than the shortest way in the maze
   with its joins walled up. Working out that way is only tested, as is giving it to old searches.
 - The reply to an answer doesn't depend on which way it pointed.
+- Two people who are asked about the same pairs in the same order are told the same, whichever of
+  their questions are controls. That a question's place in the series is no clue is only tested.
 - Once a participant has signed in, their replies are the narrator's words with nothing added, apart
   from fixed lines as a connection ends. What those words say is only tested, and so is handing the
   store's result to the narrator unchanged.
@@ -128,19 +160,23 @@ trust, and most say nothing of a call that panics, as one would in a maze that l
   led just if they were. Working out the shortest way is only tested.
 - Nobody is led, or asked to point, until their last two searches for every landmark were direct.
   Once a search ends with that true, they search no more. They point as soon as a search or a led
-  walk ends with four questions to ask, and are led until then. That eight walks always give four
-  questions is only tested.
+  walk ends with four tests and six pairs for controls, and are led until then. That sixteen walks
+  are always enough is only tested.
 - Someone is excused just if they've taken 5,000 steps without reaching the pointing.
 - Once a session has questions, it refuses every move and stays as it was. Someone who's being led
   can make only the move that the narrator is given. Otherwise only a wall stops a learner.
 
 **Questions are fair.**
 - A question names only landmarks that the participant has stood at, and is about their shortest
-  recorded route between the two. That route is within two steps of the shortest way with joins, and
-  its two directions are at least 45 degrees apart. Such a pair is left out just if they have two
-  routes for it within those two steps, whose walked directions are 45 degrees or more apart.
-  Questions that an earlier version set are kept, and may be about such a pair. Working out the
-  directions is only tested, as are taking the latest route on a tie and asking about each pair once.
+  recorded route between the two. That route is within two steps of the shortest way with joins. A
+  test's two directions are at least 45 degrees apart, and a control's route crosses no join. Such a
+  pair is left out just if they have two routes for it within those two steps, whose walked
+  directions are 45 degrees or more apart. Questions that an earlier version set are kept, and may
+  be about such a pair. That a control's two directions are equal is checked as each one is made.
+  Working out the directions and the joins crossed is only tested, as is taking the latest route on
+  a tie.
+- When the pointing begins, a person is given all of their tests and exactly six controls. Asking
+  about each pair once, and drawing the six at random, are only tested.
 - An answer is added for the session's current question. The facing that it's scored from is the way
   out of the landmark's dead end. That the question's words describe this facing is only tested.
 - An answer that's found to have been typed ahead is never saved. Finding that out, and passing it
@@ -159,28 +195,37 @@ trust, and most say nothing of a call that panics, as one would in a maze that l
 **The report is right.**
 - It's made from the named participant's saved session, and has every answer, search and route, in
   order. Each error is the short way around from the way that the participant faced and pointed to
-  the question's bearing. The angles, the means, `closer_to`, `was_direct` and `was_led` are as
-  described above. `joins_at`, the name, the phase, the two counts, spelling out the moves and
-  writing the JSON are only tested.
+  the question's bearing. The angles, the means, `closer_to`, `finding`, `is_control`, `was_direct`
+  and `was_led` are as described above. `joins_at`, the name, the phase, the two counts, spelling
+  out the moves and writing the JSON are only tested.
+- No control counts toward `mean_map_error`, `mean_walked_error` or `closer_to`. Nobody is found to
+  be `map` or `walked` unless they answered six controls, and missed by at most 50 degrees on
+  average.
+- A person's part of the table has one line for each of their answers, in order, which is made from
+  the same answer and finding as their report. Writing out a line, and putting everyone's together
+  as they were at one moment, are only tested.
 
 **Only the lab gets in.**
 - The lab's commands run only on a connection whose token was accepted, and nothing else enrolls
-  anyone or makes a report. A code is 16 random bytes. Finding the participant for a code is only
-  tested.
+  anyone or makes a report or a table. A code is 16 random bytes. Finding the participant for a code
+  is only tested.
 
 ## What's only tested
 Besides what's named above: reading commands and angles, choosing targets, the random orders, two
 connections with one code, the limits on connections, and that other users can't read the data.
 
 - src/model.tests is a plain model that shares no functions with the program. Thirty-two sessions on
-  the real server, with wrong turns, bad commands and power cuts, have to match its every reply and
-  report, word for word. Twelve of them mostly avoid the joins.
+  the real server, with wrong turns, bad commands and power cuts, have to match its every reply,
+  report and table, word for word. Twelve of them mostly avoid the joins.
 - A maze with joins has to read the same as its ordinary twin.
 - src/leading.tests tries every set of routes that bears on the questions, from every landmark, and
-  every led walk that could be picked. Eight walks always have to be enough.
+  every led walk that could be picked. Eight walks always have to be enough for the tests, and eight
+  more for the controls.
 - src/state.tests breaks each rule on saves, to show that it would be refused.
 - test/experiment.py runs thirty participants at once against the build. They know only what they
   read, and work out their own angles.
-- test/old_results.py starts the build on results that the first version saved.
+- test/old_results.py starts the build on results that two earlier versions saved.
 - test/crowd.py has one machine take all the connections and memory that it can, and checks that a
   class can still take part.
+- slow/full_study.py has 10,000 people take part while the lab reads the table, which has to have
+  every answer that was noted and to arrive within ten seconds. The gate doesn't run it.
