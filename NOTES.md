@@ -1,7 +1,11 @@
 # Notes
 
 ## Open questions
-None.
+- May someone who was stopped after one to five controls be found `map` or `walked`? The ticket on
+  stopping gives them "the usual four steps, on the answers that they gave", which would allow it on
+  one lucky control. Rule 10 asks for six, and the ticket doesn't name it, so the rule is kept: where
+  the steps would give `map` or `walked`, such a person is `unclear`. Their means and `closer_to` are
+  still reported. Findings aren't saved, so another answer would also apply to those already stopped.
 
 ## Rules that must always hold
 1. Nothing that a participant is told gives away a hidden join. What a careful chart could reveal is
@@ -17,16 +21,20 @@ None.
 5. An error is measured the short way around the circle, from the way that the participant faced.
 6. A step or an answer that was acknowledged is never lost or changed, and an answer counts for the
    question that the participant was shown.
-7. Only the lab can enroll people or read their results.
+7. Only the lab can enroll people, stop them or read their results.
 8. Anyone who finds each landmark reliably and then follows the directions reaches the pointing,
    with at least four tests and exactly six controls, after at most sixteen led walks, unless their
-   5,000 steps run out.
+   5,000 steps run out or the lab stops them.
 9. Nothing that a participant is told marks a question as a test or a control.
 10. A control's answer never changes `mean_map_error`, `mean_walked_error` or `closer_to`, and
     nobody is found to be `map` or `walked` unless their six controls missed by at most 50 degrees
     on average.
 11. The table shows the study at one moment, has every acknowledged answer exactly once, and agrees
     with the reports.
+12. Once the lab has been told that someone is stopped, no further step or answer of theirs is
+    accepted, on any connection, even after a restart. A stop can't be undone.
+13. Stopping someone loses no step or answer that was acknowledged, even one sent at the same moment,
+    and changes nobody else's session.
 
 ## Other rules
 - Everyone starts at the statue, in the same maze. The server won't start on results from another.
@@ -58,6 +66,9 @@ None.
   and it's shown the session as it is now.
 - An answer that arrives before the reply to the line before it has been sent is refused, since its
   question may not have been read. Moves may be typed ahead, even of one that's then refused.
+- Someone who is stopped is told that their session is over at every move or answer, even one that's
+  typed ahead or comes from a connection that's behind.
+- A search that's cut short by a stop isn't among the report's `searches`. Its steps are in `routes`.
 - A first line that isn't a valid `begin` or `lab` closes the connection. So does a change that
   can't be saved, so that commands that were typed ahead don't run out of turn.
 - A connection is closed after 2 minutes of silence before signing in, or an hour after, or for a
