@@ -7,6 +7,10 @@ the reports and remaining questions that the same version gave.
 
 results_before_controls.tar.xz has the same from the last version without controls, except that its
 learner is partway through a led walk.
+
+results_before_stopping.tar.xz is that folder after the last version without `stop` ran on it, and
+added someone who is searching, someone who is pointing and someone who has finished. Its
+expected.json has the codes, the list, the reports and the table.
 """
 import contextlib
 import json
@@ -116,6 +120,11 @@ def main():
         check_that_old_answers_are_tests(lab, old["reports"])
         check_that_the_led_walk_is_finished(lab, old["codes"]["led"], old["remaining_directions"])
         check_the_remaining_questions(lab, old["codes"]["halfway"], old["remaining_questions"])
+
+    with server_on("results_before_stopping.tar.xz") as (lab, old):
+        for name, report in old["reports"].items():
+            assert json.loads(lab.send(f"report {name}")) == report, name
+        assert lab.send("list") == old["list"] and lab.send("results") == old["results"]
 
 
 if __name__ == "__main__":
