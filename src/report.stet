@@ -132,6 +132,7 @@ pub table phase_name(phase: Phase) -> Str {
   :pointing     => "pointing"
   :finished     => "finished"
   :excused      => "excused"
+  :stopped      => "stopped"
 }
 
 spec fn AnswerReport.is_right_for(self, question: Question, answer: Degrees) -> Bool {

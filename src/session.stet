@@ -18,7 +18,14 @@ const controls_asked = 6
 
 // Everyone first walks every corridor, so that they've met the joins, and have also had the chance
 // to learn the map from the ordinary corridors. A search's `steps` counts those taken so far.
-pub type Phase = exploring | searching(Search) | following(Lead) | pointing | finished | excused
+pub type Phase =
+  | exploring
+  | searching(Search)
+  | following(Lead)
+  | pointing
+  | finished
+  | excused
+  | stopped
 
 pub fn Phase.is_learning(self) -> Bool { self is :exploring | :searching(_) | :following(_) }
 
@@ -35,6 +42,7 @@ pub type Session {
       @questions.is_empty() and @answers.is_empty()
     :pointing => @answers.size < @questions.size
     :finished => @answers.size == @questions.size
+    :stopped => @answers.is_empty() or @answers.size < @questions.size
   }
 
   // Nobody is asked to point, or is led, until they can find each landmark reliably.
@@ -68,7 +76,7 @@ pub type Refusal = wall | off_course | pointing | not_pointing | over
 // What a participant is told when a search or a led walk ends.
 pub type Arrival = found(landmark: Landmark, was_direct: Bool) | reached(landmark: Landmark)
 
-// Every accepted command adds one to this.
+// Every accepted step or answer adds one to this.
 pub fn Session.progress(self) -> Int { @trail.steps + @answers.size }
 
 pub fn Session.walk(edit self, maze: Maze, way: Way) -> Arrival? {
@@ -81,7 +89,7 @@ pub fn Session.walk(edit self, maze: Maze, way: Way) -> Arrival? {
     == (maze.view(old @trail.pose).openings.has(way) and match old @phase {
       :exploring | :searching(_) => true
       :following(lead) => way == lead.directions[0]
-      :pointing | :finished | :excused => false
+      :pointing | :finished | :excused | :stopped => false
     })
 
   claim every question in @questions { fails or question.is_true_to(maze) }
@@ -268,6 +276,16 @@ pub fn Session.point(edit self, answer: Degrees) {
   if @answers.size == @questions.size { @phase = :finished }
 }
 
+// Ends the session where it stands.
+pub fn Session.stop(edit self) {
+  claim succeeds == (old @phase is :exploring | :searching(_) | :following(_) | :pointing)
+  claim if fails { identical(self, old self) }
+  claim if succeeds { identical(self, Session { ..old self, phase: :stopped }) }
+
+  if @phase is :finished | :excused | :stopped { fail Refusal.over }
+  @phase = :stopped
+}
+
 // All that a participant may be told about their session. It has no spot, heading or bearing, so
 // words that are made from it can't give a join away. Nor does it have a question's kind.
 pub type Prompt =
@@ -283,7 +301,7 @@ pub fn Session.prompt(self, maze: Maze) -> Prompt {
     :exploring => result is :explore(view, _, _) and view == maze.view(@trail.pose)
     :searching(search) => result == :find(maze.view(@trail.pose), search.to)
     :following(lead) => result == :follow(maze.view(@trail.pose), lead.to, lead.directions[0])
-    :pointing | :finished | :excused => true
+    :pointing | :finished | :excused | :stopped => true
   }
 
   // A question names only landmarks that the participant has visited, and has learned to find.
@@ -300,6 +318,9 @@ pub fn Session.prompt(self, maze: Maze) -> Prompt {
     if question.kind is :test { 45 <= apart <= 315 } else { apart == 0 }
   }
 
+  // Nobody whose session is over is given anything more to do.
+  claim (result is :over) == (@phase is :finished | :excused | :stopped)
+
   // It's the question that the next answer will be saved for.
   claim (result is :point(_, _, _, _)) == (@phase is :pointing)
   claim if result is :point(from, to, _, _) {
@@ -314,6 +335,6 @@ pub fn Session.prompt(self, maze: Maze) -> Prompt {
       route = @questions[@answers.size].route
       :point(route.from, route.to, @answers.size + 1, @questions.size)
     }
-    :finished | :excused => :over
+    :finished | :excused | :stopped => :over
   }
 }

@@ -102,6 +102,7 @@ test "someone who turns at random never passes, and is excused in the end" {
 
   expect session.phase is :excused and session.trail.steps == 5_000
   expect session.walk(study_maze, :back) fails :over
+  expect session.stop() fails :over
 }
 
 test "someone who always goes around the joins is led, and then points" (seed: u64) {
@@ -152,6 +153,7 @@ test "each question is asked once, and nobody moves meanwhile or afterward" (see
   expect asked.size == session.pairs_for(:test) + 6
   expect session.walk(study_maze, way) fails :over
   expect session.point(0) fails :over
+  expect session.stop() fails :over
 }
 
 test "the questions aren't asked in the order that they're chosen in" {
@@ -216,4 +218,36 @@ test "any pair that will do may be drawn for a control, and may be passed over" 
   }
 
   expect drawn.size == 7 and passed_over.size == 7
+}
+
+// ## Stopping
+
+fn expect_to_stop_where_it_stands(session: Session) {
+  var stopped = copy session
+  stopped.stop()
+  for way in Way.all { expect stopped.walk(study_maze, way) fails :over }
+
+  expect stopped.point(0) fails :over
+  expect stopped.stop() fails :over
+  expect stopped == Session { ..session, phase: :stopped } and stopped.prompt(study_maze) is :over
+}
+
+test "a session can be stopped before any step or answer, and then takes no more" {
+  whole = with_ten_questions(u64(each(0..5)))
+  var session = Session(study_maze, whole.seed)
+  for way in whole.trail.all_moves() {
+    expect_to_stop_where_it_stands(session)
+    _ = session.walk(study_maze, way)
+  }
+
+  for _ in 0..10 {
+    expect_to_stop_where_it_stands(session)
+    session.point(0)
+  }
+}
+
+test "someone who is being led can be stopped" {
+  session = reliable_with_exactly(four_tests, 5)
+  expect session.phase is :following(_)
+  expect_to_stop_where_it_stands(session)
 }

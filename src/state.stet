@@ -55,6 +55,16 @@ pub State is saved_state.Stored {
 
     kept_stays_put = tx.keeps_rule("nobody moves once the pointing has begun", stays_put)
     proved require kept_stays_put
+
+    stays_stopped = after.participants.all_changes(before.participants, (_, earlier, later) => {
+      match (earlier, later) {
+        (some(was), some(now)) => was.session.phase is not :stopped or was.session == now.session
+        else => true
+      }
+    })
+
+    kept_stays_stopped = tx.keeps_rule("a session that was stopped never changes", stays_stopped)
+    proved require kept_stays_stopped
   }
 }
 

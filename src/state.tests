@@ -22,6 +22,7 @@ test "a session may only be added to" {
 
 const only_adds = "what a participant has done is never changed or removed"
 const stays_put = "nobody moves once the pointing has begun"
+const stays_stopped = "a session that was stopped never changes"
 
 // Returns the rule that's broken by this edit to a study in which Ann has the given session.
 fn rule_broken(session: Session, change: fn(edit State)) -> Text? {
@@ -123,6 +124,21 @@ test "someone who is pointing can't be moved" {
   shifted = layout.read(layout.drawing.lines().map(line => "  {line}").join("\n"))
   earlier = ready_to_point(1)
   expect rule_broken_by(earlier, retrace(earlier, shifted, 1)) == stays_put
+}
+
+fn stopped(take session: Session) -> Session {
+  session.stop()
+  session
+}
+
+test "someone who was stopped can't be started again, or be given another step or answer" {
+  (earlier, later) = each(
+    (after_walking([:back]), after_walking([:back, :left])),
+    (after_pointing([10]), after_pointing([10, 20])),
+  )
+
+  expect rule_broken_by(earlier, stopped(earlier)) is none
+  expect rule_broken_by(stopped(earlier), each(earlier, later, stopped(later))) == stays_stopped
 }
 
 // ## Enrolling
