@@ -1,6 +1,7 @@
 // The researchers' side of the dialogue.
 import codec
 import cores
+import error
 import json
 import net
 import server/auth_throttle
@@ -10,10 +11,11 @@ import server/saved_state { Database }
 import ./layout { study_maze }
 import ./report { phase_name, Report }
 import ./results
-import ./session { Session }
-import ./state { database, EnrollRefusal, Name, Participant, State }
+import ./session { Refusal, Session }
+import ./state { database, EnrollRefusal, Name, Participant, State, UnknownName }
 
-pub const help = "Commands: enroll NAME, list, report NAME, results, quit."
+pub const help = "Commands: enroll NAME, list, report NAME, results, stop NAME, quit."
+const unknown_name = "Refused: nobody has that name."
 
 // Only `sign_in` can make one, so nobody reaches the lab's commands without a token.
 pub check Researcher {}
@@ -36,6 +38,7 @@ pub fn Researcher.respond(self, command: Str, arguments: [Text]) -> Text {
     ("list", []) => list()
     ("report", [name]) => report_on(name)
     ("results", []) => study_table()
+    ("stop", [name]) => stop(name)
     ("help", []) => help
     else => "Refused: that isn't a command. {help}"
   }
@@ -87,7 +90,7 @@ fn report_on(word: Str) -> Text {
     return json.encode(Report(study_maze, name, participant.session))
   }
 
-  "Refused: nobody has that name."
+  unknown_name
 }
 
 fn study_table() -> Text {
@@ -106,4 +109,17 @@ fn table_of(saved: State) -> Text {
   }
 
   text
+}
+
+fn stop(word: Str) -> Text {
+  name = Name.of(word) else return unknown_name
+  database.change(rules.no_caller(), (state, _) => state.stop(name)) catch e {
+    match e {
+      UnknownName(_) => return unknown_name
+      Refusal(_) => return "Refused: {name}'s session is already over."
+      error.Error(failure) => fail failure
+    }
+  }
+
+  "Stopped {name}."
 }

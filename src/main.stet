@@ -14,12 +14,15 @@ import ./layout
 import ./report
 import ./results
 import ./secrecy
+import ./session
 import ./state { database }
 import ./talk
 
-// Nobody is enrolled, and no report or table is made, until a lab token has been accepted.
+// Nobody is enrolled or stopped, and no report or table is made, until a lab token has been
+// accepted.
 claim before lab.Researcher.respond inside talk.handle_connection { lab.sign_in returned some(_) }
 claim never uses state.State.enroll except [lab.Researcher.respond]
+claim never uses session.Session.stop except [lab.Researcher.respond]
 claim never uses report.Report.new except [lab.Researcher.respond]
 claim never uses results.lines_for except [lab.Researcher.respond]
 

@@ -108,9 +108,9 @@ test "each participant gets a code of their own, and keeps their name after a po
 test "the lab's help, and its reply to anything else, list the commands" {
   with_server(() => {
     sign_in_to_lab("lab")
-    help = "Commands: enroll NAME, list, report NAME, results, quit."
+    help = "Commands: enroll NAME, list, report NAME, results, stop NAME, quit."
     expect send("lab", "help") == help
-    expect send("lab", each("back", "enroll", "enroll a b", "results p1"))
+    expect send("lab", each("back", "enroll", "enroll a b", "results p1", "stop", "stop p1 p2"))
       == "Refused: that isn't a command. {help}"
   })
 }
@@ -814,6 +814,125 @@ test "a table that's made while people answer shows one moment, with all that ha
 
     moments: List<List<Text>> = [["bo 1 1"], ["ann 1 2", "bo 1 1"], ["ann 1 2", "bo 1 1", "bo 2 3"]]
     expect moments.has(answers_in(during)) and answers_in(send("lab", "results")) == moments[2]
+  })
+}
+
+// ## Stopping
+
+const closing_words = "That's the end of the study. Thank you for taking part."
+const is_over = "Refused: your session is over.\n{closing_words}"
+
+fn stop(name: Str) {
+  expect send("lab-for-{name}", "stop {name}") == "Stopped {name}."
+}
+
+test "someone who is stopped can't go on, even after a power failure, and keeps their step" {
+  with_server(() => {
+    code = begin("p1")
+    _ = send("p1", "b")
+    stop("p1")
+    expect receive("p1") == "" and send("p1", "b") == is_over
+
+    report = `{"name":"p1","phase":"stopped","steps":1,"questions":0,"answers":[],"searches":[],`
+      + `"routes":[{"from":"statue","moves":"back","joins_at":[]}]}`
+    expect send("lab-for-p1", "list") == "p1 stopped {code}"
+    expect report_on("p1") == report and send("lab-for-p1", "results") == header
+
+    power_loss()
+    start([])
+    expect resume("later", code) == closing_words and send("later", "b") == is_over
+    sign_in_to_lab("lab")
+    expect send("lab", "report p1") == report
+  })
+}
+
+test "the first thing that someone types after a stop gets what a finished person would" {
+  (line, reply) = each(
+    ("forward", is_over),  // There's a wall that way.
+    ("point 0", is_over),
+    ("look", closing_words),
+    ("help", closing_words),
+    ("point up", "Refused: that isn't an angle.\n{closing_words}"),
+  )
+
+  with_server(() => {
+    _ = begin("ann")
+    stop("ann")
+    expect send("ann", line) == reply
+  })
+}
+
+test "a stopped session is over for a connection that's behind, and for an answer typed ahead" {
+  with_server(() => {
+    _ = resume("twin", begin("ann"))
+    _ = send("ann", "back")
+    stop("ann")
+    expect send("twin", "{each("back", "point 0")}\npoint 0") == "{is_over}\n\n{is_over}"
+  })
+}
+
+test "someone who has never connected can be stopped" {
+  with_server(() => {
+    sign_in_to_lab("lab")
+    code = enroll("lab", "ann")
+    expect send("lab", "STOP ann") == "Stopped ann."
+    expect send("lab", "report ann").starts_with(`{"name":"ann","phase":"stopped","steps":0,`)
+    expect resume("ann", code) == closing_words
+  })
+}
+
+test "someone who is stopped on a led walk keeps it, and can't make the move they were told" {
+  with_server(() => {
+    (name, _) = find_someone_led("clock", "piano")
+    expect direction_in(send(name, "b")) == "right" and direction_in(send(name, "r")) == "forward"
+
+    before = report_on(name)
+    expect before.ends_with(`{"from":"clock","moves":"back right","joins_at":[],"was_led":true}]}`)
+    stop(name)
+    expect send(name, "forward") == is_over
+    expect report_on(name) == before.replace(`"phase":"following"`, `"phase":"stopped"`)
+  })
+}
+
+test "someone who is stopped at their first question keeps its count, and has no finding" {
+  with_server(() => {
+    _ = begin("ann")
+    var reply = learn_the_map("ann", has_four_tests: true)
+    while direction_in(reply) is some(direction) { reply = send("ann", direction) }
+
+    expect reply.contains("Question 1 of 10.")
+    stop("ann")
+    expect send("ann", each("point 0", "back")) == is_over
+    expect report_on("ann").contains(`"phase":"stopped"`)
+    expect report_on("ann").contains(`"questions":10,"answers":[],`)
+  })
+}
+
+test "a stop is refused for an unknown name, and for a session that's over" {
+  with_server(() => {
+    for name in ["p1", "p2"] { _ = begin(name) }
+
+    var reply = learn("p2")
+    while reply.contains("Question") { reply = send("p2", "point 0") }
+
+    expect send("lab-for-p1", each("stop P1", "stop ?")) == "Refused: nobody has that name."
+    stop("p1")
+    for name in ["p1", "p2"] {
+      before = report_on(name)
+      expect send("lab-for-p1", "stop {name}") == "Refused: {name}'s session is already over."
+      expect report_on(name) == before
+    }
+  })
+}
+
+test "a participant can't stop anyone, and carries on when someone else is stopped" {
+  with_server(() => {
+    for name in ["p1", "p6"] { _ = begin(name) }
+
+    before = report_on("p6")
+    expect send(each("p1", "p6"), "stop p6").starts_with("Refused: that isn't a command. Try help.")
+    stop("p1")
+    expect report_on("p6") == before and send("p6", "back").starts_with("You turn around")
   })
 }
 

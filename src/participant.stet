@@ -52,7 +52,7 @@ fn Visit.obey(edit self, command: Str, arguments: [Text], is_typed_ahead: Bool) 
   if typed is some(action) and not is_too_soon { return @act(action) }
 
   @catch_up()
-  if is_too_soon { return :answered_too_soon }
+  if is_too_soon { return @unless_stopped(:answered_too_soon) }
   match (command, arguments) {
     ("look" | "", []) => :looked
     ("help", []) => :asked_for_help
@@ -112,6 +112,11 @@ fn parse_angle(words: [Text]) -> Degrees? {
 
 fn Visit.catch_up(edit self) { @shown = database.state().session_of(@name) }
 
+// Someone who was stopped is told that it's over, whatever else was wrong with their action.
+fn Visit.unless_stopped(self, refusal: News) -> News {
+  if @shown.phase is :stopped { :refused(:over) } else { refusal }
+}
+
 // Saves an action, and returns what came of it.
 fn Visit.act(edit self, action: Action) -> News {
   // Nothing is acknowledged until it's on disk, and nothing that was saved is called refused.
@@ -143,10 +148,13 @@ fn Visit.act(edit self, action: Action) -> News {
     })
   }) catch e {
     match e {
-      Refusal(refusal) => return :refused(refusal)
+      Refusal(refusal) => {
+        if refusal is :over { @catch_up() }  // The lab may have stopped them since the last reply.
+        return :refused(refusal)
+      }
       OutOfDate(_) => {
         @catch_up()
-        return :out_of_date
+        return @unless_stopped(:out_of_date)
       }
       error.Error(failure) => fail failure
     }

@@ -112,6 +112,37 @@ pub fn State.session_of(self, name: Name) -> Session {
   @participants.get(name)?.session else panic("a participant is never removed")
 }
 
+pub data UnknownName {}
+
+// Stops the session as it is now, so a step or an answer that came just before is kept.
+pub fn State.stop(edit self, name: Name) {
+  claim succeeds
+    == ((old @participants).row(name) is some(was)
+      and was.session.phase is :exploring | :searching(_) | :following(_) | :pointing)
+
+  claim if succeeds {
+    @participants.row(name) is some(now) and now.session.phase is :stopped
+  }
+
+  // They lose nothing that they did, and nobody else is touched.
+  claim if (old @participants).row(name) is some(was) {
+    @participants.row(name) is some(now) and have_the_same_record(was.session, now.session)
+  }
+
+  claim @participants.differs_only_at(old @participants, name)
+
+  var participant = @participants.get(name) else fail UnknownName {}
+  participant.session.stop()
+  @participants.put(name, participant)
+}
+
+spec fn have_the_same_record(one: Session, other: Session) -> Bool {
+  one.trail == other.trail
+    and one.searches == other.searches
+    and one.questions == other.questions
+    and one.answers == other.answers
+}
+
 pub data OutOfDate {}
 
 // A command is a response to what the participant last saw. So it's refused if the session has

@@ -234,6 +234,16 @@ def main():
         for _ in range(5000):
             assert pacer.send("back").startswith("You turn around")
         assert pacer.send("back").startswith("Refused: your session is over")
+        excused = lab.send("report pacer")
+        assert lab.send("stop pacer") == "Refused: pacer's session is already over."
+        assert lab.send("report pacer") == excused
+
+        # One step short of the quota is the largest session that can be stopped.
+        leaver = Client(f"begin {lab.enroll('leaver')}")
+        for _ in range(4999):
+            assert leaver.send("back").startswith("You turn around")
+        assert lab.send("stop leaver") == "Stopped leaver."
+        assert leaver.send("back").startswith("Refused: your session is over")
 
         server.kill()
         server.wait()
@@ -243,6 +253,8 @@ def main():
             check_report(json.loads(lab.send(f"report p{i}")), participant, explanations[i])
         report = json.loads(lab.send("report pacer"))
         assert report["phase"] == "excused" and len(report["routes"]) == 2500
+        report = json.loads(lab.send("report leaver"))
+        assert report["phase"] == "stopped" and report["steps"] == 4999
         check_table(lab)
 
         # The results and the codes are hidden from this machine's other users.
