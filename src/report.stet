@@ -4,7 +4,7 @@ import ./compass { Degrees, Gap, Way }
 import ./maze { Landmark, Maze }
 import ./questions { is_miss_by, Question }
 import ./searches { Search }
-import ./session { Phase, Session }
+import ./session { controls_asked, Phase, Session }
 import ./trail { joins_crossed, Route, Trail }
 
 type Mean = Decimal(1)
@@ -74,7 +74,7 @@ pub fn Report.new(maze: Maze, name: Str, session: Session) -> Report {
   spec controls = result.answers.filter(answer => answer.is_control is not none)
   claim is_mean_of(result.mean_control_error, controls.map(answer => answer.map_error))
 
-  // Someone has a finding just if they've finished.
+  // Someone has a finding just if they've finished, or were stopped after giving an answer.
   claim result.finding == finding_due(session.phase, result.answers)
 
   // Nobody is found to have a map or routes unless they pointed well where nothing was in dispute.
@@ -239,9 +239,11 @@ spec fn finding_due(phase: Phase, answers: [AnswerReport]) -> Finding? {
   controls = answers.filter(answer => answer.is_control is not none)
   by_map = tests.map(answer => answer.map_error).sum()
   by_walk = tests.map(answer => answer.walked_error).sum()
-  if phase is not :finished { return none }
+  if phase is not :finished | :stopped { return none }
+  if phase is :stopped and answers.is_empty() { return none }
   if controls.is_empty() { return :unchecked }
   if controls.map(answer => answer.map_error).sum() > 50 * controls.size { return :failed_controls }
+  if controls.size < 6 { return :unclear }
   if by_map < by_walk and by_map <= 50 * tests.size { return :map }
   if by_walk < by_map and by_walk <= 50 * tests.size { return :walked }
   :unclear
@@ -250,10 +252,14 @@ spec fn finding_due(phase: Phase, answers: [AnswerReport]) -> Finding? {
 pub fn finding_for(phase: Phase, answers: [AnswerReport]) -> Finding? {
   claim result == finding_due(phase, answers)
 
-  if phase is not :finished { return none }
+  has_finding = phase is :finished or (phase is :stopped and not answers.is_empty())
+  if not has_finding { return none }
   misses = Misses(answers)
   if misses.control.is_empty() { return :unchecked }
   if not are_small(misses.control) { return :failed_controls }
+
+  // Someone who was stopped early could have passed their few controls by luck.
+  if misses.control.size < controls_asked { return :unclear }
   match closer_explanation(misses.map, misses.walked) {
     some(:map) if are_small(misses.map) => :map
     some(:walked) if are_small(misses.walked) => :walked

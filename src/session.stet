@@ -14,7 +14,7 @@ const max_steps = 5_000
 // Someone who has learned the maze is led about it until their routes give this many questions of
 // each kind. They're asked every test, and just this many of the controls.
 const min_tests = 4
-const controls_asked = 6
+pub const controls_asked = 6
 
 // Everyone first walks every corridor, so that they've met the joins, and have also had the chance
 // to learn the map from the ordinary corridors. A search's `steps` counts those taken so far.

@@ -92,6 +92,12 @@ def check_the_remaining_questions(lab, code, questions):
     assert json.loads(lab.send("report halfway"))["finding"] == "unchecked"
 
 
+def check_stopping(lab, old, name, **added):
+    assert lab.send(f"stop {name}") == f"Stopped {name}."
+    assert json.loads(lab.send(f"report {name}")) == {**old["reports"][name], "phase": "stopped", **added}
+    assert Client(f"begin {old['codes'][name]}").reply.startswith("That's the end of the study.")
+
+
 @contextlib.contextmanager
 def server_on(archive_name):
     """Gives a connection for the lab, and what the old version said."""
@@ -125,6 +131,10 @@ def main():
         for name, report in old["reports"].items():
             assert json.loads(lab.send(f"report {name}")) == report, name
         assert lab.send("list") == old["list"] and lab.send("results") == old["results"]
+        check_stopping(lab, old, "searcher")
+        check_stopping(lab, old, "led")
+        check_stopping(lab, old, "halfway", finding="unchecked")  # two answers, from before controls
+        check_stopping(lab, old, "pointer", finding="failed_controls")  # five controls, 71 degrees out
 
 
 if __name__ == "__main__":
