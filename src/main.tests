@@ -936,6 +936,104 @@ test "a participant can't stop anyone, and carries on when someone else is stopp
   })
 }
 
+test "a last answer that's sent along with a stop either finishes the session or is refused" {
+  set_time_limit(120s)  // Each run has to learn the maze first.
+  with_server(() => {
+    _ = begin("p7")
+    _ = learn("p7")
+    questions = json.parse(report_on("p7")).at("questions").int()
+    for _ in 1..questions { _ = send("p7", "point 0") }
+
+    (answered, stopped) = simulate(only: [], () => {
+      tasks.all(() => send("p7", "point 0"), () => send("lab-for-p7", "stop p7"))
+    })
+
+    outcome =
+      (answered, stopped, json.parse(report_on("p7")).at("phase").text(), saved_answers("p7").size)
+    expect outcome
+        == (
+          "Noted.\n{closing_words}",
+          "Refused: p7's session is already over.",
+          "finished",
+          questions,
+        )
+      or outcome == (is_over, "Stopped p7.", "stopped", questions - 1)
+  })
+}
+
+test "when two researchers stop someone who is walking, one succeeds and no step is lost" {
+  with_server(() => {
+    for name in ["ann", "bo"] { _ = begin(name) }
+
+    (ann, bo, stops) = simulate(only: [], () => {
+      tasks.all(
+        () => send("ann", "b\nb\nb"),
+        () => send("bo", "b\nb\nb"),
+        () => tasks.map(["lab-for-ann", "lab-for-bo"], lab => send(lab, "stop ann")),
+      )
+    })
+
+    expect stops.sorted() == ["Refused: ann's session is already over.", "Stopped ann."]
+    steps = json.parse(report_on("ann")).at("steps").int()
+    expect ann.count("You turn around") == steps and ann.count(is_over) == 3 - steps
+    expect bo.count("You turn around") == 3
+    expect report_on("bo").contains(`"phase":"exploring","steps":3,`)
+  })
+}
+
+test "of a stop and an answer that both wait for the disk, the earlier comes first" {
+  is_stop_first = each(true, false)
+  with_server(() => {
+    _ = begin("ann")
+    _ = learn("ann")
+    set_disk_fault(:slow(5s))
+    var lines = [("ann", "point 10\n"), ("lab-for-ann", "stop ann\n")]
+    if is_stop_first { lines.reverse() }
+
+    // Neither is told anything until it's saved.
+    for (connection, line) in lines { expect write_bytes(connection, line, 1s).bytes().is_empty() }
+
+    wait(30s)
+    expect receive("lab-for-ann") == "Stopped ann."
+    if is_stop_first {
+      expect receive("ann") == is_over and saved_answers("ann") == []
+    } else {
+      expect receive("ann").starts_with("Noted.") and saved_answers("ann") == [10]
+    }
+
+    expect send("ann", "point 20") == is_over
+  })
+}
+
+test "whatever fails, a stop that the lab was told of is kept, and so is the step before it" {
+  with_server(() => {
+    code = begin("ann")
+    _ = send("ann", "back")
+    reply = simulate(() => send("lab-for-ann", "stop ann"))
+
+    _ = resume("later", code)
+    moved = send("later", "back")
+    expect moved == is_over or (moved.starts_with("You turn") and not reply.contains("Stopped"))
+
+    sign_in_to_lab("reader")
+    expect json.parse(send("reader", "report ann")).at("steps").int()
+      == if moved == is_over { 1 } else { 2 }
+  })
+}
+
+test "when a stop can't be saved, the lab is told so and the participant carries on" {
+  with_server(() => {
+    _ = begin("ann")
+    set_disk_fault(:full)
+    reply = write_bytes("lab-for-ann", "stop ann\n", 10s)
+    expect reply.bytes() == "Trouble: that may not have been saved. Please reconnect.\n\n"
+    expect reply.is_closed()
+
+    set_disk_fault(:ok)
+    expect send("ann", "back").starts_with("You turn around")
+  })
+}
+
 // ## Connections
 
 test "a silent stranger is dropped sooner than someone who has signed in" {
