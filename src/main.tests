@@ -710,6 +710,46 @@ test "every reply and report of a whole session is the model's, word for word" {
   })
 }
 
+// A stop comes after fewer than this many commands of its stage.
+table Stage | commands: Int {
+  exploring | 26
+  searching | 30
+  following | 5
+  pointing  | 10
+}
+
+test "every reply and report of a session that's stopped partway is the model's, word for word" {
+  set_time_limit(120s)
+  (stage, run) = (each(Stage.all), each(0..4))
+  var rng = random.new(u64(4 * Int(stage) + run))
+  with_server(() => {
+    code = begin("ann")
+    sign_in_to_lab("lab")
+    var model = Model {}, commands_left = rng.below(stage.commands)
+    while model.task is not :nothing {
+      if model.phase() == stage.name {
+        if commands_left == 0 { break }
+        commands_left -= 1
+      }
+
+      if model.best_move(avoids_joins: true) is some(way) {
+        type_move(edit model, way, edit rng)
+      } else {
+        type_answer(edit model, edit rng)
+      }
+    }
+
+    expect model.phase() == stage.name
+    for _ in 0..2 {
+      expect exact_reply("lab", "stop ann") == model.stop("ann")
+      for _ in 0..10 { stray(edit model, code, edit rng) }
+    }
+
+    expect exact_reply("lab", "report ann") == model.report("ann")
+    expect exact_reply("lab", "results") == model.results("ann")
+  })
+}
+
 // ## Results
 
 test "the lab lists everyone, with their phases and codes" {

@@ -23,6 +23,7 @@ pub data Model {
   hunts: List<Hunt> = [],
   answers: List<(Leg, Int)> = [],
   task: Task = :explore,
+  stopped_during: Task? = none,
 }
 
 // ## Replies
@@ -83,6 +84,13 @@ pub fn Model.point(edit self, clockwise: Int, reply: Str) -> Text {
   unasked = @unasked()
   if unasked.is_empty() { return @go_on("Noted.", [:nothing], reply) }
   @go_on("Noted.", unasked.map(it => Task.point(it)), reply)
+}
+
+// Returns the lab's reply.
+pub fn Model.stop(edit self, name: Str) -> Text {
+  if @task is :nothing { return "Refused: {name}'s session is already over." }
+  @stopped_during = replace(edit @task, :nothing)
+  "Stopped {name}."
 }
 
 fn Model.go_on(edit self, news: Str, allowed: [Task], reply: Str) -> Text {
@@ -153,13 +161,13 @@ table scenery(feature: Feature) -> Str {
 
 // ## The report
 
-fn Model.phase(self) -> Str {
+pub fn Model.phase(self) -> Str {
   match @task {
     :explore => "exploring"
     :find(_) => "searching"
     :follow(_, _) => "following"
     :point(_) => "pointing"
-    :nothing => "finished"
+    :nothing => if @stopped_during is none { "finished" } else { "stopped" }
   }
 }
 
@@ -185,12 +193,13 @@ pub fn Model.results(self, name: Str) -> Text {
 
 pub fn Model.report(self, name: Str) -> Text {
   steps = @legs.sum(leg => leg.moves.size) + @moves.size
-  questions = if @task is :explore | :find(_) | :follow(_, _) { 0 } else { @tests().size + 6 }
+  last_task = @stopped_during else @task
+  questions = if last_task is :explore | :find(_) | :follow(_, _) { 0 } else { @tests().size + 6 }
   answers = @answers.map(((leg, pointed)) => answer_json(leg, pointed))
   searches = @hunts.map(hunt => search_json(hunt))
   var routes = @legs.map(leg => route_json(leg.from, leg.to, leg.moves, leg.was_led))
   if not @moves.is_empty() {
-    routes.push(route_json(@last_met, none, @moves, @task is :follow(_, _)))
+    routes.push(route_json(@last_met, none, @moves, last_task is :follow(_, _)))
   }
 
   """
@@ -234,13 +243,15 @@ fn Model.finding_json(self) -> Text {
 }
 
 fn Model.finding(self) -> Text? {
-  if @task is not :nothing { return none }
-  control = exact_mean(@errors(of_controls: true, by_map: false))
+  if @task is not :nothing or @answers.is_empty() { return none }
+  controls = @errors(of_controls: true, by_map: false)
+  if controls.is_empty() { return "unchecked" }
+  if exact_mean(controls) > 50.0 { return "failed_controls" }
+  if controls.size < 6 or controls.size == @answers.size { return "unclear" }
+
   map = exact_mean(@errors(of_controls: false, by_map: true))
   walked = exact_mean(@errors(of_controls: false, by_map: false))
-  if control > 50.0 {
-    "failed_controls"
-  } else if map == walked or min(map, walked) > 50.0 {
+  if map == walked or min(map, walked) > 50.0 {
     "unclear"
   } else if map < walked {
     "map"
