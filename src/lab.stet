@@ -112,8 +112,22 @@ fn table_of(saved: State) -> Text {
 }
 
 fn stop(word: Str) -> Text {
+  // It stops the person who was named, and the lab is told so just if that has been saved.
+  claim before State.stop(_, stopped) { stopped == word }
+  claim if succeeds {
+    if Database.change returned _ {
+      result == "Stopped {word}."
+    } else {
+      result.starts_with("Refused:")
+    }
+  }
+
   name = Name.of(word) else return unknown_name
-  database.change(rules.no_caller(), (state, _) => state.stop(name)) catch e {
+  database.change(rules.no_caller(), (state, _) => {
+    claim if succeeds { State.stop returned _ }
+
+    state.stop(name)
+  }) catch e {
     match e {
       UnknownName(_) => return unknown_name
       Refusal(_) => return "Refused: {name}'s session is already over."

@@ -80,6 +80,11 @@ pub fn Action.apply(self, edit session: Session, maze: Maze) -> News {
     }
   }
 
+  // Someone who was stopped can do nothing more.
+  claim if (old session).phase is :stopped {
+    fails Refusal.over and identical(session, old session)
+  }
+
   match self {
     :walk(way) => :stepped(way, session.walk(maze, way))
     :point(answer) => {

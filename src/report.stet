@@ -95,6 +95,9 @@ pub fn Report.new(maze: Maze, name: Str, session: Session) -> Report {
 
   answers = report_answers(maze, session)
   proof as_many_controls(answers, session.questions[..answers.size])
+
+  // Someone who was stopped has answered only some of their six controls.
+  prove session.questions[..answers.size].count(it => it.kind is :control) <= 6
   misses = Misses(answers)
   Report {
     name,

@@ -59,7 +59,10 @@ pub fn a_join_changes_no_reply(
   spec is_excepted =
     has_task_from_questions(one, one_maze) or has_task_from_questions(other, other_maze)
   prove if alike { one.trail.steps == other.trail.steps }
-  prove if alike { one.phase is not :finished and other.phase is not :finished }
+  prove if alike {
+    one.phase is not :finished | :stopped and other.phase is not :finished | :stopped
+  }
+
   prove if alike and not is_excepted { (one.phase is :excused) == (other.phase is :excused) }
   prove if alike and not is_excepted { (one.phase is :exploring) == (other.phase is :exploring) }
   prove if alike and not is_excepted and one.phase is :following(a) {
