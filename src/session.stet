@@ -267,6 +267,7 @@ pub fn Session.point(edit self, answer: Degrees) {
   claim if fails { identical(self, old self) }
   claim if succeeds {
     identical(self, Session { ..old self, answers: old @answers + [answer], phase: @phase })
+      and @phase is :pointing | :finished
       and @progress() == (old self).progress() + 1
   }
 
