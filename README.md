@@ -37,6 +37,11 @@ before it.
 | `list` | see everyone's name, phase and code |
 | `report NAME` | get someone's results so far, as one line of JSON |
 | `results` | get every answer in the study, as comma-separated lines |
+| `stop NAME` | end someone's session where it stands, whether or not they're connected |
+
+A stop can't be undone, and is refused if the session is already over. The participant is sent
+nothing until they type, and is then treated as someone who has finished. Their report keeps all
+that they did.
 
 ## For participants
 
@@ -96,21 +101,24 @@ This one is cut down to one item in each list.
 "well", "moves": "back right right left forward", "joins_at": []}]}
 ```
 
-- `phase` is `exploring`, `searching`, `following`, `pointing`, `finished`, or `excused` for someone
-  who hadn't reached the pointing after 5,000 steps, counting any that were led.
+- `phase` is `exploring`, `searching`, `following`, `pointing`, `finished`, `stopped` by the lab, or
+  `excused` for someone who hadn't reached the pointing after 5,000 steps, counting any that were
+  led.
 - `pointed`, `map_angle` and `walked_angle` are whole degrees clockwise from `facing`. The map angle
   is where the landmark really is. The walked angle is where it would be if the steps and turns of
   `route` had been taken in ordinary space. Each error is from 0 to 180.
-- `questions` counts both kinds, and `answers` has both, in the order asked. A control's answer has
-  `"is_control": true`, and a test's has no such field.
+- `questions` counts all that were set, of both kinds, and `answers` has both, in the order asked. A
+  control's answer has `"is_control": true`, and a test's has no such field.
 - `closer_to` is `map`, `walked` or `neither`, by which total error is smaller. It's no test of
   significance. It, `mean_map_error` and `mean_walked_error` come from the tests alone, and are left
   out until a test is answered. `mean_control_error` is left out until a control is.
-- Only someone who has finished has a `finding`. It's the first of these that applies, by unrounded
-  means:
-  1. `unchecked`, if they had no controls, because an earlier version set their questions.
+- Only someone who has finished, or was stopped after giving an answer, has a `finding`. It's the
+  first of these that applies to the answers that they gave, by unrounded means:
+  1. `unchecked`, if they answered no control, because they were stopped first or an earlier version
+     set their questions.
   2. `failed_controls`, if their mean control error is over 50 degrees.
-  3. `map` or `walked`, if that's their `closer_to`, and its mean error is at most 50 degrees.
+  3. `map` or `walked`, if that's their `closer_to`, its mean error is at most 50 degrees, and they
+     answered all six controls.
   4. `unclear`.
 - `shortest` is the fewest steps that a search could have taken, and `shortest_ordinary` is the
   fewest without a join. `was_direct` goes by the second.
@@ -128,7 +136,7 @@ This one is cut down to one item in each list.
 
 There's a line for each saved answer, with people in the order of `list`, and their answers in the
 order asked. `number` is the question's number as it was shown, and `finding` is empty for someone
-who hasn't finished. The other values are the report's.
+who has none. The other values are the report's.
 
 The table shows the study at one moment, and people can go on answering while it's made. A full
 study's is up to 19 MB, and takes well under a second and about 45 MB of memory. If the server can't
@@ -160,8 +168,8 @@ trust, and most say nothing of a call that panics, as one would in a maze that l
   led just if they were. Working out the shortest way is only tested.
 - Nobody is led, or asked to point, until their last two searches for every landmark were direct.
   Once a search ends with that true, they search no more. They point as soon as a search or a led
-  walk ends with four tests and six pairs for controls, and are led until then. That sixteen walks
-  are always enough is only tested.
+  walk ends with four tests and six pairs for controls, and are led until then, unless they're
+  excused or stopped. That sixteen walks are always enough is only tested.
 - Someone is excused just if they've taken 5,000 steps without reaching the pointing.
 - Once a session has questions, it refuses every move and stays as it was. Someone who's being led
   can make only the move that the narrator is given. Otherwise only a wall stops a learner.
@@ -192,6 +200,17 @@ trust, and most say nothing of a call that panics, as one would in a maze that l
 - The server doesn't listen until it has checked that the results suit its maze. The check itself is
   only tested.
 
+**A stop is final, and loses nothing.**
+- Someone can be stopped just if they're exploring, searching, following or pointing. That keeps
+  their steps, routes, searches, questions and answers as they are at that moment, and changes nobody
+  else's session.
+- The lab is told `Stopped NAME.` only after the store has saved that person's stop. Which refusal
+  it gets otherwise is only tested, as is that a valid stop gets through the store and survives
+  crashes and disk faults.
+- A stopped session refuses every move and answer, and no change to the store alters it. The second
+  is also checked on every save. That a connection which was already open then gives the closing
+  words is only tested.
+
 **The report is right.**
 - It's made from the named participant's saved session, and has every answer, search and route, in
   order. Each error is the short way around from the way that the participant faced and pointed to
@@ -207,8 +226,8 @@ trust, and most say nothing of a call that panics, as one would in a maze that l
 
 **Only the lab gets in.**
 - The lab's commands run only on a connection whose token was accepted, and nothing else enrolls
-  anyone or makes a report or a table. A code is 16 random bytes. Finding the participant for a code
-  is only tested.
+  or stops anyone, or makes a report or a table. A code is 16 random bytes. Finding the participant
+  for a code is only tested.
 
 ## What's only tested
 Besides what's named above: reading commands and angles, choosing targets, the random orders, two
@@ -216,7 +235,8 @@ connections with one code, the limits on connections, and that other users can't
 
 - src/model.tests is a plain model that shares no functions with the program. Thirty-two sessions on
   the real server, with wrong turns, bad commands and power cuts, have to match its every reply,
-  report and table, word for word. Twelve of them mostly avoid the joins.
+  report and table, word for word. Twelve of them mostly avoid the joins. So do sixteen more, which
+  are stopped partway, four in each part.
 - A maze with joins has to read the same as its ordinary twin.
 - src/leading.tests tries every set of routes that bears on the questions, from every landmark, and
   every led walk that could be picked. Eight walks always have to be enough for the tests, and eight
@@ -224,7 +244,7 @@ connections with one code, the limits on connections, and that other users can't
 - src/state.tests breaks each rule on saves, to show that it would be refused.
 - test/experiment.py runs thirty participants at once against the build. They know only what they
   read, and work out their own angles.
-- test/old_results.py starts the build on results that two earlier versions saved.
+- test/old_results.py starts the build on results that three earlier versions saved.
 - test/crowd.py has one machine take all the connections and memory that it can, and checks that a
   class can still take part.
 - slow/full_study.py has 10,000 people take part while the lab reads the table, which has to have
