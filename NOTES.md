@@ -3,9 +3,10 @@
 ## Open questions
 - May someone who was stopped after one to five controls be found `map` or `walked`? The ticket on
   stopping gives them "the usual four steps, on the answers that they gave", which would allow it on
-  one lucky control. Rule 10 asks for six, and the ticket doesn't name it, so the rule is kept: where
-  the steps would give `map` or `walked`, such a person is `unclear`. Their means and `closer_to` are
-  still reported. Findings aren't saved, so another answer would also apply to those already stopped.
+  one lucky control. Rule 10 asks for six, and the ticket doesn't name it, so the rule is kept:
+  where the steps would give `map` or `walked`, such a person is `unclear`. Their means and
+  `closer_to` are still reported. Findings aren't saved, so another answer would also apply to those
+  already stopped.
 
 ## Rules that must always hold
 1. Nothing that a participant is told gives away a hidden join. What a careful chart could reveal is
@@ -33,8 +34,8 @@
     with the reports.
 12. Once the lab has been told that someone is stopped, no further step or answer of theirs is
     accepted, on any connection, even after a restart. A stop can't be undone.
-13. Stopping someone loses no step or answer that was acknowledged, even one sent at the same moment,
-    and changes nobody else's session.
+13. Stopping someone loses no step or answer that was acknowledged, even one sent at the same
+    moment, and changes nobody else's session.
 
 ## Other rules
 - Everyone starts at the statue, in the same maze. The server won't start on results from another.
@@ -68,7 +69,8 @@
   question may not have been read. Moves may be typed ahead, even of one that's then refused.
 - Someone who is stopped is told that their session is over at every move or answer, even one that's
   typed ahead or comes from a connection that's behind.
-- A search that's cut short by a stop isn't among the report's `searches`. Its steps are in `routes`.
+- A search that's cut short by a stop isn't among the report's `searches`. Its steps are in
+  `routes`.
 - A first line that isn't a valid `begin` or `lab` closes the connection. So does a change that
   can't be saved, so that commands that were typed ahead don't run out of turn.
 - A connection is closed after 2 minutes of silence before signing in, or an hour after, or for a

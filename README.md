@@ -202,8 +202,8 @@ trust, and most say nothing of a call that panics, as one would in a maze that l
 
 **A stop is final, and loses nothing.**
 - Someone can be stopped just if they're exploring, searching, following or pointing. That keeps
-  their steps, routes, searches, questions and answers as they are at that moment, and changes nobody
-  else's session.
+  their steps, routes, searches, questions and answers as they are at that moment, and changes
+  nobody else's session.
 - The lab is told `Stopped NAME.` only after the store has saved that person's stop. Which refusal
   it gets otherwise is only tested, as is that a valid stop gets through the store and survives
   crashes and disk faults.
