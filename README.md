@@ -143,60 +143,65 @@ study's is up to 19 MB, and takes well under a second and about 45 MB of memory.
 spare that, it closes the researcher's connection, so check that the table ended with an empty line.
 
 ## What's proved
-Each item says where its proof stops. The proofs take the store, the listener and the token check on
-trust, and most say nothing of a call that panics, as one would in a maze that lacked a landmark.
+The proofs take Stet's storage, networking and token check on trust, and most say nothing of a call
+that panics, as one would in a maze that lacked a landmark. These jobs are only tested, and several
+of the rules below rely on them:
+- **The geometry:** working out the shortest ways, the map and walked directions, and which moves
+  cross a join.
+- **The wording:** a proof about a reply covers the facts that it's made from, and not its words.
+- **Saving:** that a valid step, answer or stop gets saved, and survives crashes and disk faults.
 
 **Joins stay hidden.**
 - What can be seen from a spot doesn't depend on where the corridors lead, and any step can be
   retraced, even through a join.
-- Two learners who have done equally well get the same reply to the same move, whether or not either
-  crosses a join, if they see the same and have the same left to explore. That includes two who are
-  partway through the same directions. The exception is when the pointing or a led walk begins.
-  Keeping track of what's left to explore is only tested.
-- A search is called good just if it took at most two steps more than the shortest way in the maze
-  with its joins walled up. Working out that way is only tested, as is giving it to old searches.
+- Crossing a join doesn't change the reply to a move. Two learners get the same reply if they have
+  the same task, scores and random draws, see the same, and have the same left to explore. The
+  exception is when the pointing or a led walk begins. Keeping track of what's left to explore is
+  only tested.
+- A search is judged direct just if it took at most two steps more than the shortest way with the
+  joins walled up. Telling the participant that verdict is only tested, as is judging the searches
+  that an earlier version saved.
 - The reply to an answer doesn't depend on which way it pointed.
 - Two people who are asked about the same pairs in the same order are told the same, whichever of
   their questions are controls. That a question's place in the series is no clue is only tested.
-- Once a participant has signed in, their replies are the narrator's words with nothing added, apart
-  from fixed lines as a connection ends. What those words say is only tested, and so is handing the
-  store's result to the narrator unchanged.
+- Once a participant has signed in, they're sent only what came of their command, and their current
+  view, task or question, apart from fixed lines as a connection ends.
 
 **Learning comes first.**
-- Each step is recorded, and counts toward the current search or led walk, which ends just when its
-  target is reached. That's the target that the narrator is given. Steps and routes are marked as
-  led just if they were. Working out the shortest way is only tested.
+- Each step is added to the session, and counts toward the current search or led walk, which ends
+  just when the landmark that they were sent to is reached. Steps and routes are marked as led just
+  if they were.
 - Nobody is led, or asked to point, until their last two searches for every landmark were direct.
-  Once a search ends with that true, they search no more. They point as soon as a search or a led
-  walk ends with four tests and six pairs for controls, and are led until then, unless they're
-  excused or stopped. That sixteen walks are always enough is only tested.
+  Once a search ends with that true, they search no more. They're then led until their routes give
+  four tests and six pairs for controls, and point as soon as a search or a led walk ends with
+  those, unless they're excused or stopped. That sixteen walks are always enough is only tested.
 - Someone is excused just if they've taken 5,000 steps without reaching the pointing.
 - Once a session has questions, it refuses every move and stays as it was. Someone who's being led
-  can make only the move that the narrator is given. Otherwise only a wall stops a learner.
+  can make only the move that they're given. Otherwise only a wall stops a learner.
 
 **Questions are fair.**
 - A question names only landmarks that the participant has stood at, and is about their shortest
-  recorded route between the two. That route is within two steps of the shortest way with joins. A
-  test's two directions are at least 45 degrees apart, and a control's route crosses no join. Such a
-  pair is left out just if they have two routes for it within those two steps, whose walked
-  directions are 45 degrees or more apart. Questions that an earlier version set are kept, and may
-  be about such a pair. That a control's two directions are equal is checked as each one is made.
-  Working out the directions and the joins crossed is only tested, as is taking the latest route on
-  a tie.
+  recorded route between the two. That route is within two steps of the shortest way with joins.
+  Taking the latest route on a tie is only tested.
+- A test's two directions are at least 45 degrees apart, and a control's route crosses no join. That
+  a control's two directions are equal is checked as each one is made.
+- A pair that would otherwise do is left out just if the participant walked it by two such short
+  routes, whose walked directions are 45 degrees or more apart. Questions that an earlier version
+  set are kept, and may be about such a pair.
 - When the pointing begins, a person is given all of their tests and exactly six controls. Asking
   about each pair once, and drawing the six at random, are only tested.
-- An answer is added for the session's current question. The facing that it's scored from is the way
-  out of the landmark's dead end. That the question's words describe this facing is only tested.
-- An answer that's found to have been typed ahead is never saved. Finding that out, and passing it
-  on from the connection, are only tested.
+- An answer is added for the session's current question, and is scored as if they faced out of the
+  landmark's dead end.
+- An answer that's found to have been typed ahead is never saved. Finding that out is only tested,
+  and misses some: an answer that's pasted twice can count for the next question too (REVIEWS.md).
 
 **Results are kept.**
-- No change to the store removes a participant, alters their code or a saved step, route, search,
-  question or answer, or moves someone who has been given questions. This is also checked on every
-  save.
-- A step or an answer is acknowledged only after the store has saved it, and is saved only if the
-  session has as many steps and answers as when its connection's last reply was made. That a valid
-  one gets through the store, and survives crashes and disk faults, is only tested.
+- No save removes a participant, alters their code or a saved step, route, search, question or
+  answer, or moves someone who has been given questions. This is also checked on every save.
+- A step or an answer is acknowledged only after a save has succeeded. That the save includes that
+  step or answer is only tested.
+- A step or an answer isn't accepted if the session has gained another since that connection's last
+  reply was made.
 - The server doesn't listen until it has checked that the results suit its maze. The check itself is
   only tested.
 
@@ -204,21 +209,21 @@ trust, and most say nothing of a call that panics, as one would in a maze that l
 - Someone can be stopped just if they're exploring, searching, following or pointing. That keeps
   their steps, routes, searches, questions and answers as they are at that moment, and changes
   nobody else's session.
-- The lab is told `Stopped NAME.` only after the store has saved that person's stop. Which refusal
-  it gets otherwise is only tested, as is that a valid stop gets through the store and survives
-  crashes and disk faults.
-- A stopped session refuses every move and answer, and no change to the store alters it. The second
-  is also checked on every save. That a connection which was already open then gives the closing
-  words is only tested.
+- The lab is told `Stopped NAME.` only after that person's stop has been saved. Which refusal it
+  gets otherwise is only tested.
+- A stopped session refuses every move and answer. No save alters it, which is also checked on every
+  save. That a connection which was already open then gives the closing words is only tested.
 
 **The report is right.**
 - It's made from the named participant's saved session, and has every answer, search and route, in
-  order. Each error is the short way around from the way that the participant faced and pointed to
-  the question's bearing. The angles, the means, `closer_to`, `finding`, `is_control`, `was_direct`
-  and `was_led` are as described above. `joins_at`, the name, the phase, the two counts, spelling
-  out the moves and writing the JSON are only tested.
+  order. The name, the phase, `steps`, `questions`, spelling out the moves and writing the JSON are
+  only tested.
+- Its map and walked angles are the two directions that were saved with the question, measured from
+  the way that the participant faced. Each error is the short way around from where they pointed.
+  The means, `closer_to`, `finding`, `is_control`, `was_direct` and `was_led` are as described
+  above.
 - No control counts toward `mean_map_error`, `mean_walked_error` or `closer_to`. Nobody is found to
-  be `map` or `walked` unless they answered six controls, and missed by at most 50 degrees on
+  be `map` or `walked` unless they answered six controls, and missed them by at most 50 degrees on
   average.
 - A person's part of the table has one line for each of their answers, in order, which is made from
   the same answer and finding as their report. Writing out a line, and putting everyone's together
