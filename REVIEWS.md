@@ -58,3 +58,54 @@ those jobs are only tested. The program itself has none of them.
 - Everyone's third answer is acknowledged, but is never put in the store.
 - The participant is told the opposite of their search's verdict.
 - East and north are swapped in every bearing, and so the report's angles are wrong.
+
+## 2027-01-09, a second review, at cb39499
+No new bug was found. Everything below was seen on the build.
+
+### The bug above is still there, and doesn't need a repeated line
+An answer that's sent straight after a move also counts for a question that wasn't shown yet. One
+step from the end of the last search or led walk, send that move and then `point 10`, as two sends
+with no read between, on a socket with the default options. By rule 6 the answer should be refused.
+In 20 of 20 runs it got "Noted.", as the answer to question 1.
+
+### For the owner to decide
+1. **Someone who only follows routes is found `map`, if their routes avoid the joins.** 300 people
+   explored, made every search by the best ordinary corridors, and pointed by adding up the steps
+   and turns of that same way. All 300 were `map`, with a mean map error of 0.0. An ordinary way
+   adds up to the map's direction, and a test is scored against the way through the join, which they
+   had walked only while exploring or being led. That follows the tickets, but for such people `map`
+   doesn't tell a map from routes. `was_led` doesn't pick them out either: it was false for 415 of
+   their 1,200 tests.
+2. **A look at a third landmark hides a pair's second direction.** Someone walked from the fountain
+   to the piano by `b l f f f f f f r`, and also by `b r f f f b r f f f f`. That's the other
+   shortest way, with one step up to the telescope and one back. They were asked about the pair,
+   pointed along the second way, 27 right, and got a map error of 16 and a walked error of 101.
+   Those are the numbers of the fault that commit 5ebcfde mended. Without the look, the pair was
+   left out. It follows from cutting routes at each landmark, as NOTES.md says.
+3. **A copy that's made while people are walking may be no good.** README.md says to copy the folder
+   before an upgrade, but not to stop the server first. Of 1,810 copies by `cp -a` under heavy load,
+   7 were refused as damaged. Another 13 loaded with only a log line, but lacked up to 880 steps
+   that were acknowledged before the copy began. That's the store's way.
+
+### What else was tried, and was right
+- Every route within two steps of the shortest, for all 30 pairs, by a separate model. No pair that
+  would do for a control has two directions.
+- 3,000 whole sessions, half of them avoiding the joins. Nobody was led more than six times, and
+  controls were as common at each place in a series of ten (59% to 62%).
+- 60 sessions that end near step 5,000. Six reached the pointing on that very step, and kept it.
+- 3,000 people connected and taking part at once, with 1 GB. Nobody was refused, the slowest reply
+  took 0.8 s, and every step and answer was there after a kill.
+- A full study of 700 to 800 steps each. It restarted in 0.6 s, and its table reached clients that
+  had stopped sending and were slow to read. With 256 MB, six tables at once closed only the
+  researchers' connections.
+- Floods of blank lines, refused moves and reports on the largest session, from up to 20
+  connections. Another person's steps took under 10 ms.
+- Four researchers stopping one person while writes failed. None was told that the session was
+  stopped or over, and a later stop held.
+- Going back to two earlier versions. Each refused a folder that had a stop, and left it whole.
+- Odd values of `LAB_TOKENS`, near misses of a token, and a `DATA` that's empty, holds other files
+  or lies inside another study's.
+- Odd line endings, backspaces and Unicode in answers, names that look like commands, and the
+  server's own replies sent back to it.
+- Silence, by the real clock. Strangers were closed at 2 minutes and everyone else at an hour, even
+  partway through a line. An answer after 59 minutes was noted.
