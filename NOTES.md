@@ -1,12 +1,7 @@
 # Notes
 
 ## Open questions
-- May someone who was stopped after one to five controls be found `map` or `walked`? The ticket on
-  stopping gives them "the usual four steps, on the answers that they gave", which would allow it on
-  one lucky control. Rule 10 asks for six, and the ticket doesn't name it, so the rule is kept:
-  where the steps would give `map` or `walked`, such a person is `unclear`. Their means and
-  `closer_to` are still reported. Findings aren't saved, so another answer would also apply to those
-  already stopped.
+None.
 
 ## Rules that must always hold
 1. Nothing that a participant is told gives away a hidden join. What a careful chart could reveal is
@@ -28,8 +23,8 @@
    5,000 steps run out or the lab stops them.
 9. Nothing that a participant is told marks a question as a test or a control.
 10. A control's answer never changes `mean_map_error`, `mean_walked_error` or `closer_to`, and
-    nobody is found to be `map` or `walked` unless their six controls missed by at most 50 degrees
-    on average.
+    nobody is found to be `map` or `walked` unless they answered six controls, even if they were
+    stopped, and missed them by at most 50 degrees on average.
 11. The table shows the study at one moment, has every acknowledged answer exactly once, and agrees
     with the reports.
 12. Once the lab has been told that someone is stopped, no further step or answer of theirs is
