@@ -11,6 +11,11 @@ learner is partway through a led walk.
 results_before_stopping.tar.xz is that folder after the last version without `stop` ran on it, and
 added someone who is searching, someone who is pointing and someone who has finished. Its
 expected.json has the codes, the list, the reports and the table.
+
+results_before_map_or_route.tar.xz has all of those from the last version without that finding. p1
+and p2 pointed along the map angle, and only p2 took a shortcut. p3 always typed `point 0`. Someone
+who is halfway has yet to be asked from the fountain to the piano, which they walked in two
+directions, once with a look at the telescope.
 """
 import contextlib
 import json
@@ -39,6 +44,16 @@ def check_that_nothing_changed(report, old):
         judged_again = {"shortest_ordinary": ordinary, "was_direct": search["steps"] <= ordinary + 2}
         assert search == {**old_search, **judged_again}, search
     assert {**report, "searches": None} == {**with_finding(old), "searches": None}, report
+
+
+def check_that_only_findings_changed(lab, old, **findings):
+    table = old["results"]
+    for name, report in old["reports"].items():
+        if name in findings:
+            table = table.replace(f"{name},finished,{report['finding']},", f"{name},finished,{findings[name]},")
+            report = {**report, "finding": findings[name]}
+        assert json.loads(lab.send(f"report {name}")) == report, name
+    assert lab.send("list") == old["list"] and lab.send("results") == table
 
 
 def check_that_old_answers_are_tests(lab, reports):
@@ -83,13 +98,14 @@ def check_that_the_led_walk_is_finished(lab, code, directions):
     check_that_both_kinds_are_asked(lab, "led", led)
 
 
-def check_the_remaining_questions(lab, code, questions):
-    halfway = Client(f"begin {code}")
-    for question in questions:
+def answer_the_remaining_questions(lab, old):
+    """Checks that they're the old version's, and returns the finished report."""
+    halfway = Client(f"begin {old['codes']['halfway']}")
+    for question in old["remaining_questions"]:
         assert halfway.reply == question, halfway.reply
         halfway.send("point 0")
     assert "Thank you" in halfway.reply
-    assert json.loads(lab.send("report halfway"))["finding"] == "unchecked"
+    return json.loads(lab.send("report halfway"))
 
 
 def check_stopping(lab, old, name, **added):
@@ -118,23 +134,26 @@ def main():
             check_that_nothing_changed(json.loads(lab.send(f"report {name}")), report)
         check_that_old_answers_are_tests(lab, old["reports"])
         check_that_the_searcher_finishes(lab, old["codes"]["searcher"])
-        check_the_remaining_questions(lab, old["codes"]["halfway"], old["remaining_questions"])
+        assert answer_the_remaining_questions(lab, old)["finding"] == "unchecked"
 
     with server_on("results_before_controls.tar.xz") as (lab, old):
         for name, report in old["reports"].items():
             assert json.loads(lab.send(f"report {name}")) == with_finding(report), name
         check_that_old_answers_are_tests(lab, old["reports"])
         check_that_the_led_walk_is_finished(lab, old["codes"]["led"], old["remaining_directions"])
-        check_the_remaining_questions(lab, old["codes"]["halfway"], old["remaining_questions"])
+        assert answer_the_remaining_questions(lab, old)["finding"] == "unchecked"
 
     with server_on("results_before_stopping.tar.xz") as (lab, old):
-        for name, report in old["reports"].items():
-            assert json.loads(lab.send(f"report {name}")) == report, name
-        assert lab.send("list") == old["list"] and lab.send("results") == old["results"]
+        check_that_only_findings_changed(lab, old)
         check_stopping(lab, old, "searcher")
         check_stopping(lab, old, "led")
         check_stopping(lab, old, "halfway", finding="unchecked")  # two answers, from before controls
         check_stopping(lab, old, "pointer", finding="failed_controls")  # five controls, 71 degrees out
+
+    with server_on("results_before_map_or_route.tar.xz") as (lab, old):
+        check_that_only_findings_changed(lab, old)
+        last = answer_the_remaining_questions(lab, old)["answers"][-1]
+        assert (last["route"]["from"], last["route"]["to"], last["walked_angle"]) == ("fountain", "piano", 286)
 
 
 if __name__ == "__main__":
