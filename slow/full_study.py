@@ -64,7 +64,7 @@ def take_part(name, code, noted):
         person.go_to(target[1])
     for number in range(1, MOST_QUESTIONS + 1):
         assert f"Question {number} of {MOST_QUESTIONS}." in person.reply, person.reply
-        assert person.send(f"point {number}").startswith("Noted."), person.reply
+        assert person.answer(number).startswith("Noted."), person.reply
         noted.append((name, number))
     person.send("quit")
 
@@ -92,7 +92,7 @@ def main():
     try:
         lab, noted = Client(f"lab {TOKEN}"), []
         codes = {name: lab.enroll(name) for name in (f"{i:040}" for i in range(PEOPLE))}
-        with ThreadPoolExecutor(100) as pool:
+        with ThreadPoolExecutor(700) as pool:
             sessions = [pool.submit(take_part, name, code, noted) for name, code in codes.items()]
             while wait(sessions, timeout=20).not_done:
                 check_table(lab, noted)

@@ -33,6 +33,13 @@ fn receive(connection: Str) -> Text {
   write_bytes(connection, "", 1s).bytes().utf8_lossy().trim_end()
 }
 
+fn read_the_question() { wait(1s) }
+
+fn answer(connection: Str, angle: Str) -> Text {
+  read_the_question()
+  send(connection, "point {angle}")
+}
+
 fn connect(connection: Str) { expect receive(connection).starts_with("Welcome") }
 
 fn sign_in_to_lab(connection: Str) {
@@ -65,8 +72,8 @@ fn walk(connection: Str, ways: [Way]) -> Text {
   reply.split_text("\n\n").last() else panic("a split has a part")
 }
 
-// Explores, goes straight to each target, and follows any directions. Returns the reply that has
-// the first question.
+// Explores, goes straight to each target, follows any directions, and reads the first question.
+// Returns the reply that has it.
 fn learn(connection: Str) -> Text {
   var walker = Walker(study_maze)
   var reply = walk(connection, walker.explore())
@@ -78,6 +85,7 @@ fn learn(connection: Str) -> Text {
   while direction_in(reply) is some(direction) { reply = send(connection, direction) }
 
   expect reply.contains("Question 1 of")
+  read_the_question()
   reply
 }
 
@@ -87,7 +95,7 @@ fn saved_answers(name: Str) -> List<Int> {
   sign_in_to_lab("reader")
   report = json.parse(send("reader", "report {name}"))
   answers = report.at("answers").as_list() else panic("a report has its answers")
-  answers.map(answer => answer.at("pointed").int())
+  answers.map(it => it.at("pointed").int())
 }
 
 // ## The lab
@@ -353,7 +361,7 @@ test "someone who is short only of controls is led, and then asked ten questions
       for number in 1..=10 {
         expect reply.contains("Question {number} of 10.")
           and not report_on(name).contains("finding")
-        reply = send(name, "point 0")
+        reply = answer(name, "0")
       }
 
       report = report_on(name)
@@ -414,7 +422,7 @@ test "a led walk refuses other moves, survives a power failure, and is reported 
     expect reply.starts_with("You turn right and walk ten paces.\nYou've reached the piano.\n")
     while direction_in(reply) is some(direction) { reply = send("later", direction) }
 
-    while reply.contains("Question") { reply = send("later", "point 0") }
+    while reply.contains("Question") { reply = answer("later", "0") }
 
     sign_in_to_lab("reader")
     expect send("reader", "report {name}").contains(
@@ -458,7 +466,7 @@ test "pointing is refused while learning, and movement is refused while pointing
     start([])
     expect resume("later", code) == question
     expect send("later", "back").starts_with("Refused: you can't move")
-    expect send("later", "point 30 left").starts_with("Noted.\nQuestion 2 of")
+    expect answer("later", "30 left").starts_with("Noted.\nQuestion 2 of")
   })
 }
 
@@ -469,9 +477,9 @@ test "an answer isn't saved for a question that its connection wasn't shown" {
     _ = resume("twin", code)
     expect send("ann", "point 10").starts_with("Noted.\nQuestion 2 of")
 
-    reply = send("twin", "point 20")
+    reply = answer("twin", "20")
     expect reply.starts_with("Refused: your session has moved on") and reply.contains("Question 2")
-    expect send("twin", "point 30").starts_with("Noted.\nQuestion 3 of")
+    expect answer("twin", "30").starts_with("Noted.\nQuestion 3 of")
   })
 }
 
@@ -480,6 +488,7 @@ test "when one code answers on two connections at once, just the noted answer is
     code = begin("ann")
     _ = learn("ann")
     _ = resume("twin", code)
+    read_the_question()
     (ann, twin) = simulate(only: [], () => {
       tasks.all(() => send("ann", "point 10"), () => send("twin", "point 20"))
     })
@@ -511,8 +520,7 @@ test "whatever fails, an answer that was noted is kept, and isn't counted twice"
       or (prompt.contains("Question 1 of") and not reply.contains("Noted"))
 
     // The first answer may still be on its way to the disk, and then a second has to be refused.
-    is_replaced =
-      prompt.contains("Question 1 of") and send("later", "point 20").starts_with("Noted.")
+    is_replaced = prompt.contains("Question 1 of") and answer("later", "20").starts_with("Noted.")
     expect saved_answers("ann") == [if is_replaced { 20 } else { 10 }]
   })
 }
@@ -526,7 +534,7 @@ test "a question that's shown again while its answer is being saved can't be ans
     close("ann")
 
     expect resume("later", code).contains("Question 1 of")
-    reply = send("later", "point 20")
+    reply = answer("later", "20")
     expect reply.starts_with("Refused: your session has moved on") and reply.contains("Question 2")
     expect saved_answers("ann") == [10]
   })
@@ -596,6 +604,7 @@ test "an answer is saved just if it was typed after reading the session's latest
         :bad_angle => "point up"
       }
 
+      if typist.replies_due == 0 { read_the_question() }
       typist.enter(words, pace)
     }
 
@@ -641,6 +650,7 @@ fn type_answer(edit model: Model, edit rng: random.Rng) {
   angle = rng.below(361) - 180
   side = if angle < 0 { "left" } else { "right" }
   spellings = ["{angle}", "{(angle + 360) % 360}", "{angle.abs()} {side}"]
+  read_the_question()
   reply = exact_reply("ann", "point {spellings[rng.below(3)]}")
   expect reply == model.point(angle, reply)
 }
@@ -770,7 +780,7 @@ test "the report has each answer beside the question that was asked" {
     var reply = learn("ann"), asked = List<Text>()
     while reply.contains("Question") {
       asked.push(reply)
-      reply = send("ann", "point {asked.size} left")
+      reply = answer("ann", "{asked.size} left")
     }
 
     expect reply == "Noted.\nThat's the end of the study. Thank you for taking part."
@@ -780,10 +790,10 @@ test "the report has each answer beside the question that was asked" {
     report = json.parse(send("lab", "report ann"))
     expect report.at("phase").text() == "finished" and report.at("questions").int() == asked.size
     for i, question in asked {
-      answer = report.at("answers").item(i)
-      expect answer.at("pointed").int() == 359 - i
-      expect question.contains("your back to the {answer.at("route").at("from").text()},")
-      expect question.contains("Which way is the {answer.at("route").at("to").text()},")
+      saved = report.at("answers").item(i)
+      expect saved.at("pointed").int() == 359 - i
+      expect question.contains("your back to the {saved.at("route").at("from").text()},")
+      expect question.contains("Which way is the {saved.at("route").at("to").text()},")
     }
   })
 }
@@ -820,7 +830,7 @@ test "the table has people in the order of the list, and is the same after a pow
       _ = learn(name)
     }
 
-    for i, name in ["p2", "p10", "p2", "P3", "p10"] { _ = send(name, "point {i}") }
+    for i, name in ["p2", "p10", "p2", "P3", "p10"] { _ = answer(name, "{i}") }
 
     sign_in_to_lab("lab")
     expect send("lab", "list").lines().map(line => line.cut(' ').0) == ["P3", "p10", "p2"]
@@ -844,6 +854,7 @@ test "a table that's made while people answer shows one moment, with all that ha
 
     sign_in_to_lab("lab")
     expect send("bo", "point 1").starts_with("Noted.")
+    read_the_question()
     (_, during) = simulate(only: [], () => {
       tasks.all(
         () => expect send("ann", "point 2").starts_with("Noted.")
@@ -953,7 +964,7 @@ test "a stop is refused for an unknown name, and for a session that's over" {
     for name in ["p1", "p2"] { _ = begin(name) }
 
     var reply = learn("p2")
-    while reply.contains("Question") { reply = send("p2", "point 0") }
+    while reply.contains("Question") { reply = answer("p2", "0") }
 
     expect send("lab-for-p1", each("stop P1", "stop ?")) == "Refused: nobody has that name."
     stop("p1")
@@ -982,8 +993,9 @@ test "a last answer that's sent along with a stop either finishes the session or
     _ = begin("p7")
     _ = learn("p7")
     questions = json.parse(report_on("p7")).at("questions").int()
-    for _ in 1..questions { _ = send("p7", "point 0") }
+    for _ in 1..questions { _ = answer("p7", "0") }
 
+    read_the_question()
     (answered, stopped) = simulate(only: [], () => {
       tasks.all(() => send("p7", "point 0"), () => send("lab-for-p7", "stop p7"))
     })

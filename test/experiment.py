@@ -10,12 +10,14 @@ import os
 import re
 import socket
 import subprocess
+import time
 from collections import deque
 from concurrent.futures import ThreadPoolExecutor
 
 PORT = int(os.environ["PORT"])
 TOKEN = "0123456789abcdef0123456789abcdef"
 WAYS = ["forward", "right", "back", "left"]  # by quarter turns clockwise
+READING_TIME = 1.2  # seconds
 
 # Copied by hand from the drawing: steps east, steps north, and the bearing of the way out.
 MAP = {
@@ -52,6 +54,10 @@ class Client:
     def send(self, line):
         print(line, file=self.file, flush=True)
         return self.read()
+
+    def answer(self, angle):
+        time.sleep(READING_TIME)
+        return self.send(f"point {angle}")
 
     def enroll(self, name):
         return self.send(f"enroll {name}").split()[-1]
@@ -159,7 +165,7 @@ class Participant(Client):
     def point(self, explanation):
         while asked := re.search(r"back to the (\w+),.*Which way is the (\w+),", self.reply, re.S):
             assert self.send("forward").startswith("Refused: you can't move")
-            self.send(f"point {self.angles(*asked.groups())[explanation]}")
+            assert self.answer(self.angles(*asked.groups())[explanation]).startswith("Noted."), self.reply
         assert "Thank you" in self.reply
 
 
@@ -207,14 +213,37 @@ def check_table(lab):
 def check_typing_ahead(lab):
     hasty = Participant(lab.enroll("hasty"))
     hasty.learn()
-    assert hasty.send("point 10\npoint 10").startswith("Noted.\nQuestion 2")
+    assert hasty.answer("10\npoint 10").startswith("Noted.\nQuestion 2")
     assert hasty.read().startswith("Refused: wait for each reply")
 
     # A client that has stopped sending, as one at the end of a pipe does, still gets its reply.
+    time.sleep(READING_TIME)
     hasty.socket.sendall(b"point 20\n")
     hasty.socket.shutdown(socket.SHUT_WR)
     assert hasty.read().startswith("Noted.\nQuestion 3")
     assert [answer["pointed"] for answer in json.loads(lab.send("report hasty"))["answers"]] == [10, 20]
+
+
+def check_the_largest_session():
+    """Going to and fro for the whole quota of steps makes the most routes, and the largest report."""
+    lab = Client(f"lab {TOKEN}")
+    pacer = Client(f"begin {lab.enroll('pacer')}")
+    for _ in range(5000):
+        assert pacer.send("back").startswith("You turn around")
+    assert pacer.send("back").startswith("Refused: your session is over")
+    excused = lab.send("report pacer")
+    assert lab.send("stop pacer") == "Refused: pacer's session is already over."
+    assert lab.send("report pacer") == excused
+
+
+def check_the_largest_stop():
+    """One step short of the quota is the largest session that can be stopped."""
+    lab = Client(f"lab {TOKEN}")
+    leaver = Client(f"begin {lab.enroll('leaver')}")
+    for _ in range(4999):
+        assert leaver.send("back").startswith("You turn around")
+    assert lab.send("stop leaver") == "Stopped leaver."
+    assert leaver.send("back").startswith("Refused: your session is over")
 
 
 def main():
@@ -223,27 +252,14 @@ def main():
         lab = Client(f"lab {TOKEN}")
         explanations = ["map", "walked"] * 15
         codes = [lab.enroll(f"p{i}") for i in range(len(explanations))]
-        with ThreadPoolExecutor(len(codes)) as pool:
+        with ThreadPoolExecutor(len(codes) + 2) as pool:
+            largest = [pool.submit(check_the_largest_session), pool.submit(check_the_largest_stop)]
             participants = list(pool.map(take_part, codes, explanations))
+        for check in largest:
+            check.result()
 
         assert any(participant.led_walks for participant in participants)
         check_typing_ahead(lab)
-
-        # Going to and fro for the whole quota of steps makes the most routes, and the largest report.
-        pacer = Client(f"begin {lab.enroll('pacer')}")
-        for _ in range(5000):
-            assert pacer.send("back").startswith("You turn around")
-        assert pacer.send("back").startswith("Refused: your session is over")
-        excused = lab.send("report pacer")
-        assert lab.send("stop pacer") == "Refused: pacer's session is already over."
-        assert lab.send("report pacer") == excused
-
-        # One step short of the quota is the largest session that can be stopped.
-        leaver = Client(f"begin {lab.enroll('leaver')}")
-        for _ in range(4999):
-            assert leaver.send("back").startswith("You turn around")
-        assert lab.send("stop leaver") == "Stopped leaver."
-        assert leaver.send("back").startswith("Refused: your session is over")
 
         server.kill()
         server.wait()

@@ -67,7 +67,7 @@ def check_that_old_answers_are_tests(lab, reports):
 
 def check_that_both_kinds_are_asked(lab, name, participant):
     while "Question" in participant.reply:
-        participant.send("point 0")
+        assert participant.answer(0).startswith("Noted."), participant.reply
     report = json.loads(lab.send(f"report {name}"))
     kinds = [answer.get("is_control") for answer in report["answers"]]
     assert report["phase"] == "finished" and kinds.count(None) >= 4 and kinds.count(True) == 6, report
@@ -103,7 +103,7 @@ def answer_the_remaining_questions(lab, old):
     halfway = Client(f"begin {old['codes']['halfway']}")
     for question in old["remaining_questions"]:
         assert halfway.reply == question, halfway.reply
-        halfway.send("point 0")
+        halfway.answer(0)
     assert "Thank you" in halfway.reply
     return json.loads(lab.send("report halfway"))
 
