@@ -632,6 +632,69 @@ test "an answer that's typed along with the last step doesn't count for the firs
   })
 }
 
+// ## Answers that come too soon
+
+const too_soon = "Refused: that came too soon. Read the question, then answer."
+
+// Sends a line, and returns what comes back once just this long has passed since it was sent.
+fn send_and_pause(connection: Str, line: Str, pause: Duration) -> Text {
+  began = checkpoint().at
+  reply = send(connection, line)
+  wait(pause - Duration.from_ms(checkpoint().at - began))
+  reply
+}
+
+test "an answer that's sent twice is noted once, and the next question can be answered later" {
+  gap = each(200ms, 500ms, 980ms)
+  with_server(() => {
+    _ = begin("ann")
+    _ = learn("ann")
+    question = send_and_pause("ann", "point 10", gap).trim_prefix("Noted.\n")
+    expect question.starts_with("Question 2 of")
+    expect send_and_pause("ann", "point 10", max(1200ms - gap, 200ms)) == "{too_soon}\n{question}"
+    expect send("ann", "point 20").starts_with("Noted.\nQuestion 3 of")
+    expect saved_answers("ann") == [10, 20]
+  })
+}
+
+test "an answer that comes just over a second after its question is noted" {
+  with_server(() => {
+    _ = begin("ann")
+    _ = learn("ann")
+    _ = send_and_pause("ann", "point 10", 1020ms)
+    expect send("ann", "point 20").starts_with("Noted.\nQuestion 3 of")
+  })
+}
+
+test "the second starts with the last move, and again on a new connection but not after a look" {
+  with_server(() => {
+    code = begin("ann")
+    var reply = learn_the_map("ann")
+    while direction_in(reply) is some(direction) { reply = send("ann", direction) }
+
+    question = send("ann", "point 10").trim_prefix("{too_soon}\n")
+    expect question.starts_with("The walking is over.") and reply.ends_with(question)
+    expect report_on("ann").contains(`"answers":[]`)
+
+    wait(2s)
+    expect send("ann", "look") == question and send("ann", "point 20").starts_with("Noted.")
+
+    wait(2s)
+    next = resume("later", code)
+    expect send("later", "point 30") == "{too_soon}\n{next}" and saved_answers("ann") == [20]
+  })
+}
+
+test "someone who is stopped just after a question came reads that it's over" {
+  with_server(() => {
+    _ = begin("ann")
+    _ = learn("ann")
+    _ = send("ann", "point 10")
+    stop("ann")
+    expect send("ann", "point 20") == is_over and saved_answers("ann") == [10]
+  })
+}
+
 // ## Whole sessions
 
 // Like `send`, but it also checks how the reply ends, and trims nothing else.

@@ -18,6 +18,7 @@ PORT = int(os.environ["PORT"])
 TOKEN = "0123456789abcdef0123456789abcdef"
 WAYS = ["forward", "right", "back", "left"]  # by quarter turns clockwise
 READING_TIME = 1.2  # seconds
+TOO_SOON = "Refused: that came too soon. Read the question, then answer."
 
 # Copied by hand from the drawing: steps east, steps north, and the bearing of the way out.
 MAP = {
@@ -224,6 +225,20 @@ def check_typing_ahead(lab):
     assert [answer["pointed"] for answer in json.loads(lab.send("report hasty"))["answers"]] == [10, 20]
 
 
+def check_answers_that_come_too_soon(lab):
+    """The second line is a packet of its own, so it may come after the first one's reply."""
+    eager = Participant(lab.enroll("eager"))
+    eager.learn()
+    for number, gap in enumerate([0, 0, 0.03], 2):
+        time.sleep(READING_TIME)
+        eager.socket.sendall(b"point 10\n")
+        time.sleep(gap)
+        eager.socket.sendall(b"point 20\n")
+        assert eager.read().startswith(f"Noted.\nQuestion {number} "), eager.reply
+        assert eager.read().startswith(f"{TOO_SOON}\nQuestion {number} "), eager.reply
+    assert [answer["pointed"] for answer in json.loads(lab.send("report eager"))["answers"]] == [10] * 3
+
+
 def check_the_largest_session():
     """Going to and fro for the whole quota of steps makes the most routes, and the largest report."""
     lab = Client(f"lab {TOKEN}")
@@ -260,6 +275,7 @@ def main():
 
         assert any(participant.led_walks for participant in participants)
         check_typing_ahead(lab)
+        check_answers_that_come_too_soon(lab)
 
         server.kill()
         server.wait()
