@@ -695,6 +695,81 @@ test "someone who is stopped just after a question came reads that it's over" {
   })
 }
 
+// One of a participant's connections, with the question that it last showed and when it first did.
+// The time is the scene's, in milliseconds.
+data Screen { connection: Text, number: Int, since: Int }
+
+test "whatever comes before it, an answer is noted just if its question has been up for a second" {
+  var rng = random.new(u64(each(0..30)))
+  with_server(() => {
+    code = begin("ann")
+    _ = learn("ann")
+    _ = resume("twin", code)
+    read_the_question()
+    var screens = ["ann", "twin"].map(it => Screen { connection: it, number: 1, since: 0 })
+    var noted = List<Int>()
+
+    // Lines are sent at multiples of 300 ms, so none is a close call.
+    began = checkpoint().at
+    while noted.size < 9 {
+      edit screen = screens[rng.below(2)]
+      var line: Text = rng.choice(["look", "help", "back", "point up"]) else panic("there are four")
+      var news: Text? = none
+      match rng.below(8) {
+        0 => {
+          close(screen.connection)
+          connect(screen.connection)
+          wait(Duration.from_ms(300 - (checkpoint().at - began) % 300))
+          line = "begin {code}"
+          screen.number = 0
+        }
+        1..=4 => {
+          angle = rng.below(360)
+          line = "point {angle}"
+          news = if checkpoint().at - screen.since < 1000 {
+            too_soon
+          } else if screen.number <= noted.size {
+            "Refused: your session has moved on in another connection."
+          } else {
+            noted.push(angle)
+            "Noted."
+          }
+        }
+        else => {}
+      }
+
+      now = checkpoint().at
+      reply = send_and_pause(screen.connection, line, 300ms * (1 + rng.below(2)))
+      if news is some(first_line) { expect reply.lines()[0] == first_line }
+      expect reply.contains("Question {noted.size + 1} of")
+      if screen.number != noted.size + 1 {
+        screen.number = noted.size + 1
+        screen.since = now
+      }
+    }
+
+    expect saved_answers("ann") == noted
+  })
+}
+
+test "an answer that's sent as its question comes is refused, even if the disk holds up a later line" {
+  with_server(() => {
+    for name in ["ann", "bo"] { _ = begin(name) }
+
+    _ = learn("ann")
+    set_disk_fault(:slow(5s))
+
+    // Ann's move is refused, but only after Bo's has been saved.
+    expect write_bytes("ann", "point 10\nback\n", 1s).bytes().is_empty()
+    expect write_bytes("bo", "back\n", 1s).bytes().is_empty()
+    expect write_bytes("ann", "", 30s).bytes().starts_with("Noted.\nQuestion 2 of")
+    _ = send("ann", "point 20")
+
+    wait(30s)
+    expect saved_answers("ann") == [10]
+  })
+}
+
 // ## Whole sessions
 
 // Like `send`, but it also checks how the reply ends, and trims nothing else.
