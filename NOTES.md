@@ -16,7 +16,8 @@ None.
    crosses no join, so its two directions are equal.
 5. An error is measured the short way around the circle, from the way that the participant faced.
 6. A step or an answer that was acknowledged is never lost or changed, and an answer counts for the
-   question that the participant was shown.
+   question that the participant was shown. None is saved within a second of its question first
+   being sent on that connection.
 7. Only the lab can enroll people, stop them or read their results.
 8. Anyone who finds each landmark reliably and then follows the directions reaches the pointing,
    with at least four tests and exactly six controls, after at most sixteen led walks, unless their
@@ -60,10 +61,12 @@ None.
 - A participant is never told how well they pointed, can't change an answer, and can't start again.
 - If one code is used on two connections, a move or an answer from the one that's behind is refused,
   and it's shown the session as it is now.
-- An answer that arrives before the reply to the line before it has been sent is refused, since its
-  question may not have been read. Moves may be typed ahead, even of one that's then refused.
+- An answer is typed ahead if it arrives before the reply to the line before it has been sent. It's
+  then refused as too soon, even if there's no question. Moves may be typed ahead, even of one
+  that's then refused.
+- An answer that's too soon, and also from a connection that's behind, is refused as too soon.
 - Someone who is stopped is told that their session is over at every move or answer, even one that's
-  typed ahead or comes from a connection that's behind.
+  too soon or comes from a connection that's behind.
 - A search that's cut short by a stop isn't among the report's `searches`. Its steps are in
   `routes`.
 - A first line that isn't a valid `begin` or `lab` closes the connection. So does a change that

@@ -25,8 +25,12 @@ connections that the others need.
 
 Connect with any line client, such as `nc 127.0.0.1 7000`. A request is one line, and each reply
 ends with an empty line. A reply that begins with `Refused:` changed nothing. `help` and `quit` work
-for anyone who has signed in. Moves may be typed ahead, but an answer has to wait for the reply
-before it.
+for anyone who has signed in. Moves never have to wait, and may be typed ahead.
+
+An answer is refused as too soon if it's typed ahead of the reply before it, or arrives less than a
+second after its question was first sent on that connection. Showing the question again there
+doesn't restart the second. That's all that the server can tell, so a stray line that comes later
+counts as the answer.
 
 ## For researchers
 
@@ -192,8 +196,10 @@ of the rules below rely on them:
   about each pair once, and drawing the six at random, are only tested.
 - An answer is added for the session's current question, and is scored as if they faced out of the
   landmark's dead end.
-- An answer that's found to have been typed ahead is never saved. Finding that out is only tested,
-  and misses some: an answer that's pasted twice can count for the next question too (REVIEWS.md).
+- An answer to the question that's showing is never saved if it's read less than a second after that
+  question first went out on its connection, or is found to have been typed ahead. Any other is
+  passed on to be saved. Finding out that one was typed ahead is only tested, as is noting a
+  question's time as soon as it's sent.
 
 **Results are kept.**
 - No save removes a participant, alters their code or a saved step, route, search, question or

@@ -548,7 +548,7 @@ test "an answer that's typed again while it's being saved doesn't answer the nex
     expect write_bytes("ann", "point 10\n", 2s).bytes().is_empty()
     replies = send("ann", "point 10")
     expect replies.starts_with("Noted.\nQuestion 2 of")
-    expect replies.contains("Refused: wait for each reply before you answer.\nQuestion 2 of")
+    expect replies.contains("{too_soon}\nQuestion 2 of")
 
     wait(10s)
     expect saved_answers("ann") == [10]
@@ -654,6 +654,17 @@ test "an answer that's sent twice is noted once, and the next question can be an
     expect send_and_pause("ann", "point 10", max(1200ms - gap, 200ms)) == "{too_soon}\n{question}"
     expect send("ann", "point 20").starts_with("Noted.\nQuestion 3 of")
     expect saved_answers("ann") == [10, 20]
+  })
+}
+
+test "an answer that's sent twice in one packet is noted once" {
+  with_server(() => {
+    _ = begin("ann")
+    _ = learn("ann")
+    replies = send("ann", "point 10\npoint 10")
+    question = send("ann", "look")
+    expect replies == "Noted.\n{question}\n\n{too_soon}\n{question}"
+    expect question.starts_with("Question 2 of") and saved_answers("ann") == [10]
   })
 }
 
@@ -791,6 +802,9 @@ fn type_answer(edit model: Model, edit rng: random.Rng) {
   read_the_question()
   reply = exact_reply("ann", "point {spellings[rng.below(3)]}")
   expect reply == model.point(angle, reply)
+  if angle % 3 == 0 {
+    expect exact_reply("ann", "point {angle}") == model.point_too_soon()
+  }
 }
 
 // Does anything but what the task calls for.

@@ -86,6 +86,15 @@ pub fn Model.point(edit self, clockwise: Int, reply: Str) -> Text {
   @go_on("Noted.", unasked.map(it => Task.point(it)), reply)
 }
 
+// Returns the reply to an answer that comes within a second of the last new prompt.
+pub fn Model.point_too_soon(self) -> Text {
+  match @task {
+    :point(_) => @say("Refused: that came too soon. Read the question, then answer.")
+    :nothing => @say("Refused: your session is over.")
+    else => @say("Refused: there's nothing to point to yet.")
+  }
+}
+
 // Returns the lab's reply.
 pub fn Model.stop(edit self, name: Str) -> Text {
   if @task is :nothing { return "Refused: {name}'s session is already over." }

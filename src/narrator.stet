@@ -34,7 +34,7 @@ pub fn describe_reply(news: News, prompt: Prompt) -> Text {
     :noted => "Noted."
     :refused(refusal) => describe_refusal(refusal)
     :out_of_date => "Refused: your session has moved on in another connection."
-    :answered_too_soon => "Refused: wait for each reply before you answer."
+    :answered_too_soon => "Refused: that came too soon. Read the question, then answer."
     :not_an_angle => "Refused: that isn't an angle."
     :not_a_command => "Refused: that isn't a command. Try help."
   }

@@ -9,8 +9,21 @@ import ./narrator { News }
 import ./session { Refusal, Session }
 import ./state { database, Name, OutOfDate, State }
 
-// A participant who has signed in. `shown` is the session as this connection last described it.
-pub type Visit { name: Name, shown: Session }
+// An answer that comes sooner than this was typed before its question was read.
+const min_reading_time = 1s
+
+// A participant who has signed in.
+pub type Visit {
+  name: Name,
+  shown: Session,        // The session as this connection last described it.
+  asked: Asked? = none,  // The latest question that has been sent on this connection.
+}
+
+// A question's place in the series, and when it was first sent.
+data Asked { index: Size, at: MonotonicTime }
+
+// When a line was read, and whether it came before the reply to the line before it was sent.
+pub data Timing { at: MonotonicTime, is_typed_ahead: Bool }
 
 pub fn sign_in(code: Str) -> Visit? {
   saved = database.state()
@@ -25,30 +38,42 @@ pub fn Visit.opening(self) -> Text {
   narrator.introduce(@shown.prompt(study_maze))
 }
 
-pub fn Visit.respond(edit self, command: Str, arguments: [Text], is_typed_ahead: Bool) -> Text {
+// True if the latest reply has a question that this connection hasn't been sent before.
+pub fn Visit.has_new_question(self) -> Bool {
+  @shown.phase is :pointing and @asked?.index != @shown.answers.size
+}
+
+pub fn Visit.note_question_sent(edit self, at: MonotonicTime) {
+  // Showing a question again doesn't restart its second.
+  proved require @has_new_question()
+
+  @asked = Asked { index: @shown.answers.size, at }
+}
+
+pub fn Visit.respond(edit self, command: Str, arguments: [Text], timing: Timing) -> Text {
   // The reply is the narrator's words and nothing more, and ends with the prompt that `shown` has.
   claim if succeeds {
     last Visit.obey returned news
       and result == narrator.describe_reply(news, @shown.prompt(study_maze))
   }
 
-  news = @obey(command, arguments, is_typed_ahead)
+  news = @obey(command, arguments, timing)
   narrator.describe_reply(news, @shown.prompt(study_maze))
 }
 
-fn Visit.obey(edit self, command: Str, arguments: [Text], is_typed_ahead: Bool) -> News {
+fn Visit.obey(edit self, command: Str, arguments: [Text], timing: Timing) -> News {
   // The action that was typed is the only one that's taken, and its news is passed on as it is.
   claim before Visit.act(_, action) { action_for(command, arguments) == action }
   claim Visit.act.calls.size <= 1
   claim if succeeds and action_for(command, arguments) is some(action) {
-    Visit.act returned result or (action is :point(_) and is_typed_ahead)
+    Visit.act returned result or (action is :point(_) and not (old self).had_time_to_read(timing))
   }
 
-  // An answer that was typed ahead could be for a question that the participant hasn't read.
-  claim before Visit.act(_, action) { action is :walk(_) or not is_typed_ahead }
+  // No answer is saved for a question that the participant can't have read.
+  claim before Visit.act(_, action) { action is :walk(_) or (old self).had_time_to_read(timing) }
 
   typed = action_for(command, arguments)
-  is_too_soon = is_typed_ahead and typed is some(:point(_))
+  is_too_soon = typed is some(:point(_)) and @is_too_soon(timing)
   if typed is some(action) and not is_too_soon { return @act(action) }
 
   @catch_up()
@@ -59,6 +84,19 @@ fn Visit.obey(edit self, command: Str, arguments: [Text], is_typed_ahead: Bool) 
     ("point", _) => :not_an_angle
     else => :not_a_command
   }
+}
+
+// True if the line wasn't typed ahead, and any question that's showing was sent a second before it.
+spec fn Visit.had_time_to_read(self, timing: Timing) -> Bool {
+  not timing.is_typed_ahead
+    and if @shown.phase is :pointing {
+      @asked is some(asked) and asked.index == @shown.answers.size and timing.at - asked.at >= 1s
+    }
+}
+
+fn Visit.is_too_soon(self, timing: Timing) -> Bool {
+  if timing.is_typed_ahead or @has_new_question() { return true }
+  @shown.phase is :pointing and @asked is some(asked) and timing.at - asked.at < min_reading_time
 }
 
 // A command that changes the session.

@@ -5,7 +5,7 @@ import tasks
 import server/config
 import server/listener
 import ./lab
-import ./participant
+import ./participant { Timing, Visit }
 
 const max_line_size = 512
 
@@ -33,12 +33,17 @@ pub fn handle_connection(edit connection: listener.Connection, lab_tokens: confi
     not participant.sign_in returned some(_)
       or text == farewell
       or text == trouble
-      or (last participant.Visit.opening returned opening and text == opening)
-      or (last participant.Visit.respond returned reply and text == reply)
+      or (last Visit.opening returned opening and text == opening)
+      or (last Visit.respond returned reply and text == reply)
   }
 
   claim never uses listener.Connection.send except [send_reply]
-  claim never uses Net.write except [send_reply, read_request, may_have_input]
+  claim never uses Net.write except [
+    send_reply,
+    read_request,
+    may_have_input,
+    listener.Connection.flush,
+  ]
 
   send_reply(edit connection, greeting)
 
@@ -49,45 +54,69 @@ pub fn handle_connection(edit connection: listener.Connection, lab_tokens: confi
     ("begin", [code]) => {
       var visit = participant.sign_in(code)
         else return send_reply(edit connection, "Refused: nobody has that code.")
-      opening = visit.opening()
-      converse(edit connection, opening, (next, is_typed_ahead) => {
-        visit.respond(next.command, next.arguments, is_typed_ahead)
-      })
+      talk_to_participant(edit connection, edit visit)
     }
     ("lab", [token]) => {
       researcher = lab.sign_in(connection.socket, token, lab_tokens)
         else return send_reply(edit connection, "Refused: that token wasn't accepted.")
-      converse(edit connection, lab.help, (next, _) => {
-        researcher.respond(next.command, next.arguments)
-      })
+      talk_to_researcher(edit connection, researcher)
     }
     else => send_reply(edit connection, "Refused: the first command has to be begin CODE.")
   }
 }
 
-// Answers the requests of someone who has signed in, until they leave. `respond` is also told
-// whether the request was typed ahead, which means that it came before the last reply was sent.
-fn converse(
-  edit connection: listener.Connection,
-  opening: Str,
-  respond: fn(Request, Bool) -> Text fails error.Error,
-) {
+fn talk_to_participant(edit connection: listener.Connection, edit visit: Visit) {
+  // A question's second is counted from when it has gone out, up to when the answer is read.
+  claim before Visit.note_question_sent(_, at) {
+    after send_reply(_, _) returned _ { listener.Connection.flush returned _ }
+      and after listener.Connection.flush(_) returned _ { last now returned at }
+  }
+
+  claim before Visit.respond(_, _, _, timing) {
+    last now returned timing.at and last may_have_input returned timing.is_typed_ahead
+  }
+
   connection.idle_timeout = signed_in_idle_timeout
-  var is_typed_ahead = may_have_input(edit connection)
-  send_reply(edit connection, opening)
+  var reply = visit.opening()
+  loop {
+    is_typed_ahead = may_have_input(edit connection)
+    send_reply(edit connection, reply)
+    if visit.has_new_question() {
+      connection.flush()  // A reply is held back while there are more lines to answer.
+      visit.note_question_sent(now())
+    }
+
+    request = read_request(edit connection)
+    if request.command == "quit" { return send_reply(edit connection, farewell) }
+    timing = Timing { at: now(), is_typed_ahead }
+    reply = visit.respond(request.command, request.arguments, timing) catch e {
+      return end_with_trouble(edit connection, e)
+    }
+  }
+}
+
+// The claims above name this, since the store reads the clock too.
+fn now() -> MonotonicTime { Clock.monotonic() }
+
+fn talk_to_researcher(edit connection: listener.Connection, researcher: lab.Researcher) {
+  connection.idle_timeout = signed_in_idle_timeout
+  send_reply(edit connection, lab.help)
   loop {
     request = read_request(edit connection)
     if request.command == "quit" { return send_reply(edit connection, farewell) }
-
-    // This closes the connection, so that commands that were typed ahead don't run out of turn.
-    reply = respond(request, is_typed_ahead) catch e {
-      Log.line("can't save a change: {e}")
-      return send_reply(edit connection, trouble)
+    reply = researcher.respond(request.command, request.arguments) catch e {
+      return end_with_trouble(edit connection, e)
     }
 
-    is_typed_ahead = may_have_input(edit connection)
     send_reply(edit connection, reply)
   }
+}
+
+// The connection has to close after this, so that commands that were typed ahead don't run out of
+// turn.
+fn end_with_trouble(edit connection: listener.Connection, failure: error.Error) {
+  Log.line("can't save a change: {failure}")
+  send_reply(edit connection, trouble)
 }
 
 const never_woken = tasks.Notify.new()

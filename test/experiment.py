@@ -215,7 +215,7 @@ def check_typing_ahead(lab):
     hasty = Participant(lab.enroll("hasty"))
     hasty.learn()
     assert hasty.answer("10\npoint 10").startswith("Noted.\nQuestion 2")
-    assert hasty.read().startswith("Refused: wait for each reply")
+    assert hasty.read().startswith(f"{TOO_SOON}\nQuestion 2")
 
     # A client that has stopped sending, as one at the end of a pipe does, still gets its reply.
     time.sleep(READING_TIME)
