@@ -3,7 +3,7 @@ import ./report
 import ./layout { study_maze }
 import ./maze { Landmark }
 import ./questions { Question }
-import ./walker { four_tests, reliable_with, ways_of }
+import ./walker { four_tests, reliable_with, ways_of, with_one_search_by }
 
 fn is_about(question: Question, from: Landmark, to: Landmark) -> Bool {
   question.route.from == from and question.route.to == to
@@ -47,9 +47,39 @@ test "a finished person's lines have their finding, and say which routes they we
   expect lines[2] == "p1,finished,walked,3,test,clock,piano,true,90,239,90,149,0"
 }
 
-// ## People who were stopped
+// ## Maps and ordinary routes
 
 fn report_json(session: Session) -> Text { json.encode(report.Report(study_maze, "p", session)) }
+
+fn Session.point_by_the_map(edit self) {
+  for question in copy @questions { @point(question.facing.angle_to(question.map_bearing)) }
+}
+
+test "someone who points by the map, but searched only by ordinary corridors, may have routes" {
+  var session = someone(four_tests[1..], it => is_about(it.questions[0], :clock, :piano))
+  session.point_by_the_map()
+  expect report_json(session).contains(`"mean_map_error":0.0,`)
+  expect report_json(session)
+    .contains(`"closer_to":"map","mean_control_error":0.0,"finding":"map_or_route",`)
+  expect lines_for(study_maze, "p1", session)[0]
+    == "p1,finished,map_or_route,1,test,clock,piano,true,239,239,90,0,149"
+}
+
+test "one search that's shorter than the best ordinary way is enough for a map" {
+  (moves, finding) = each(
+    ("b r f f r", "map"),
+    ("b r b b b b b b f f r", "map"),
+    ("b l f l r l f l r r f f", "map_or_route"),
+    ("b r b b b b b b b b f f r", "map_or_route"),  // This is direct, and crosses a join.
+  )
+
+  var session = with_one_search_by(moves)
+  session.point_by_the_map()
+  expect report_json(session).contains("\"finding\":\"{finding}\"")
+  expect lines_for(study_maze, "p2", session).all(it => it.starts_with("p2,finished,{finding},"))
+}
+
+// ## People who were stopped
 
 fn Session.miss_the_control_by(edit self, degrees: Int) {
   question = @questions[@answers.size]

@@ -129,26 +129,53 @@ pub fn ready_to_point(seed: u64) -> Session {
   }
 }
 
+// Searches by the best ordinary corridors until the searches end, or this one comes up.
+fn search_without_joins(edit session: Session, until: Pair? = none) {
+  var walker = Walker { maze: joinless_maze, pose: session.trail.pose }
+  while session.prompt(study_maze) is :find(_, target) {
+    if until == (session.trail.last_landmark(), target) { return }
+    for way in walker.go_to(target) { _ = session.walk(study_maze, way) }
+  }
+}
+
+fn follow_the_directions(edit session: Session) {
+  while session.prompt(study_maze) is :follow(_, _, next) { _ = session.walk(study_maze, next) }
+}
+
 // Returns the session of someone who has just become reliable. They walked these pairs directly as
 // they explored, and searched without the joins.
 pub fn reliable_with(pairs: [Pair], seed: u64) -> Session {
-  var session = Session(study_maze, seed), walker = Walker(study_maze)
-  for way in walker.explore_with(pairs) { _ = session.walk(study_maze, way) }
+  var session = Session(study_maze, seed)
+  for way in Walker(study_maze).explore_with(pairs) { _ = session.walk(study_maze, way) }
 
-  walker.maze = joinless_maze
-  while session.prompt(study_maze) is :find(_, target) {
-    for way in walker.go_to(target) { _ = session.walk(study_maze, way) }
-  }
-
+  search_without_joins(edit session)
   session
 }
 
 // Returns the session of someone who is about to answer the four tests and six controls.
 pub fn with_ten_questions(seed: u64) -> Session {
   var session = reliable_with(four_tests, seed)
-  while session.prompt(study_maze) is :follow(_, _, next) { _ = session.walk(study_maze, next) }
-
+  follow_the_directions(edit session)
   session
+}
+
+// Returns the session of someone who is about to answer the four tests and six controls. They made
+// one search from the clock to the piano by these moves, and the rest without the joins.
+pub fn with_one_search_by(moves: Str) -> Session {
+  for seed in 0..1000 {
+    var session = Session(study_maze, u64(seed))
+    for way in Walker(study_maze).explore_with(four_tests) { _ = session.walk(study_maze, way) }
+
+    search_without_joins(edit session, until: (Landmark.clock, Landmark.piano))
+    if session.phase is not :searching(_) { continue }
+    for way in ways_of(moves) { _ = session.walk(study_maze, way) }
+
+    search_without_joins(edit session)
+    follow_the_directions(edit session)
+    return session
+  }
+
+  panic("any search may come up")
 }
 
 // Returns the session of someone who has just been sent from one landmark to find another.
