@@ -82,6 +82,11 @@ pub fn Report.new(maze: Maze, name: Str, session: Session) -> Report {
     controls.size == 6 and controls.sum(answer => answer.map_error) <= 6 * 50
   }
 
+  // Nobody is found to have a map if the ordinary corridors were all that they were seen to use.
+  claim if result.finding is some(:map) {
+    any search in session.searches { search.steps < search.shortest_ordinary }
+  }
+
   // Every search is reported, and is called direct just if it took at most two steps more than the
   // shortest ordinary way.
   claim result.searches.size == session.searches.size
