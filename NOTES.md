@@ -24,14 +24,16 @@ None.
    5,000 steps run out or the lab stops them.
 9. Nothing that a participant is told marks a question as a test or a control.
 10. A control's answer never changes `mean_map_error`, `mean_walked_error` or `closer_to`, and
-    nobody is found to be `map` or `walked` unless they answered six controls, even if they were
-    stopped, and missed them by at most 50 degrees on average.
+    nobody is found to be `map`, `map_or_route` or `walked` unless they answered six controls, even
+    if they were stopped, and missed them by at most 50 degrees on average.
 11. The table shows the study at one moment, has every acknowledged answer exactly once, and agrees
     with the reports.
 12. Once the lab has been told that someone is stopped, no further step or answer of theirs is
     accepted, on any connection, even after a restart. A stop can't be undone.
 13. Stopping someone loses no step or answer that was acknowledged, even one sent at the same
     moment, and changes nobody else's session.
+14. Nobody is found to be `map` unless one of their searches took a shortcut, which means fewer
+    steps than the shortest way by ordinary corridors.
 
 ## Other rules
 - Everyone starts at the statue, in the same maze. The server won't start on results from another.
@@ -39,6 +41,7 @@ None.
   either stricter needs a new DATA folder.
 - Searches that were saved without `shortest_ordinary` are given it, and are judged by it, whatever
   the person was told at the time.
+- Findings aren't saved, so today's rules for them apply to everyone.
 - Questions that were already set stay as they are. Those from before there were controls are all
   tests, and no controls are added to them.
 - The next target is picked at random from the other landmarks that most need practice. Any long

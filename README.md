@@ -122,8 +122,13 @@ This one is cut down to one item in each list.
      set their questions.
   2. `failed_controls`, if their mean control error is over 50 degrees.
   3. `map` or `walked`, if that's their `closer_to`, its mean error is at most 50 degrees, and they
-     answered all six controls.
+     answered all six controls. But someone who would be `map` is `map_or_route` if none of their
+     searches took a shortcut.
   4. `unclear`.
+- A search *took a shortcut* if its `steps` are fewer than its `shortest_ordinary`. The steps and
+  turns of an ordinary route add up to the map's direction, so someone who keeps to those corridors
+  points alike whether they have a map or only routes. That's what `map_or_route` means. One
+  shortcut is enough for `map`.
 - `shortest` is the fewest steps that a search could have taken, and `shortest_ordinary` is the
   fewest without a join. `was_direct` goes by the second.
 - `routes` is the whole walk in order, cut at each landmark. A route begins facing its landmark, so
@@ -229,8 +234,9 @@ of the rules below rely on them:
   The means, `closer_to`, `finding`, `is_control`, `was_direct` and `was_led` are as described
   above.
 - No control counts toward `mean_map_error`, `mean_walked_error` or `closer_to`. Nobody is found to
-  be `map` or `walked` unless they answered six controls, and missed them by at most 50 degrees on
-  average.
+  be `map`, `map_or_route` or `walked` unless they answered six controls, and missed them by at most
+  50 degrees on average.
+- Nobody is found to be `map` unless one of their searches took a shortcut.
 - A person's part of the table has one line for each of their answers, in order, which is made from
   the same answer and finding as their report. Writing out a line, and putting everyone's together
   as they were at one moment, are only tested.
@@ -255,7 +261,7 @@ connections with one code, the limits on connections, and that other users can't
 - src/state.tests breaks each rule on saves, to show that it would be refused.
 - test/experiment.py runs thirty participants at once against the build. They know only what they
   read, and work out their own angles.
-- test/old_results.py starts the build on results that three earlier versions saved.
+- test/old_results.py starts the build on results that four earlier versions saved.
 - test/crowd.py has one machine take all the connections and memory that it can, and checks that a
   class can still take part.
 - slow/full_study.py has 10,000 people take part while the lab reads the table, which has to have

@@ -262,10 +262,12 @@ fn Model.finding(self) -> Text? {
   walked = exact_mean(@errors(of_controls: false, by_map: false))
   if map == walked or min(map, walked) > 50.0 {
     "unclear"
-  } else if map < walked {
-    "map"
-  } else {
+  } else if walked < map {
     "walked"
+  } else if @hunts.all(hunt => hunt.steps >= shortest_ordinary(hunt.from, hunt.to)) {
+    "map_or_route"
+  } else {
+    "map"
   }
 }
 

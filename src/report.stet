@@ -9,7 +9,7 @@ import ./trail { joins_crossed, Route, Trail }
 
 type Mean = Decimal(1)
 type Explanation = map | walked | neither
-pub type Finding = unchecked | failed_controls | map | walked | unclear
+pub type Finding = unchecked | failed_controls | map | map_or_route | walked | unclear
 
 // Someone who points at random misses by 90 degrees on average.
 const max_mean_error = 50
@@ -75,10 +75,10 @@ pub fn Report.new(maze: Maze, name: Str, session: Session) -> Report {
   claim is_mean_of(result.mean_control_error, controls.map(answer => answer.map_error))
 
   // Someone has a finding just if they've finished, or were stopped after giving an answer.
-  claim result.finding == finding_due(session.phase, result.answers)
+  claim result.finding == finding_due(session.phase, session.searches, result.answers)
 
   // Nobody is found to have a map or routes unless they pointed well where nothing was in dispute.
-  claim if result.finding is some(:map | :walked) {
+  claim if result.finding is some(:map | :map_or_route | :walked) {
     controls.size == 6 and controls.sum(answer => answer.map_error) <= 6 * 50
   }
 
@@ -113,7 +113,7 @@ pub fn Report.new(maze: Maze, name: Str, session: Session) -> Report {
     mean_walked_error: mean(misses.walked),
     closer_to: closer_explanation(misses.map, misses.walked),
     mean_control_error: mean(misses.control),
-    finding: finding_for(session.phase, answers),
+    finding: finding_for(session.phase, session.searches, answers),
     answers,
     searches: session.searches.map(search => report_search(search)),
     routes: report_routes(maze, session.trail),
@@ -242,7 +242,7 @@ fn closer_explanation(map_errors: [Gap], walked_errors: [Gap]) -> Explanation? {
   if map < walked { :map } else if walked < map { :walked } else { :neither }
 }
 
-spec fn finding_due(phase: Phase, answers: [AnswerReport]) -> Finding? {
+spec fn finding_due(phase: Phase, searches: [Search], answers: [AnswerReport]) -> Finding? {
   tests = answers.filter(answer => answer.is_control is none)
   controls = answers.filter(answer => answer.is_control is not none)
   by_map = tests.map(answer => answer.map_error).sum()
@@ -252,13 +252,16 @@ spec fn finding_due(phase: Phase, answers: [AnswerReport]) -> Finding? {
   if controls.is_empty() { return :unchecked }
   if controls.map(answer => answer.map_error).sum() > 50 * controls.size { return :failed_controls }
   if controls.size < 6 { return :unclear }
-  if by_map < by_walk and by_map <= 50 * tests.size { return :map }
+  if by_map < by_walk and by_map <= 50 * tests.size {
+    return if searches.any(it => it.steps < it.shortest_ordinary) { :map } else { :map_or_route }
+  }
+
   if by_walk < by_map and by_walk <= 50 * tests.size { return :walked }
   :unclear
 }
 
-pub fn finding_for(phase: Phase, answers: [AnswerReport]) -> Finding? {
-  claim result == finding_due(phase, answers)
+pub fn finding_for(phase: Phase, searches: [Search], answers: [AnswerReport]) -> Finding? {
+  claim result == finding_due(phase, searches, answers)
 
   has_finding = phase is :finished or (phase is :stopped and not answers.is_empty())
   if not has_finding { return none }
@@ -269,7 +272,12 @@ pub fn finding_for(phase: Phase, answers: [AnswerReport]) -> Finding? {
   // Someone who was stopped early could have passed their few controls by luck.
   if misses.control.size < controls_asked { return :unclear }
   match closer_explanation(misses.map, misses.walked) {
-    some(:map) if are_small(misses.map) => :map
+    // An ordinary route adds up to the map's direction, so it could be all that someone knows.
+    some(:map) if are_small(misses.map) => if searches.any(search => search.took_shortcut()) {
+      :map
+    } else {
+      :map_or_route
+    }
     some(:walked) if are_small(misses.walked) => :walked
     else => :unclear
   }

@@ -1,6 +1,6 @@
 import ./layout { study_maze }
 import ./walker {
-  four_tests, joinless_maze, ready_to_point, sent_to_find, Walker, ways_of, with_ten_questions,
+  four_tests, joinless_maze, ready_to_point, sent_to_find, Walker, ways_of, with_one_search_by,
 }
 
 test "a report before any answer has the routes so far, and no verdict" {
@@ -81,10 +81,10 @@ expect closer_explanation([10, 50], [40, 20]) == :neither
 
 // ## Findings
 
-// Answers the four tests as given, in the order of `four_tests`, and misses each control in turn by
-// the given angle. There's no finding until the last answer.
+// Someone who took a shortcut answers the four tests as given, in the order of `four_tests`, and
+// misses each control in turn by the given angle. There's no finding until the last answer.
 fn report_after(to_tests: [Degrees], control_misses: [Int], seed: u64) -> Report {
-  var session = with_ten_questions(seed), controls_answered = 0
+  var session = with_one_search_by("b r f f r", seed), controls_answered = 0
   expect session.questions.size == 10
   for question in copy session.questions {
     expect Report(study_maze, "ann", session).finding is none

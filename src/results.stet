@@ -10,13 +10,12 @@ pub const header = "name,phase,finding,number,kind,from,to,was_led,"
 pub fn lines_for(maze: Maze, name: Str, session: Session) -> List<Text> {
   // Each answer has one line, in the order asked, with the report's values and finding.
   spec reported = report_answers(maze, session)
+  spec due = finding_for(session.phase, session.searches, reported)
   claim result.size == session.answers.size
-  claim every i, text in result {
-    text == line(name, session.phase, finding_for(session.phase, reported), i + 1, reported[i])
-  }
+  claim every i, text in result { text == line(name, session.phase, due, i + 1, reported[i]) }
 
   answers = report_answers(maze, session)
-  finding = finding_for(session.phase, answers)
+  finding = finding_for(session.phase, session.searches, answers)
   List.filled_by(answers.size, i => line(name, session.phase, finding, i + 1, answers[i]))
 }
 

@@ -73,7 +73,7 @@ test "one search that's shorter than the best ordinary way is enough for a map" 
     ("b r b b b b b b b b f f r", "map_or_route"),  // This is direct, and crosses a join.
   )
 
-  var session = with_one_search_by(moves)
+  var session = with_one_search_by(moves, 0)
   session.point_by_the_map()
   expect report_json(session).contains("\"finding\":\"{finding}\"")
   expect lines_for(study_maze, "p2", session).all(it => it.starts_with("p2,finished,{finding},"))
@@ -143,8 +143,18 @@ test "someone who is stopped after six exact controls and no test is unclear" {
 }
 
 test "however well someone points, it takes six controls to find a map or routes" {
-  by_map = each(true, false)
-  var session = asked(it => it[0].kind is :test and it[9].kind is :test), controls = 0
+  (moves, by_map, in_the_end) = each(
+    ("b r f f r", true, "map"),
+    ("b l f l r l f l r r f f", true, "map_or_route"),
+    ("b r f f r", false, "walked"),
+    ("b l f l r l f l r r f f", false, "walked"),
+  )
+
+  found = List
+      .filled_by(30, seed => with_one_search_by(moves, u64(seed)))
+      .first_where(it => it.questions[0].kind is :test and it.questions[9].kind is :test)
+    else panic("any question may come at any place")
+  var session = copy found, controls = 0
   for question in copy session.questions[..9] {
     bearing = if by_map { question.map_bearing } else { question.walked_bearing }
     session.point(question.facing.angle_to(bearing))
@@ -155,7 +165,7 @@ test "however well someone points, it takes six controls to find a map or routes
     finding = match controls {
       0 => "unchecked"
       1..=5 => "unclear"
-      else => if by_map { "map" } else { "walked" }
+      else => in_the_end
     }
 
     expect report_json(stopped).contains("\"finding\":\"{finding}\"")

@@ -59,6 +59,8 @@ pub fn is_direct(steps: Size, shortest: Size) -> Bool { steps <= shortest + spar
 // A search is judged as if there were no joins, or its verdict could hint at one.
 pub fn Search.was_direct(self) -> Bool { is_direct(@steps, @shortest_ordinary) }
 
+pub fn Search.took_shortcut(self) -> Bool { @steps < @shortest_ordinary }
+
 // Counts the direct searches for a landmark since the last one that wasn't.
 fn streak(history: [Search], landmark: Landmark) -> Size {
   claim result <= history.count(it => it.to == landmark and it.steps <= it.shortest_ordinary + 2)

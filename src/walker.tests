@@ -161,9 +161,9 @@ pub fn with_ten_questions(seed: u64) -> Session {
 
 // Returns the session of someone who is about to answer the four tests and six controls. They made
 // one search from the clock to the piano by these moves, and the rest without the joins.
-pub fn with_one_search_by(moves: Str) -> Session {
-  for seed in 0..1000 {
-    var session = Session(study_maze, u64(seed))
+pub fn with_one_search_by(moves: Str, seed: u64) -> Session {
+  for attempt in 0..1000 {
+    var session = Session(study_maze, 1000 * seed + u64(attempt))
     for way in Walker(study_maze).explore_with(four_tests) { _ = session.walk(study_maze, way) }
 
     search_without_joins(edit session, until: (Landmark.clock, Landmark.piano))

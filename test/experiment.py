@@ -178,7 +178,9 @@ def take_part(code, explanation):
 
 
 def check_report(report, participant, explanation):
-    assert report["phase"] == "finished" and report["closer_to"] == report["finding"] == explanation, report
+    assert report["phase"] == "finished" and report["closer_to"] == explanation, report
+    took_shortcut = any(search["steps"] < search["shortest_ordinary"] for search in report["searches"])
+    assert report["finding"] == (explanation if took_shortcut or explanation == "walked" else "map_or_route"), report
     assert report[f"mean_{explanation}_error"] == 0 and report["mean_control_error"] == 0, report
     kinds = [answer.get("is_control") for answer in report["answers"]]
     assert kinds.count(None) >= 4 and kinds.count(True) == 6, report
