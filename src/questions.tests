@@ -89,6 +89,35 @@ test "a long way in another direction doesn't leave a pair out" {
   expect asked[0].facing.angle_to(asked[0].walked_bearing) == 286
 }
 
+const by_the_telescope = "b r f f f b r f f f f"  // It steps up to the telescope and back.
+const by_the_well = "b l f l b l f f f f r"
+
+test "a pair is left out even if its second direction had a look at a third landmark" {
+  (first, second) = each((by_the_telescope, by_the_mosaic), (by_the_mosaic, by_the_telescope))
+  var trail = Trail(study_maze, :fountain)
+  is_led = each(false, true)
+  for way in ways_of("{first} {back_by_the_pillar} {second}") {
+    expect trail.walk(study_maze, way, is_led)
+  }
+
+  expect pairs_of(choose(study_maze, trail, :test))
+    == [(:fountain, :telescope), (:piano, :fountain)]
+  expect trail.routes.filter(it => it.from == :telescope or it.to == :telescope).map(it => it.moves)
+    == [ways_of("b r f f f"), ways_of("b r f f f f")]
+}
+
+test "a look at a third landmark doesn't leave a pair out on a long way, or in the same direction" {
+  ways = [by_the_mosaic, "b r f f f b r f b b f f f", by_the_well].join(" {back_by_the_pillar} ")
+  question = questions_after(:fountain, ways_of(ways))[0]
+  expect question.route == Route { from: :fountain, to: :piano, moves: ways_of(by_the_mosaic) }
+  expect question.facing.angle_to(question.map_bearing) == 11
+  expect question.facing.angle_to(question.walked_bearing) == 286
+}
+
+test "a stretch that met a third landmark gives no question itself" {
+  expect pairs_of(questions_after(:fountain, ways_of(by_the_well))) == [(:well, :piano)]
+}
+
 test "someone who points along any direct route that they walked is closer to the walked angle" {
   var rng = random.new(u64(each(0..20))), trail = Trail(study_maze, :statue)
   for _ in 0..60 {
