@@ -2,7 +2,7 @@
 import ./compass { Degrees, gap, Gap, Heading }
 import ./maze { Landmark, Maze }
 import ./searches { is_direct }
-import ./trail { joins_crossed, Route, Trail }
+import ./trail { believed_bearing, joins_crossed, Route, Trail }
 
 // Directions that are closer than this couldn't be told apart by people's rough pointing.
 const min_disagreement = 45
@@ -46,6 +46,16 @@ pub fn choose(maze: Maze, trail: Trail, kind: Kind) -> List<Question> {
     every route in trail.routes {
       if is_direct_route(maze, route, question.route.from, question.route.to)
           and route.walked_bearing(maze) is some(bearing) {
+        not disagree(bearing, question.walked_bearing)
+      }
+    }
+  }
+
+  // Nor is pointing along any direct stretch of their walk, whatever landmarks it met on the way.
+  claim every question in result {
+    every i in 0..trail.routes.size {
+      if stretch_bearing(maze, trail.routes[i..], question.route.from, question.route.to)
+          is some(bearing) {
         not disagree(bearing, question.walked_bearing)
       }
     }
@@ -156,6 +166,16 @@ spec fn is_walked_one_way(maze: Maze, routes: [Route], from: Landmark, to: Landm
       }
     }
   }
+}
+
+// Returns the walked direction of this walk as far as its first arrival at `to`, if it begins at
+// `from` and gets there within two steps of the shortest way.
+spec fn stretch_bearing(maze: Maze, walk: [Route], from: Landmark, to: Landmark) -> Degrees? {
+  end = try walk.find_where(it => it.to == to)
+  moves = walk[..=end].flat_map(it => it.moves)
+  if walk[0].from != from or moves.size > maze.distance(from, to) + 2 { return none }
+  if moves.size > Size.max_items() { return none }  // No real list is this long.
+  believed_bearing(maze, from, moves)
 }
 
 // Returns the shortest route between two landmarks, and the latest of those if there's a tie.

@@ -140,6 +140,37 @@ test "someone who points along any direct route that they walked is closer to th
   }
 }
 
+test "someone who points along any direct stretch that they walked has no walked error" {
+  var rng = random.new(u64(each(0..50))), trail = Trail(study_maze, :statue)
+  var stretches = List<Route>()
+  for _ in 0..60 {
+    // They go by way of any landmark, which may be their goal, and is often out of the way.
+    from = trail.last_landmark()
+    (by, to) = (Landmark.all[rng.below(6)], Landmark.all[rng.below(6)])
+    var moves = List<Way>()
+    for goal in [by, to] {
+      here = trail.last_landmark()
+      routes = routes_within(study_maze, here, goal, study_maze.distance(here, goal))
+      route = rng.choice(routes) else continue
+      for way in route.moves { expect trail.walk(study_maze, way) }
+
+      moves.extend(route.moves)
+    }
+
+    if moves.size <= study_maze.distance(from, to) + 2 { stretches.push(Route { from, to, moves }) }
+  }
+
+  asked = choose(study_maze, trail, :test)
+  expect asked.size >= 4
+  for question in asked {
+    for stretch in stretches {
+      if stretch.from != question.route.from or stretch.to != question.route.to { continue }
+      bearing = stretch.walked_bearing(study_maze) else panic("it has a direction")
+      expect question.errors(question.facing.angle_to(bearing)).walked == 0
+    }
+  }
+}
+
 // Facing south, the map has the telescope 45 degrees to the left, and the walk 76 to the right.
 test "errors are measured from the facing, the short way around" {
   question = questions_after(:fountain, through_the_join)[0]

@@ -96,15 +96,17 @@ pub fn Trail.walk(edit self, maze: Maze, way: Way, is_led: Bool = false) -> Bool
   true
 }
 
-// Returns where the route's end would lie from its start, for someone who added up their steps and
+// Returns where these moves from a landmark would end, for someone who added up their steps and
 // turns as if space were ordinary. It's none if they'd believe that they were back at the start.
-pub fn Route.walked_bearing(self, maze: Maze) -> Degrees? {
-  start = arrival_pose(maze, @from)
+pub fn believed_bearing(maze: Maze, from: Landmark, moves: [Way]) -> Degrees? {
+  start = arrival_pose(maze, from)
   var believed = start
-  for way in @moves { believed = believed.stepped(way) }
+  for way in moves { believed = believed.stepped(way) }
 
   bearing_between(start.spot, believed.spot)
 }
+
+pub fn Route.walked_bearing(self, maze: Maze) -> Degrees? { believed_bearing(maze, @from, @moves) }
 
 // Returns where the route's end really lies from its start.
 pub fn Route.map_bearing(self, maze: Maze) -> Degrees? {
