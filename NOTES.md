@@ -48,15 +48,18 @@ None.
   search starts that landmark's count again. Walking into a wall isn't a step.
 - The walked direction comes from the shortest route that was walked from the one landmark to the
   other without meeting a third, and the latest of those on a tie.
-- An ordered pair is left out, and doesn't count toward the four, if two of the person's routes for
-  it have walked directions that disagree, and each is within two steps of the shortest way with
-  joins. In the study's maze, that never happens to a pair that would do for a control.
+- An ordered pair is left out, and doesn't count toward the four, if two stretches of the person's
+  walk have walked directions for it that disagree, and each is within two steps of the shortest way
+  with joins. A stretch runs from the one landmark to the next arrival at the other, led or not,
+  even if it meets a third. In the study's maze, that never happens to a pair that would do for a
+  control.
 - Two directions disagree if they're 45 degrees or more apart.
 - Facing is imagined. It's the way that the question gives, with their back to its first landmark.
 - Only researchers read reports. A participant is thanked, and isn't debriefed.
 - Someone who is short of both kinds is led for tests first, and then for controls. A led walk is
   picked at random from those that add a question of that kind. If none from here does, it's one
-  that loses no question of either kind, and ends where another will add one.
+  that ends where another will add one. None is picked that would lose a question of either kind,
+  even by carrying on the stretch before it.
 - Someone who was saved partway through a search or a led walk finishes it, even if they're ready to
   point already.
 - Each ordered pair of landmarks is asked about at most once, and only in a direction that it was

@@ -73,6 +73,11 @@ A question is about the shortest route that they walked from one landmark to ano
 be within two steps of the shortest way with joins. It's a test if its two directions are at least
 45 degrees apart, and will do for a control if it crosses no join. The six are drawn at random.
 
+A pair isn't asked about if they walked it in two directions that are 45 degrees or more apart. That
+counts every stretch from the one landmark to the next arrival at the other that's within those two
+steps, even one that was led or met a third landmark. A stretch that met a third gives no question
+itself.
+
 It reads like this:
 
     > back
@@ -195,8 +200,8 @@ of the rules below rely on them:
 - A test's two directions are at least 45 degrees apart, and a control's route crosses no join. That
   a control's two directions are equal is checked as each one is made.
 - A pair that would otherwise do is left out just if the participant walked it by two such short
-  routes, whose walked directions are 45 degrees or more apart. Questions that an earlier version
-  set are kept, and may be about such a pair.
+  stretches, whose walked directions are 45 degrees or more apart, whatever landmarks they met.
+  Questions that an earlier version set are kept, and may be about such a pair.
 - When the pointing begins, a person is given all of their tests and exactly six controls. Asking
   about each pair once, and drawing the six at random, are only tested.
 - An answer is added for the session's current question, and is scored as if they faced out of the
@@ -255,9 +260,9 @@ connections with one code, the limits on connections, and that other users can't
   report and table, word for word. Twelve of them mostly avoid the joins. So do sixteen more, which
   are stopped partway, four in each part.
 - A maze with joins has to read the same as its ordinary twin.
-- src/leading.tests tries every set of routes that bears on the questions, from every landmark, and
-  every led walk that could be picked. Eight walks always have to be enough for the tests, and eight
-  more for the controls.
+- src/leading.tests tries every set of routes that bears on the questions, from every landmark, after
+  every route that a led walk could carry on, and with every led walk that could be picked. Eight
+  walks always have to be enough for the tests, and eight more for the controls.
 - src/state.tests breaks each rule on saves, to show that it would be refused.
 - test/experiment.py runs thirty participants at once against the build. They know only what they
   read, and work out their own angles.

@@ -20,8 +20,8 @@ pub fn next_lead(maze: Maze, routes: [Route], here: Landmark, wanted: Kind, seed
 }
 
 // Returns the walks from here that add a question of the wanted kind. If there are none, it returns
-// those that lose no question of either kind, and end where another walk will add one. So a
-// question takes at most two walks.
+// those that end where another walk will add one. None of them loses a question, so a question
+// takes at most two walks.
 fn useful_walks(maze: Maze, routes: [Route], here: Landmark, wanted: Kind) -> List<Route> {
   claim every walk in result {
     walk.to != here and walk.moves == maze.shortest_way(arrival_pose(maze, here), walk.to)
@@ -30,13 +30,19 @@ fn useful_walks(maze: Maze, routes: [Route], here: Landmark, wanted: Kind) -> Li
   adding = walks_that_add(maze, routes, here, wanted)
   if not adding.is_empty() { return adding }
   walks_from(maze, here).filter(walk => {
-    Kind.all.all(kind => questions_gained(maze, routes, walk, kind) >= 0)
-      and not walks_that_add(maze, routes, walk.to, wanted).is_empty()
+    after = routes + [walk]
+    not loses_a_question(maze, routes, after, walk.to)
+      and not walks_that_add(maze, after, walk.to, wanted).is_empty()
   })
 }
 
 fn walks_that_add(maze: Maze, routes: [Route], from: Landmark, kind: Kind) -> List<Route> {
-  walks_from(maze, from).filter(walk => questions_gained(maze, routes, walk, kind) == 1)
+  walks_from(maze, from).filter(walk => {
+    if question_about(maze, routes, from, walk.to, kind) is not none { return false }
+    after = routes + [walk]
+    question_about(maze, after, from, walk.to, kind) is not none
+      and not loses_a_question(maze, routes, after, walk.to)
+  })
 }
 
 // Returns a shortest way to each other landmark.
@@ -46,10 +52,13 @@ fn walks_from(maze: Maze, from: Landmark) -> List<Route> {
   })
 }
 
-// This is -1 if the walk would give a second direction to a pair that has a question now.
-fn questions_gained(maze: Maze, routes: [Route], walk: Route, kind: Kind) -> Int {
-  earlier = routes.filter(it => it.from == walk.from and it.to == walk.to)
-  had_one = question_about(maze, earlier, walk.from, walk.to, kind) is not none
-  has_one = question_about(maze, earlier + [walk], walk.from, walk.to, kind) is not none
-  if had_one == has_one { 0 } else if has_one { 1 } else { -1 }
+// A walk can give a second direction to any pair that ends where it does, since it may carry on a
+// stretch that began at an earlier landmark.
+fn loses_a_question(maze: Maze, before: [Route], after: [Route], to: Landmark) -> Bool {
+  Landmark.all.any(from => {
+    Kind.all.any(kind => {
+      question_about(maze, before, from, to, kind) is not none
+        and question_about(maze, after, from, to, kind) is none
+    })
+  })
 }

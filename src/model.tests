@@ -397,11 +397,16 @@ fn Model.tests(self) -> List<Leg> {
   })
 }
 
+// This follows the walk on from each time that it left `from`, past any other landmarks.
 fn Model.has_two_answers(self, from: Landmark, to: Landmark) -> Bool {
   var angles = List<Int>()
-  for leg in @legs {
-    if leg.from != from or leg.to != to or leg.moves.size > shortest(from, to) + 2 { continue }
-    angle = leg.walked_angle() else continue
+  for first, leg in @legs {
+    if leg.from != from { continue }
+    onward = @legs[first..]
+    last = onward.find_where(it => it.to == to) else break
+    stretch = Leg { ..leg, to, moves: onward[..=last].flat_map(it => it.moves) }
+    if stretch.moves.size > shortest(from, to) + 2 { continue }
+    angle = stretch.walked_angle() else continue
     if angles.any(earlier => apart(earlier, angle) >= 45) { return true }
     angles.push(angle)
   }

@@ -1,5 +1,5 @@
 // Chooses the pairs of landmarks to ask about, and scores the answers.
-import ./compass { Degrees, gap, Gap, Heading }
+import ./compass { Degrees, gap, Gap, Heading, Way }
 import ./maze { Landmark, Maze }
 import ./searches { is_direct }
 import ./trail { believed_bearing, joins_crossed, Route, Trail }
@@ -37,29 +37,12 @@ pub fn choose(maze: Maze, trail: Trail, kind: Kind) -> List<Question> {
   }
 
   // It's about the participant's best route between the two, which has to be a direct one.
-  // No two of their direct routes for the pair disagree.
+  // No two direct stretches of their walk disagree about the pair.
   claim every question in result { is_worth_asking(maze, trail.routes, question.route, kind) }
 
-  // Pointing along any other direct route that they walked is no great miss of the walked
-  // direction.
-  claim every question in result {
-    every route in trail.routes {
-      if is_direct_route(maze, route, question.route.from, question.route.to)
-          and route.walked_bearing(maze) is some(bearing) {
-        not disagree(bearing, question.walked_bearing)
-      }
-    }
-  }
-
-  // Nor is pointing along any direct stretch of their walk, whatever landmarks it met on the way.
-  claim every question in result {
-    every i in 0..trail.routes.size {
-      if stretch_bearing(maze, trail.routes[i..], question.route.from, question.route.to)
-          is some(bearing) {
-        not disagree(bearing, question.walked_bearing)
-      }
-    }
-  }
+  // Pointing along any other direct way that they walked is no great miss of the walked direction,
+  // whatever landmarks it met.
+  claim every question in result { agrees_with_walk(maze, trail.routes, question) }
 
   // No pair that would do is left out.
   claim every from: Landmark {
@@ -76,7 +59,10 @@ pub fn choose(maze: Maze, trail: Trail, kind: Kind) -> List<Question> {
     // Without this, the proof takes a long search.
     invariant every question in chosen { is_worth_asking(maze, trail.routes, question.route, kind) }
 
+    invariant every question in chosen { agrees_with_walk(maze, trail.routes, question) }
+
     for j, to in Landmark.all {
+      invariant every question in chosen { agrees_with_walk(maze, trail.routes, question) }
       invariant every question in chosen {
         is_worth_asking(maze, trail.routes, question.route, kind)
       }
@@ -120,7 +106,8 @@ spec fn covers(
   }
 }
 
-// Returns the question that these routes give about one ordered pair, if they give one.
+// Returns the question that a walk gives about one ordered pair, if it gives one. `routes` is the
+// whole walk, in order.
 pub fn question_about(
   maze: Maze,
   routes: [Route],
@@ -139,29 +126,59 @@ pub fn question_about(
       and question.is_true_to(maze)
   }
 
+  claim if result is some(question) { agrees_with_walk(maze, routes, question) }
+
   question = try question_for(maze, try best_route(routes, from, to), kind)
+  prove every i, route in routes {
+    if is_direct_route(maze, route, from, to) {
+      stretch_bearing(maze, routes[i..], from, to) == route.walked_bearing(maze)
+    }
+  } by {
+    a_route_is_a_stretch(maze, routes, i, from, to)
+  }
+
   if has_two_directions(maze, routes, from, to) { none } else { question }
 }
 
-// Someone who knows two such routes could point along either, so their answer can't be scored.
+// Someone who knows two such ways could point along either, so their answer can't be scored. A way
+// counts even if it met a third landmark, and so was recorded as several routes.
 fn has_two_directions(maze: Maze, routes: [Route], from: Landmark, to: Landmark) -> Bool {
   claim result == not is_walked_one_way(maze, routes, from, to)
 
   shortest = maze.distance(from, to)
-  bearings = routes
-    .filter(it => it.from == from and it.to == to and is_direct(it.moves.size, shortest))
-    .filter_map(it => it.walked_bearing(maze))
+  bearings = List
+    .filled_by(routes.size, i => direct_bearing(maze, routes[i..], from, to, shortest))
+    .filter_map(it => it)
   bearings.any(one => bearings.any(other => gap(one, other) >= min_disagreement))
 }
 
-// True if no two direct routes for this pair have walked directions that disagree.
+// This gives up as soon as the stretch is too long, since a walk can have thousands of routes.
+fn direct_bearing(
+  maze: Maze,
+  walk: [Route],
+  from: Landmark,
+  to: Landmark,
+  shortest: Size,
+) -> Degrees? {
+  claim if shortest == maze.distance(from, to) { result == stretch_bearing(maze, walk, from, to) }
+
+  if walk.first()?.from != from { return none }
+  var moves = List<Way>()
+  for route in walk {
+    moves.extend(route.moves)
+    if not is_direct(moves.size, shortest) { return none }
+    if route.to == to { return believed_bearing(maze, from, moves) }
+  }
+
+  none
+}
+
+// True if no two direct stretches for this pair have walked directions that disagree.
 spec fn is_walked_one_way(maze: Maze, routes: [Route], from: Landmark, to: Landmark) -> Bool {
-  every one in routes {
-    every other in routes {
-      if is_direct_route(maze, one, from, to)
-          and is_direct_route(maze, other, from, to)
-          and one.walked_bearing(maze) is some(a)
-          and other.walked_bearing(maze) is some(b) {
+  every i in 0..routes.size {
+    every j in 0..routes.size {
+      if stretch_bearing(maze, routes[i..], from, to) is some(a)
+          and stretch_bearing(maze, routes[j..], from, to) is some(b) {
         not disagree(a, b)
       }
     }
@@ -176,6 +193,28 @@ spec fn stretch_bearing(maze: Maze, walk: [Route], from: Landmark, to: Landmark)
   if walk[0].from != from or moves.size > maze.distance(from, to) + 2 { return none }
   if moves.size > Size.max_items() { return none }  // No real list is this long.
   believed_bearing(maze, from, moves)
+}
+
+// True if no direct route or stretch for the question's pair disagrees with its walked direction.
+spec fn agrees_with_walk(maze: Maze, routes: [Route], question: Question) -> Bool {
+  (from, to) = (question.route.from, question.route.to)
+  every route in routes {
+    if is_direct_route(maze, route, from, to) and route.walked_bearing(maze) is some(bearing) {
+      not disagree(bearing, question.walked_bearing)
+    }
+  }
+    and every i in 0..routes.size {
+      if stretch_bearing(maze, routes[i..], from, to) is some(bearing) {
+        not disagree(bearing, question.walked_bearing)
+      }
+    }
+}
+
+proof fn a_route_is_a_stretch(maze: Maze, routes: [Route], i: Int, from: Landmark, to: Landmark) {
+  require 0 <= i < routes.size
+  claim if is_direct_route(maze, routes[i], from, to) {
+    stretch_bearing(maze, routes[i..], from, to) == routes[i].walked_bearing(maze)
+  }
 }
 
 // Returns the shortest route between two landmarks, and the latest of those if there's a tie.
