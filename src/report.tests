@@ -1,4 +1,6 @@
 import ./layout { study_maze }
+import ./maze { Landmark }
+import ./questions { Kind }
 import ./walker {
   four_tests, joinless_maze, ready_to_point, sent_to_find, Walker, ways_of, with_one_search_by,
 }
@@ -148,6 +150,58 @@ test "the controls change nothing that comes from the tests" (
   expect one.mean_map_error == other.mean_map_error
   expect one.mean_walked_error == other.mean_walked_error and one.closer_to == other.closer_to
   expect one.finding == if misses.sum() > 300 { Finding.failed_controls } else { other.finding }
+}
+
+// ## People who ignore the questions
+
+// Returns the answers of the ticket's p3, who is lucky. They give 0 to all but their first control.
+fn lucky_answers(to_first_control: Degrees) -> List<AnswerReport> {
+  asked: List<(Landmark, Landmark, Kind)> = [
+    (:well, :statue, :control),
+    (:fountain, :telescope, :test),
+    (:telescope, :fountain, :test),
+    (:telescope, :well, :test),
+    (:piano, :fountain, :test),
+    (:piano, :telescope, :control),
+    (:statue, :piano, :control),
+    (:piano, :statue, :control),
+    (:fountain, :statue, :control),
+    (:well, :clock, :control),
+  ]
+
+  List.filled_by(asked.size, i => {
+    (from, to, kind) = asked[i]
+    route = Route {
+      from,
+      to,
+      moves: study_maze.shortest_way(study_maze.way_out(from).turned(:back), to),
+    }
+
+    question =
+      questions.question_about(study_maze, [route], from, to, kind) else panic("it will do")
+    report_answer(study_maze, question, if i == 0 { to_first_control } else { 0 })
+  })
+}
+
+test "someone who gives one angle to every question fails the controls, however lucky it was" {
+  answers = lucky_answers(0)
+  misses = Misses(answers)
+  expect mean(misses.map) == 103.0 and mean(misses.walked) == 31.5 and mean(misses.control) == 26.3
+  expect closer_explanation(misses.map, misses.walked) == Explanation.walked
+  expect finding_for(:finished, [], answers) == Finding.failed_controls
+}
+
+test "one answer that differs is enough to be judged by the errors" {
+  answers = lucky_answers(1)
+  expect mean(Misses(answers).control) == 26.5
+  expect finding_for(:finished, [], answers) == Finding.walked
+}
+
+test "someone who is stopped after giving one angle is unclear until their sixth control" {
+  answered = each(2..=9)
+  expect finding_for(:stopped, [], lucky_answers(0)[..answered]) == Finding.unclear
+  expect finding_for(:stopped, [], lucky_answers(0)[..1] + lucky_answers(0)[5..])
+    == Finding.failed_controls
 }
 
 // Twenty-one errors with this total have a mean of 50.0, once it's rounded.
