@@ -82,6 +82,11 @@ pub fn Report.new(maze: Maze, name: Str, session: Session) -> Report {
     controls.size == 6 and controls.sum(answer => answer.map_error) <= 6 * 50
   }
 
+  // Nor is anyone who pointed the same way whatever they were asked.
+  claim if result.finding is some(:map | :map_or_route | :walked) {
+    any answer in session.answers { answer != session.answers[0] }
+  }
+
   // Nobody is found to have a map if the ordinary corridors were all that they were seen to use.
   claim if result.finding is some(:map) {
     any search in session.searches { search.steps < search.shortest_ordinary }
