@@ -20,6 +20,7 @@ directions, once with a look at the telescope.
 import contextlib
 import json
 import pathlib
+import re
 import shutil
 import tarfile
 
@@ -94,8 +95,17 @@ def check_that_the_led_walk_is_finished(lab, code, directions):
     for direction in directions:
         assert led.reply.endswith(f"Next: {direction}."), led.reply
         led.send(direction)
-    assert "You've reached" in led.reply, led.reply
+    assert "You've reached the clock" in led.reply, led.reply
+
+    # They had already gone from the telescope to the clock by the piano, in another direction. So
+    # that walk gave no test, and they're led on.
+    assert "Follow the directions" in led.reply, led.reply
+    while direction := re.search(r"Next: (\w+)", led.reply):
+        led.send(direction[1])
     check_that_both_kinds_are_asked(lab, "led", led)
+    report = json.loads(lab.send("report led"))
+    assert ("telescope", "clock") not in [(a["route"]["from"], a["route"]["to"]) for a in report["answers"]]
+    assert sum("was_led" in route for route in report["routes"]) <= 16, report
 
 
 def answer_the_remaining_questions(lab, old):
