@@ -34,6 +34,8 @@ None.
     moment, and changes nobody else's session.
 14. Nobody is found to be `map` unless one of their searches took a shortcut, which means fewer
     steps than the shortest way by ordinary corridors.
+15. Nobody is found to be `map`, `map_or_route` or `walked` after giving one angle to every
+    question.
 
 ## Other rules
 - Everyone starts at the statue, in the same maze. The server won't start on results from another.

@@ -125,7 +125,9 @@ This one is cut down to one item in each list.
   first of these that applies to the answers that they gave, by unrounded means:
   1. `unchecked`, if they answered no control, because they were stopped first or an earlier version
      set their questions.
-  2. `failed_controls`, if their mean control error is over 50 degrees.
+  2. `failed_controls`, if their mean control error is over 50 degrees, or if they answered all six
+     controls and all of their answers, tests included, have the same `pointed`. Careless answers
+     that vary can still pass by luck.
   3. `map` or `walked`, if that's their `closer_to`, its mean error is at most 50 degrees, and they
      answered all six controls. But someone who would be `map` is `map_or_route` if none of their
      searches took a shortcut.
@@ -240,7 +242,7 @@ of the rules below rely on them:
   above.
 - No control counts toward `mean_map_error`, `mean_walked_error` or `closer_to`. Nobody is found to
   be `map`, `map_or_route` or `walked` unless they answered six controls, and missed them by at most
-  50 degrees on average.
+  50 degrees on average. Nor is anyone who gave one angle to every question.
 - Nobody is found to be `map` unless one of their searches took a shortcut.
 - A person's part of the table has one line for each of their answers, in order, which is made from
   the same answer and finding as their report. Writing out a line, and putting everyone's together

@@ -950,6 +950,26 @@ test "the report has each answer beside the question that was asked" {
   })
 }
 
+test "someone who points straight ahead every time fails the controls, however they spell it" {
+  with_server(() => {
+    for i in 0..20 {
+      name = "p{i}"
+      _ = begin(name)
+      var reply = learn(name), angles = ["0", "360"]
+      while reply.contains("Question") {
+        reply = answer(name, angles[0])
+        angles.reverse()
+      }
+
+      report = report_on(name)
+      expect report.contains(`"finding":"failed_controls"`)
+      if json.parse(report).at("mean_control_error").float() <= 50.0 { return }
+    }
+
+    panic("nobody was lucky in the controls")
+  })
+}
+
 const header = "name,phase,finding,number,kind,from,to,was_led,"
   + "pointed,map_angle,walked_angle,map_error,walked_error"
 

@@ -255,7 +255,11 @@ fn Model.finding(self) -> Text? {
   if @task is not :nothing or @answers.is_empty() { return none }
   controls = @errors(of_controls: true, by_map: false)
   if controls.is_empty() { return "unchecked" }
-  if exact_mean(controls) > 50.0 { return "failed_controls" }
+  angles = Set.of(@answers.map(((_, pointed)) => pointed))
+  if exact_mean(controls) > 50.0 or (controls.size == 6 and angles.size == 1) {
+    return "failed_controls"
+  }
+
   if controls.size < 6 or controls.size == @answers.size { return "unclear" }
 
   map = exact_mean(@errors(of_controls: false, by_map: true))

@@ -257,6 +257,7 @@ spec fn finding_due(phase: Phase, searches: [Search], answers: [AnswerReport]) -
   if controls.is_empty() { return :unchecked }
   if controls.map(answer => answer.map_error).sum() > 50 * controls.size { return :failed_controls }
   if controls.size < 6 { return :unclear }
+  if answers.all(answer => answer.pointed == answers[0].pointed) { return :failed_controls }
   if by_map < by_walk and by_map <= 50 * tests.size {
     return if searches.any(it => it.steps < it.shortest_ordinary) { :map } else { :map_or_route }
   }
@@ -276,6 +277,9 @@ pub fn finding_for(phase: Phase, searches: [Search], answers: [AnswerReport]) ->
 
   // Someone who was stopped early could have passed their few controls by luck.
   if misses.control.size < controls_asked { return :unclear }
+
+  // Many controls lie near one angle, so someone who never changes theirs can pass by luck too.
+  if answers.all(answer => answer.pointed == answers[0].pointed) { return :failed_controls }
   match closer_explanation(misses.map, misses.walked) {
     // An ordinary route adds up to the map's direction, so it could be all that someone knows.
     some(:map) if are_small(misses.map) => if searches.any(search => search.took_shortcut()) {

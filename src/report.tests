@@ -149,7 +149,9 @@ test "the controls change nothing that comes from the tests" (
   other = report_after(to_tests, [0; 6], 1)
   expect one.mean_map_error == other.mean_map_error
   expect one.mean_walked_error == other.mean_walked_error and one.closer_to == other.closer_to
-  expect one.finding == if misses.sum() > 300 { Finding.failed_controls } else { other.finding }
+  has_one_angle = one.answers.all(answer => answer.pointed == to_tests[0])
+  expect one.finding
+    == if misses.sum() > 300 or has_one_angle { Finding.failed_controls } else { other.finding }
 }
 
 // ## People who ignore the questions

@@ -161,7 +161,7 @@ def main():
         check_stopping(lab, old, "pointer", finding="failed_controls")  # five controls, 71 degrees out
 
     with server_on("results_before_map_or_route.tar.xz") as (lab, old):
-        check_that_only_findings_changed(lab, old, p1="map_or_route", p2="map")
+        check_that_only_findings_changed(lab, old, p1="map_or_route", p2="map", p3="failed_controls")
         last = answer_the_remaining_questions(lab, old)["answers"][-1]
         assert (last["route"]["from"], last["route"]["to"], last["walked_angle"]) == ("fountain", "piano", 286)
 
