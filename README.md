@@ -19,6 +19,13 @@ be one word of at most 508 bytes, or it can't be typed. Results are saved in the
 names, or in ./data. Copy it before you upgrade, since an earlier version can't read what this one
 saves.
 
+**Stop the server before you copy, move or replace that folder.** Press Ctrl-C or send it SIGTERM,
+wait for it to exit, and then copy the whole folder, as with `cp -a data backup`. A running server's
+copy can lack results that were acknowledged, and if it's cut short it may still load, with people
+missing. A stopped server's copy that loses results that way is refused. And a running server goes
+on saving to the folder that it opened, so if you move or replace that, it can acknowledge a step,
+an answer or a stop that's gone after a restart.
+
 The connection isn't encrypted, so keep it on the lab's network or in a tunnel. Everyone who comes
 through one tunnel shares an address, so the server can't stop one of them from taking the
 connections that the others need.
@@ -268,7 +275,8 @@ connections with one code, the limits on connections, and that other users can't
 - src/state.tests breaks each rule on saves, to show that it would be refused.
 - test/experiment.py runs thirty participants at once against the build. They know only what they
   read, and work out their own angles.
-- test/old_results.py starts the build on results that four earlier versions saved.
+- test/old_results.py starts the build on results that four earlier versions saved, and then on a
+  copy that's made as above.
 - test/crowd.py has one machine take all the connections and memory that it can, and checks that a
   class can still take part.
 - slow/full_study.py has 10,000 people take part while the lab reads the table, which has to have

@@ -16,6 +16,8 @@ from concurrent.futures import ThreadPoolExecutor
 
 PORT = int(os.environ["PORT"])
 TOKEN = "0123456789abcdef0123456789abcdef"
+COMMAND = [os.environ["PROGRAM"], "--listen", f"127.0.0.1:{PORT}"]
+SETTINGS = {**os.environ, "LAB_TOKENS": f"ada:{TOKEN}"}
 WAYS = ["forward", "right", "back", "left"]  # by quarter turns clockwise
 READING_TIME = 1.2  # seconds
 TOO_SOON = "Refused: that came too soon. Read the question, then answer."
@@ -28,11 +30,7 @@ MAP = {
 
 
 def start_server():
-    server = subprocess.Popen(
-        [os.environ["PROGRAM"], "--listen", f"127.0.0.1:{PORT}"],
-        env={**os.environ, "LAB_TOKENS": f"ada:{TOKEN}"},
-        stdout=subprocess.PIPE,
-    )
+    server = subprocess.Popen(COMMAND, env=SETTINGS, stdout=subprocess.PIPE)
     assert server.stdout.readline().startswith(b"listening on")
     return server
 

@@ -19,12 +19,14 @@ directions, once with a look at the telescope.
 """
 import contextlib
 import json
+import os
 import pathlib
 import re
 import shutil
+import subprocess
 import tarfile
 
-from experiment import TOKEN, Client, Participant, start_server
+from experiment import COMMAND, SETTINGS, TOKEN, Client, Participant, start_server
 
 # Counted by hand on the drawing. For any other pair, no join is a shortcut.
 LONGER_WITHOUT_JOINS = {
@@ -124,14 +126,43 @@ def check_stopping(lab, old, name, **added):
     assert Client(f"begin {old['codes'][name]}").reply.startswith("That's the end of the study.")
 
 
+def read_everything():
+    lab = Client(f"lab {TOKEN}")
+    people = lab.send("list")
+    return people, lab.send("results"), [lab.send(f"report {line.split()[0]}") for line in people.splitlines()]
+
+
+def check_a_copy(server):
+    """Copies the folder as README.md says to. A whole copy has everything, and one that's cut short is refused."""
+    before = read_everything()
+    server.terminate()
+    assert server.wait(10) == 0
+    os.rename("data", "original")
+    subprocess.run(["cp", "-a", "original", "data"], check=True)
+    server = start_server()
+    try:
+        assert read_everything() == before
+    finally:
+        server.kill()
+        server.wait()
+
+    shutil.rmtree("data")
+    os.rename("original", "data")
+    for log in pathlib.Path("data").glob("state.[01]"):  # The store writes to these in turn, and pads them.
+        os.truncate(log, len(log.read_bytes().rstrip(b"\0")) // 2)
+    refused = subprocess.run(COMMAND, env=SETTINGS, capture_output=True, timeout=30)
+    assert refused.returncode != 0 and b"listening" not in refused.stdout, refused
+
+
 @contextlib.contextmanager
 def server_on(archive_name):
-    """Gives a connection for the lab, and what the old version said."""
+    """Gives a connection for the lab, and what the old version said. Afterward it checks a copy."""
     with tarfile.open(pathlib.Path(__file__).with_name(archive_name)) as archive:
         archive.extractall()
     server = start_server()
     try:
         yield Client(f"lab {TOKEN}"), json.loads(pathlib.Path("expected.json").read_text())
+        check_a_copy(server)
     finally:
         server.kill()
         server.wait()
