@@ -59,10 +59,7 @@ pub fn choose(maze: Maze, trail: Trail, kind: Kind) -> List<Question> {
     // Without this, the proof takes a long search.
     invariant every question in chosen { is_worth_asking(maze, trail.routes, question.route, kind) }
 
-    invariant every question in chosen { agrees_with_walk(maze, trail.routes, question) }
-
     for j, to in Landmark.all {
-      invariant every question in chosen { agrees_with_walk(maze, trail.routes, question) }
       invariant every question in chosen {
         is_worth_asking(maze, trail.routes, question.route, kind)
       }
@@ -129,12 +126,12 @@ pub fn question_about(
   claim if result is some(question) { agrees_with_walk(maze, routes, question) }
 
   question = try question_for(maze, try best_route(routes, from, to), kind)
+
+  // A direct route is a direct stretch too, so this one has to agree with all of the others.
   prove every i, route in routes {
     if is_direct_route(maze, route, from, to) {
       stretch_bearing(maze, routes[i..], from, to) == route.walked_bearing(maze)
     }
-  } by {
-    a_route_is_a_stretch(maze, routes, i, from, to)
   }
 
   if has_two_directions(maze, routes, from, to) { none } else { question }
@@ -208,13 +205,6 @@ spec fn agrees_with_walk(maze: Maze, routes: [Route], question: Question) -> Boo
         not disagree(bearing, question.walked_bearing)
       }
     }
-}
-
-proof fn a_route_is_a_stretch(maze: Maze, routes: [Route], i: Int, from: Landmark, to: Landmark) {
-  require 0 <= i < routes.size
-  claim if is_direct_route(maze, routes[i], from, to) {
-    stretch_bearing(maze, routes[i..], from, to) == routes[i].walked_bearing(maze)
-  }
 }
 
 // Returns the shortest route between two landmarks, and the latest of those if there's a tie.
