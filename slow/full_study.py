@@ -61,6 +61,7 @@ def take_part(name, code, noted):
     for landmark in TOUR[1:]:
         person.go_to(landmark)
     while target := re.search(r"Find the (\w+)", person.reply):
+        person.walk("bb")  # Otherwise two searches in a row could give a pair a second direction.
         person.go_to(target[1])
     for number in range(1, MOST_QUESTIONS + 1):
         assert f"Question {number} of {MOST_QUESTIONS}." in person.reply, person.reply
