@@ -215,10 +215,10 @@ of the rules below rely on them:
   about each pair once, and drawing the six at random, are only tested.
 - An answer is added for the session's current question, and is scored as if they faced out of the
   landmark's dead end.
-- An answer to the question that's showing is never saved if it's read less than a second after that
-  question first went out on its connection, or is found to have been typed ahead. Any other is
-  passed on to be saved. Finding out that one was typed ahead is only tested, as is noting a
-  question's time as soon as it's sent.
+- An answer is never saved if it's found to have been typed ahead, or is read less than a second
+  after the time that was noted for its question. That time is taken after the question has gone out
+  on that connection. Finding out that an answer was typed ahead is only tested, as is keeping each
+  question's first time.
 
 **Results are kept.**
 - No save removes a participant, alters their code or a saved step, route, search, question or
