@@ -269,9 +269,9 @@ connections with one code, the limits on connections, and that other users can't
   report and table, word for word. Twelve of them mostly avoid the joins. So do sixteen more, which
   are stopped partway, four in each part.
 - A maze with joins has to read the same as its ordinary twin.
-- src/leading.tests tries every set of routes that bears on the questions, from every landmark, after
-  every route that a led walk could carry on, and with every led walk that could be picked. Eight
-  walks always have to be enough for the tests, and eight more for the controls.
+- src/leading.tests tries every set of routes that bears on the questions, from every landmark,
+  after every route that a led walk could carry on, and with every led walk that could be picked.
+  Eight walks always have to be enough for the tests, and eight more for the controls.
 - src/state.tests breaks each rule on saves, to show that it would be refused.
 - test/experiment.py runs thirty participants at once against the build. They know only what they
   read, and work out their own angles.
