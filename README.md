@@ -76,14 +76,17 @@ A session has up to four parts, and takes someone who never goes wrong about 120
 4. **Pointing.** They answer every test and six controls, shuffled together and worded alike, and
    can't move.
 
-A question is about the shortest route that they walked from one landmark to another, which has to
-be within two steps of the shortest way with joins. It's a test if its two directions are at least
-45 degrees apart, and will do for a control if it crosses no join. The six are drawn at random.
+A question is about the shortest route that they walked from one landmark to another without meeting
+a third, or the latest of those on a tie. That route has to be within two steps of the shortest way
+with joins. It's a test if its two directions are at least 45 degrees apart, and will do for a
+control if it crosses no join. The six are drawn at random. The participant imagines standing with
+their back to the first landmark, and points to the second.
 
-A pair isn't asked about if they walked it in two directions that are 45 degrees or more apart. That
-counts every stretch from the one landmark to the next arrival at the other that's within those two
-steps, even one that was led or met a third landmark. A stretch that met a third gives no question
-itself.
+A pair isn't asked about, and doesn't count toward the four, if they walked it in two directions
+that are 45 degrees or more apart. That counts every stretch from the one landmark to the next
+arrival at the other that's within those two steps, even one that was led or met a third landmark.
+A stretch that met a third gives no question itself. The reverse pair is judged separately, and in
+the study's maze no control is ever left out this way.
 
 It reads like this:
 
