@@ -15,11 +15,12 @@ import ./walker { four_tests, joinless_maze, Walker, ways_of }
 with scenarios
 
 const lab_token = "0123456789abcdef0123456789abcdef"
+const second_lab_token = "fedcba9876543210fedcba9876543210"
 
 fn with_server(scenario: fn()) {
   scenarios.run(
     main,
-    settings: ["--listen", "127.0.0.1:8090", "LAB_TOKENS=ada:{lab_token}"],
+    settings: ["--listen", "127.0.0.1:8090", "LAB_TOKENS=ada:{lab_token},bo:{second_lab_token}"],
     scenario,
   )
 }
@@ -42,9 +43,9 @@ fn answer(connection: Str, angle: Str) -> Text {
 
 fn connect(connection: Str) { expect receive(connection).starts_with("Welcome") }
 
-fn sign_in_to_lab(connection: Str) {
+fn sign_in_to_lab(connection: Str, token: Str = lab_token) {
   connect(connection)
-  expect send(connection, "lab {lab_token}").starts_with("Commands:")
+  expect send(connection, "lab {token}").starts_with("Commands:")
 }
 
 // Returns the participant's code.
@@ -118,8 +119,31 @@ test "the lab's help, and its reply to anything else, list the commands" {
     sign_in_to_lab("lab")
     help = "Commands: enroll NAME, list, report NAME, results, stop NAME, quit."
     expect send("lab", "help") == help
-    expect send("lab", each("back", "enroll", "enroll a b", "results p1", "stop", "stop p1 p2"))
+    expect send("lab", each("", "back", "enroll", "enroll a b", "results p1", "stop", "stop p1 p2"))
       == "Refused: that isn't a command. {help}"
+  })
+}
+
+test "each researcher has a token of their own, and can stop someone whom another enrolled" {
+  with_server(() => {
+    sign_in_to_lab("ada")
+    sign_in_to_lab("bo", second_lab_token)
+    code = enroll("ada", "p1")
+    expect send("bo", "stop p1") == "Stopped p1."
+    expect send("ada", "list") == "p1 stopped {code}"
+  })
+}
+
+test "a name may be a command, or differ from another only in case" {
+  with_server(() => {
+    sign_in_to_lab("lab")
+    codes = ["list", "ann", "Ann"].map(name => enroll("lab", name))
+    expect send("lab", "stop Ann") == "Stopped Ann."
+    expect send("lab", "list")
+      == "Ann stopped {codes[2]}\nann exploring {codes[1]}\nlist exploring {codes[0]}"
+    expect send("lab", "report list")
+      == `{"name":"list","phase":"exploring","steps":0,"questions":0,`
+        + `"answers":[],"searches":[],"routes":[]}`
   })
 }
 
@@ -128,6 +152,21 @@ test "a bad name is refused" {
     sign_in_to_lab("lab")
     name = each("a/b", "é", "x".repeat(41))
     expect send("lab", "enroll {name}").starts_with("Refused: a name is")
+  })
+}
+
+test "a full study refuses a new name, and a stop frees neither a place nor a name" {
+  set_time_limit(120s)
+  with_server(() => {
+    sign_in_to_lab("lab")
+    for hundreds in 0..100 {
+      lines = List.filled_by(100, i => "enroll p{100 * hundreds + i}")
+      expect send("lab", lines.join("\n")).count("Enrolled") == 100
+    }
+
+    expect send("lab", "stop p0") == "Stopped p0."
+    expect send("lab", "enroll late") == "Refused: the study is full."
+    expect send("lab", "enroll p0") == "Refused: p0 is already enrolled."
   })
 }
 
@@ -229,6 +268,20 @@ test "a participant walks, is stopped by a wall, and looks around" {
 
     help = send("ann", "help")
     expect help.starts_with("Walk with forward") and help.ends_with(prompt)
+  })
+}
+
+test "a line isn't a command if it has a word too many, or isn't text" {
+  with_server(() => {
+    _ = begin("ann")
+    lines: List<List<u8>> = [concat(["look around"]), concat(["help me"]), [0xFF, 0xFE]]
+    for line in lines {
+      expect write_bytes("ann", concat([line, "\n"]), 10s).bytes() == """
+        Refused: that isn't a command. Try help.
+        The corridor ends at a marble statue. Exits: back (new).
+        Explore every corridor: 26 stretches to go.\n\n
+        """
+    }
   })
 }
 
@@ -665,6 +718,39 @@ test "an answer that's sent twice in one packet is noted once" {
     question = send("ann", "look")
     expect replies == "Noted.\n{question}\n\n{too_soon}\n{question}"
     expect question.starts_with("Question 2 of") and saved_answers("ann") == [10]
+  })
+}
+
+test "an answer that's typed ahead is too soon even if there's no question" {
+  with_server(() => {
+    _ = begin("ann")
+    prompt = """
+      Wind chimes tinkle above you. Exits: left (new), right (new), back.
+      Explore every corridor: 25 stretches to go.
+      """
+    expect send("ann", "b\npoint 0")
+      == "You turn around and walk ten paces.\n{prompt}\n\n{too_soon}\n{prompt}"
+    expect answer("ann", "0") == "Refused: there's nothing to point to yet.\n{prompt}"
+  })
+}
+
+test "only a real answer can be too soon, and one that's typed ahead is even after the last" {
+  with_server(() => {
+    _ = begin("ann")
+    var reply = learn_the_map("ann")
+    while direction_in(reply) is some(direction) { reply = send("ann", direction) }
+
+    asked = checkpoint().at
+    expect send("ann", "point 90°").starts_with("Refused: that isn't an angle.\n")
+    expect send("ann", "b").starts_with("Refused: you can't move while you're pointing.\n")
+    expect checkpoint().at - asked < 800
+
+    questions = json.parse(report_on("ann")).at("questions").int()
+    for _ in 1..questions { expect answer("ann", "007").starts_with("Noted.") }
+
+    expect answer("ann", "10\npoint 20") == "Noted.\n{closing_words}\n\n{too_soon}\n{closing_words}"
+    expect answer("ann", "20") == is_over
+    expect saved_answers("ann") == List.filled(questions - 1, 7) + [10]
   })
 }
 
@@ -1260,6 +1346,14 @@ test "when a stop can't be saved, the lab is told so and the participant carries
 
 // ## Connections
 
+test "quit ends a connection, whatever words follow it" {
+  with_server(() => {
+    _ = begin("ann")
+    reply = write_bytes(each("ann", "lab-for-ann"), "quit now\n", 10s)
+    expect reply.bytes() == "Goodbye.\n\n" and reply.is_closed()
+  })
+}
+
 test "a silent stranger is dropped sooner than someone who has signed in" {
   with_server(() => {
     connect("stranger")
@@ -1312,6 +1406,21 @@ test "a shutdown doesn't wait for an idle client" {
     send_sigterm()
     expect since.exit_codes() == [0]
     expect checkpoint().at - since.at < 3000
+  })
+}
+
+test "everyone is told of a shutdown, and a participant carries on after it" {
+  with_server(() => {
+    code = begin("ann")
+    _ = send("ann", "back")
+    send_sigterm()
+    for connection in ["ann", "lab-for-ann"] {
+      expect receive(connection) == "Closing: the server is stopping. Please reconnect."
+    }
+
+    start([])
+    place = resume("later", code)
+    expect place.contains("Wind chimes") and place.ends_with("25 stretches to go.")
   })
 }
 
