@@ -9,9 +9,10 @@ import server/config
 import server/rules
 import server/saved_state { Database }
 import ./layout { study_maze }
+import ./refusal { Refusal }
 import ./report { phase_name, Report }
 import ./results
-import ./session { Refusal, Session }
+import ./session { Session }
 import ./state { database, EnrollRefusal, Name, Participant, State, UnknownName }
 
 pub const help = "Commands: enroll NAME, list, report NAME, results, stop NAME, quit."

@@ -1,7 +1,8 @@
 // The words that a participant reads. This module is never given a maze or a session.
 import ./compass { Way }
 import ./maze { View }
-import ./session { Arrival, Prompt, Refusal }
+import ./refusal { Refusal }
+import ./session { Arrival, Prompt }
 
 const how_to_walk = """
   Walk with forward, left, right and back, or just f, l, r and b. Each turns you that way and
@@ -20,10 +21,6 @@ pub type News =
   | looked
   | asked_for_help
   | refused(Refusal)
-  | out_of_date
-  | answered_too_soon
-  | not_an_angle
-  | not_a_command
 
 // Every reply ends by saying what the participant sees now, and what they should do.
 pub fn describe_reply(news: News, prompt: Prompt) -> Text {
@@ -33,10 +30,6 @@ pub fn describe_reply(news: News, prompt: Prompt) -> Text {
     :stepped(way, arrival) => describe_step(way, arrival)
     :noted => "Noted."
     :refused(refusal) => describe_refusal(refusal)
-    :out_of_date => "Refused: your session has moved on in another connection."
-    :answered_too_soon => "Refused: that came too soon. Read the question, then answer."
-    :not_an_angle => "Refused: that isn't an angle."
-    :not_a_command => "Refused: that isn't a command. Try help."
   }
 
   "{first_lines}\n{describe_prompt(prompt)}"
@@ -69,11 +62,15 @@ table describe_move(way: Way) -> Str {
 }
 
 table describe_refusal(refusal: Refusal) -> Str {
-  :wall         => "Refused: there's a wall that way."
-  :off_course   => "Refused: follow the directions."
-  :pointing     => "Refused: you can't move while you're pointing."
-  :not_pointing => "Refused: there's nothing to point to yet."
-  :over         => "Refused: your session is over."
+  :not_a_command => "Refused: that isn't a command. Try help."
+  :not_an_angle  => "Refused: that isn't an angle."
+  :too_soon      => "Refused: that came too soon. Read the question, then answer."
+  :out_of_date   => "Refused: your session has moved on in another connection."
+  :wall          => "Refused: there's a wall that way."
+  :off_course    => "Refused: follow the directions."
+  :pointing      => "Refused: you can't move while you're pointing."
+  :not_pointing  => "Refused: there's nothing to point to yet."
+  :over          => "Refused: your session is over."
 }
 
 fn describe_prompt(prompt: Prompt) -> Text {

@@ -1,13 +1,13 @@
 // The participant's side of the dialogue.
-import error
 import server/rules
 import server/saved_state { Database }
 import ./compass { Degrees, Way }
 import ./layout { study_maze }
 import ./maze { Maze }
 import ./narrator { News }
-import ./session { Refusal, Session }
-import ./state { database, Name, OutOfDate, State }
+import ./refusal { Refusal }
+import ./session { Session }
+import ./state { database, Name, State }
 
 // An answer that comes sooner than this was typed before its question was read.
 const min_reading_time = 1s
@@ -61,30 +61,55 @@ pub fn Visit.respond(edit self, command: Str, arguments: [Text], timing: Timing)
   narrator.describe_reply(news, @shown.prompt(study_maze))
 }
 
+// A move or an answer gets the first of these refusals that applies:
+// 1. `over`, if the lab has stopped the session.
+// 2. `too_soon`, which is only for an answer.
+// 3. `out_of_date`, if the session has moved on in another connection.
+// 4. Whichever the session itself gives, such as `wall`.
 fn Visit.obey(edit self, command: Str, arguments: [Text], timing: Timing) -> News {
   // The action that was typed is the only one that's taken, and its news is passed on as it is.
   claim before Visit.act(_, action) { action_for(command, arguments) == action }
   claim Visit.act.calls.size <= 1
-  claim if succeeds and action_for(command, arguments) is some(action) {
-    Visit.act returned result or (action is :point(_) and not (old self).had_time_to_read(timing))
+  claim if succeeds and action_for(command, arguments) is not none {
+    if Visit.act returned _ { Visit.act returned result } else { result is :refused(_) }
   }
 
-  // No answer is saved for a question that the participant can't have read.
+  // No answer is saved for a question that the participant can't have read, and nothing else is
+  // held back.
   claim before Visit.act(_, action) { action is :walk(_) or (old self).had_time_to_read(timing) }
+  claim if succeeds and action_for(command, arguments) is some(action) {
+    Visit.act called or (action is :point(_) and not (old self).had_time_to_read(timing))
+  }
 
-  typed = action_for(command, arguments)
-  is_too_soon = typed is some(:point(_)) and @is_too_soon(timing)
-  if typed is some(action) and not is_too_soon { return @act(action) }
+  // Someone who was stopped is told that it's over, whatever else was wrong with their action.
+  claim if succeeds and action_for(command, arguments) is not none and result is :refused(refusal) {
+    refusal is :over or @shown.phase is not :stopped
+  }
 
+  action = action_for(command, arguments) else return @look_again(command, arguments)
+  if action is :point(_) and @is_too_soon(timing) { return @refuse(:too_soon) }
+  @act(action) catch Refusal(refusal) { @refuse(refusal) }
+}
+
+// Every move or answer that's refused ends here.
+fn Visit.refuse(edit self, refusal: Refusal) -> News {
+  // Any other refusal came from the very session that was last shown, so it's shown again.
+  if refusal is :too_soon | :out_of_date | :over { @catch_up() }
+  :refused(if @shown.phase is :stopped { :over } else { refusal })
+}
+
+// A line that's neither a move nor an answer just shows the session as it is now.
+fn Visit.look_again(edit self, command: Str, arguments: [Text]) -> News {
   @catch_up()
-  if is_too_soon { return @unless_stopped(:answered_too_soon) }
   match (command, arguments) {
     ("look" | "", []) => :looked
     ("help", []) => :asked_for_help
-    ("point", _) => :not_an_angle
-    else => :not_a_command
+    ("point", _) => :refused(:not_an_angle)
+    else => :refused(:not_a_command)
   }
 }
+
+fn Visit.catch_up(edit self) { @shown = database.state().session_of(@name) }
 
 // True if the line wasn't typed ahead, and any question that's showing was sent a second before it.
 spec fn Visit.had_time_to_read(self, timing: Timing) -> Bool {
@@ -153,25 +178,18 @@ fn parse_angle(words: [Text]) -> Degrees? {
   clockwise.floor_mod(360)
 }
 
-fn Visit.catch_up(edit self) { @shown = database.state().session_of(@name) }
-
-// Someone who was stopped is told that it's over, whatever else was wrong with their action.
-fn Visit.unless_stopped(self, refusal: News) -> News {
-  if @shown.phase is :stopped { :refused(:over) } else { refusal }
-}
-
-// Saves an action, and returns what came of it.
+// Saves an action, and returns what came of it. It fails with a Refusal if the action is out of
+// date or the session doesn't allow it.
 fn Visit.act(edit self, action: Action) -> News {
   // Nothing is acknowledged until it's on disk, and nothing that was saved is called refused.
   claim if succeeds {
-    if result is :refused(_) | :out_of_date {
-      Database.change never returned _
-    } else {
-      last Database<State>.change<(News, Session)> returned saved
-        and saved.0 == result
-        and identical(saved.1, @shown)
-    }
+    result is not :refused(_)
+      and last Database<State>.change<(News, Session)> returned saved
+      and saved.0 == result
+      and identical(saved.1, @shown)
   }
+
+  claim if fails { Database.change never returned _ }
 
   // It acts on this participant's session, as they were last shown it.
   claim before State.change_session(_, name, progress_seen, _) {
@@ -189,19 +207,7 @@ fn Visit.act(edit self, action: Action) -> News {
       outcome = action.apply(edit session, study_maze)
       (outcome, copy session)
     })
-  }) catch e {
-    match e {
-      Refusal(refusal) => {
-        if refusal is :over { @catch_up() }  // The lab may have stopped them since the last reply.
-        return :refused(refusal)
-      }
-      OutOfDate(_) => {
-        @catch_up()
-        return @unless_stopped(:out_of_date)
-      }
-      error.Error(failure) => fail failure
-    }
-  }
+  })
 
   @shown = after
   news

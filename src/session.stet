@@ -5,6 +5,7 @@ import ./compass { Degrees, Way }
 import ./leading { Lead, next_lead }
 import ./maze { Landmark, Maze, View }
 import ./questions { Kind, Question }
+import ./refusal { Refusal }
 import ./searches { finds_each_reliably, has_found_each_twice, is_reliable, next_target, Search }
 import ./trail { arrival_pose, Trail }
 
@@ -70,8 +71,6 @@ pub spec fn Session.is_level_with(self, other: Session) -> Bool {
     and @searches == other.searches
     and @trail.steps == other.trail.steps
 }
-
-pub type Refusal = wall | off_course | pointing | not_pointing | over
 
 // What a participant is told when a search or a led walk ends.
 pub type Arrival = found(landmark: Landmark, was_direct: Bool) | reached(landmark: Landmark)

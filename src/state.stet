@@ -3,6 +3,7 @@ import sha256
 import server/saved_state
 import server/store
 import ./layout
+import ./refusal { Refusal }
 import ./session { Session }
 
 const max_participants = 10_000
@@ -143,8 +144,6 @@ spec fn have_the_same_record(one: Session, other: Session) -> Bool {
     and one.answers == other.answers
 }
 
-pub data OutOfDate {}
-
 // A command is a response to what the participant last saw. So it's refused if the session has
 // moved on since then, as when the same code is in use on two connections.
 pub fn State.change_session<T, E>(
@@ -152,7 +151,7 @@ pub fn State.change_session<T, E>(
   name: Name,
   progress_seen: Int,
   change: fn(edit Session) -> T fails E,
-) -> T fails OutOfDate | E {
+) -> T fails Refusal | E {
   claim if succeeds {
     (old @participants).row(name) is some(was) and was.session.progress() == progress_seen
   }
@@ -160,7 +159,7 @@ pub fn State.change_session<T, E>(
   claim @participants.differs_only_at(old @participants, name)
 
   var participant = @participants.get(name) else panic("a participant is never removed")
-  if participant.session.progress() != progress_seen { fail OutOfDate {} }
+  if participant.session.progress() != progress_seen { fail Refusal.out_of_date }
   outcome = change(edit participant.session)
   @participants.put(name, participant)
   outcome
