@@ -83,9 +83,9 @@ control if it crosses no join. The six are drawn at random. The participant imag
 their back to the first landmark, and points to the second.
 
 A pair isn't asked about, and doesn't count toward the four, if they walked it in two directions
-that are 45 degrees or more apart. That counts every stretch from the one landmark to the next
+that are 45 degrees or more apart. That counts every *journey* from the one landmark to the next
 arrival at the other that's within those two steps, even one that was led or met a third landmark.
-A stretch that met a third gives no question itself. The reverse pair is judged separately, and in
+A journey that met a third gives no question itself. The reverse pair is judged separately, and in
 the study's maze no control is ever left out this way.
 
 It reads like this:
@@ -212,7 +212,7 @@ of the rules below rely on them:
 - A test's two directions are at least 45 degrees apart, and a control's route crosses no join. That
   a control's two directions are equal is checked as each one is made.
 - A pair that would otherwise do is left out just if the participant walked it by two such short
-  stretches, whose walked directions are 45 degrees or more apart, whatever landmarks they met.
+  journeys, whose walked directions are 45 degrees or more apart, whatever landmarks they met.
   Questions that an earlier version set are kept, and may be about such a pair.
 - When the pointing begins, a person is given all of their tests and exactly six controls. Asking
   about each pair once, and drawing the six at random, are only tested.

@@ -53,7 +53,7 @@ fn walks_from(maze: Maze, from: Landmark) -> List<Route> {
 }
 
 // A walk can give a second direction to any pair that ends where it does, since it may carry on a
-// stretch that began at an earlier landmark.
+// journey that began at an earlier landmark.
 fn loses_a_question(maze: Maze, before: [Route], after: [Route], to: Landmark) -> Bool {
   Landmark.all.any(from => {
     Kind.all.any(kind => {

@@ -25,7 +25,7 @@ fn sorts_of_route(kind: Kind) -> List<Route> {
   sorts
 }
 
-// Returns a route that's too long to be part of any direct stretch. Only its length and its end
+// Returns a route that's too long to be part of any direct journey. Only its length and its end
 // matter.
 fn wandering_to(to: Landmark) -> Route { Route { from: to, to, moves: List.filled(12, Way.back) } }
 
@@ -55,7 +55,7 @@ fn spoilers() -> List<(Route, Route, Route)> {
 }
 
 // Someone's past is the sorts of route that they've walked, with a bit for each, and their last
-// route. A stretch that met a third landmark needs no bit. If it leaves its pair no way to be asked
+// route. A journey that met a third landmark needs no bit. If it leaves its pair no way to be asked
 // about, it's as if they'd walked both sorts of route for that pair, and otherwise it changes
 // nothing that a led walk can do.
 data Pasts {

@@ -408,9 +408,9 @@ fn Model.has_two_answers(self, from: Landmark, to: Landmark) -> Bool {
     if leg.from != from { continue }
     onward = @legs[first..]
     last = onward.find_where(it => it.to == to) else break
-    stretch = Leg { ..leg, to, moves: onward[..=last].flat_map(it => it.moves) }
-    if stretch.moves.size > shortest(from, to) + 2 { continue }
-    angle = stretch.walked_angle() else continue
+    journey = Leg { ..leg, to, moves: onward[..=last].flat_map(it => it.moves) }
+    if journey.moves.size > shortest(from, to) + 2 { continue }
+    angle = journey.walked_angle() else continue
     if angles.any(earlier => apart(earlier, angle) >= 45) { return true }
     angles.push(angle)
   }

@@ -114,7 +114,7 @@ test "a look at a third landmark doesn't leave a pair out on a long way, or in t
   expect question.facing.angle_to(question.walked_bearing) == 286
 }
 
-test "a stretch that met a third landmark gives no question itself" {
+test "a journey that met a third landmark gives no question itself" {
   expect pairs_of(questions_after(:fountain, ways_of(by_the_well))) == [(:well, :piano)]
 }
 
@@ -140,9 +140,9 @@ test "someone who points along any direct route that they walked is closer to th
   }
 }
 
-test "someone who points along any direct stretch that they walked has no walked error" {
+test "someone who points along any direct journey that they walked has no walked error" {
   var rng = random.new(u64(each(0..50))), trail = Trail(study_maze, :statue)
-  var stretches = List<Route>()
+  var journeys = List<Route>()
   for _ in 0..60 {
     // They go by way of any landmark, which may be their goal, and is often out of the way.
     from = trail.last_landmark()
@@ -157,15 +157,15 @@ test "someone who points along any direct stretch that they walked has no walked
       moves.extend(route.moves)
     }
 
-    if moves.size <= study_maze.distance(from, to) + 2 { stretches.push(Route { from, to, moves }) }
+    if moves.size <= study_maze.distance(from, to) + 2 { journeys.push(Route { from, to, moves }) }
   }
 
   asked = choose(study_maze, trail, :test)
   expect asked.size >= 4
   for question in asked {
-    for stretch in stretches {
-      if stretch.from != question.route.from or stretch.to != question.route.to { continue }
-      bearing = stretch.walked_bearing(study_maze) else panic("it has a direction")
+    for journey in journeys {
+      if journey.from != question.route.from or journey.to != question.route.to { continue }
+      bearing = journey.walked_bearing(study_maze) else panic("it has a direction")
       expect question.errors(question.facing.angle_to(bearing)).walked == 0
     }
   }

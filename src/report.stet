@@ -2,7 +2,8 @@
 import json { Json }
 import ./compass { Degrees, Gap, Way }
 import ./maze { Landmark, Maze }
-import ./questions { is_miss_by, Question }
+import ./question_spec { is_miss_by }
+import ./questions { Question }
 import ./searches { Search }
 import ./session { controls_asked, Phase, Session }
 import ./trail { joins_crossed, Route, Trail }

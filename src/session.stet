@@ -4,6 +4,7 @@ import server/store
 import ./compass { Degrees, Way }
 import ./leading { Lead, next_lead }
 import ./maze { Landmark, Maze, View }
+import ./question_spec { is_true_to }
 import ./questions { Kind, Question }
 import ./refusal { Refusal }
 import ./searches { finds_each_reliably, has_found_each_twice, is_reliable, next_target, Search }
@@ -91,7 +92,7 @@ pub fn Session.walk(edit self, maze: Maze, way: Way) -> Arrival? {
       :pointing | :finished | :excused | :stopped => false
     })
 
-  claim every question in @questions { fails or question.is_true_to(maze) }
+  claim every question in @questions { fails or is_true_to(maze, question) }
 
   // Someone who's being led gets the same refusal for every other move, even one into a wall.
   claim if old @phase is :following(lead) and way != lead.directions[0] { fails Refusal.off_course }
