@@ -1,19 +1,17 @@
 // A participant's results, as the lab reads them. README.md explains each field.
 import json { Json }
 import ./compass { Degrees, Gap, Way }
+import ./findings {
+  closer_explanation, Explanation, Finding, finding_due, finding_for, is_verdict_on, Misses,
+}
 import ./maze { Landmark, Maze }
 import ./question_spec { is_miss_by }
 import ./questions { Question }
 import ./searches { Search }
-import ./session { controls_asked, Phase, Session }
+import ./session { Phase, Session }
 import ./trail { joins_crossed, Route, Trail }
 
-type Mean = Decimal(1)
-type Explanation = map | walked | neither
-pub type Finding = unchecked | failed_controls | map | map_or_route | walked | unclear
-
-// Someone who points at random misses by 90 degrees on average.
-const max_mean_error = 50
+pub type Mean = Decimal(1)
 
 pub data Report is Json {
   name: Text,
@@ -166,7 +164,7 @@ pub fn report_answers(maze: Maze, session: Session) -> List<AnswerReport> {
   })
 }
 
-fn report_answer(maze: Maze, question: Question, answer: Degrees) -> AnswerReport {
+pub fn report_answer(maze: Maze, question: Question, answer: Degrees) -> AnswerReport {
   claim result.is_right_for(question, answer)
 
   errors = question.errors(answer)
@@ -204,97 +202,18 @@ fn report_search(search: Search) -> SearchReport {
   }
 }
 
-// The errors of the tests under each explanation, and those of the controls.
-data Misses { map: List<Gap>, walked: List<Gap>, control: List<Gap> }
-
-fn Misses.new(answers: [AnswerReport]) -> Misses {
-  tests = answers.filter(answer => answer.is_control is none)
-  controls = answers.filter(answer => answer.is_control is not none)
-  Misses {
-    map: tests.map(answer => answer.map_error),
-    walked: tests.map(answer => answer.walked_error),
-    control: controls.map(answer => answer.map_error),
-  }
-}
-
 // True if this is the errors' mean to the nearest tenth of a degree, or there's nothing to average.
 spec fn is_mean_of(reported: Mean?, errors: [Gap]) -> Bool {
   tenths = reported?.units else return errors.is_empty()
   not errors.is_empty() and 2 * (tenths * errors.size - 10 * errors.sum()).abs() <= errors.size
 }
 
-fn mean(errors: [Gap]) -> Mean? {
+pub fn mean(errors: [Gap]) -> Mean? {
   claim is_mean_of(result, errors)
 
   if errors.is_empty() { return none }
   Mean.units(10 * errors.sum()).div(errors.size, :half_up)
 }
-
-spec fn is_verdict_on(verdict: Explanation?, map_errors: [Gap], walked_errors: [Gap]) -> Bool {
-  match verdict {
-    none => map_errors.is_empty()
-    some(:map) => map_errors.sum() < walked_errors.sum()
-    some(:walked) => walked_errors.sum() < map_errors.sum()
-    some(:neither) => not map_errors.is_empty() and map_errors.sum() == walked_errors.sum()
-  }
-}
-
-// This compares totals, since two means that differ could round to the same number.
-fn closer_explanation(map_errors: [Gap], walked_errors: [Gap]) -> Explanation? {
-  claim is_verdict_on(result, map_errors, walked_errors)
-
-  if map_errors.is_empty() { return none }
-  (map, walked) = (map_errors.sum(), walked_errors.sum())
-  if map < walked { :map } else if walked < map { :walked } else { :neither }
-}
-
-spec fn finding_due(phase: Phase, searches: [Search], answers: [AnswerReport]) -> Finding? {
-  tests = answers.filter(answer => answer.is_control is none)
-  controls = answers.filter(answer => answer.is_control is not none)
-  by_map = tests.map(answer => answer.map_error).sum()
-  by_walk = tests.map(answer => answer.walked_error).sum()
-  if phase is not :finished | :stopped { return none }
-  if phase is :stopped and answers.is_empty() { return none }
-  if controls.is_empty() { return :unchecked }
-  if controls.map(answer => answer.map_error).sum() > 50 * controls.size { return :failed_controls }
-  if controls.size < 6 { return :unclear }
-  if answers.all(answer => answer.pointed == answers[0].pointed) { return :failed_controls }
-  if by_map < by_walk and by_map <= 50 * tests.size {
-    return if searches.any(it => it.steps < it.shortest_ordinary) { :map } else { :map_or_route }
-  }
-
-  if by_walk < by_map and by_walk <= 50 * tests.size { return :walked }
-  :unclear
-}
-
-pub fn finding_for(phase: Phase, searches: [Search], answers: [AnswerReport]) -> Finding? {
-  claim result == finding_due(phase, searches, answers)
-
-  has_finding = phase is :finished or (phase is :stopped and not answers.is_empty())
-  if not has_finding { return none }
-  misses = Misses(answers)
-  if misses.control.is_empty() { return :unchecked }
-  if not are_small(misses.control) { return :failed_controls }
-
-  // Someone who was stopped early could have passed their few controls by luck.
-  if misses.control.size < controls_asked { return :unclear }
-
-  // Many controls lie near one angle, so someone who never changes theirs can pass by luck too.
-  if answers.all(answer => answer.pointed == answers[0].pointed) { return :failed_controls }
-  match closer_explanation(misses.map, misses.walked) {
-    // An ordinary route adds up to the map's direction, so it could be all that someone knows.
-    some(:map) if are_small(misses.map) => if searches.any(search => search.took_shortcut()) {
-      :map
-    } else {
-      :map_or_route
-    }
-    some(:walked) if are_small(misses.walked) => :walked
-    else => :unclear
-  }
-}
-
-// This goes by the total, since a mean that's just over the limit could round to it.
-fn are_small(errors: [Gap]) -> Bool { errors.sum() <= max_mean_error * errors.size }
 
 spec fn RouteReport.shows(self, route: Route) -> Bool {
   @from == route.from.name

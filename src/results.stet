@@ -1,6 +1,7 @@
 // The table of the whole study, which has a line for each answer. README.md explains the columns.
+import ./findings { Finding, finding_for }
 import ./maze { Maze }
-import ./report { AnswerReport, Finding, finding_for, phase_name, report_answers }
+import ./report { AnswerReport, phase_name, report_answers }
 import ./session { Phase, Session }
 
 pub const header = "name,phase,finding,number,kind,from,to,was_led,"

@@ -2,6 +2,7 @@
 import ./compass { Spot, Way }
 import ./layout { study_maze }
 import ./maze { Landmark, Maze, Pose }
+import ./questions { Question }
 import ./session { Session }
 import ./trail { Route }
 
@@ -193,4 +194,20 @@ pub fn sent_to_find(from: Landmark, to: Landmark) -> Session {
   }
 
   panic("any search may come up")
+}
+
+pub fn is_about(question: Question, from: Landmark, to: Landmark) -> Bool {
+  question.route.from == from and question.route.to == to
+}
+
+// Returns the first of many people's sessions that's as wanted, as their pointing begins.
+pub fn someone(tests: [(Landmark, Landmark)], is_wanted: fn(Session) -> Bool) -> Session {
+  for seed in 0..1000 {
+    var session = reliable_with(tests, u64(seed))
+    while session.prompt(study_maze) is :follow(_, _, next) { _ = session.walk(study_maze, next) }
+
+    if is_wanted(session) { return session }
+  }
+
+  panic("any question may come at any place")
 }
