@@ -3,19 +3,20 @@ import json
 import ./compass { Degrees }
 import ./layout { study_maze }
 import ./maze { Landmark }
+import ./people { first_who, is_about, someone_asked, with_one_search_by }
 import ./questions { Kind, Question }
 import ./report { mean, Report, report_answer }
 import ./results { lines_for }
 import ./session { Session }
 import ./trail { Route }
-import ./walker { four_tests, is_about, someone, with_one_search_by }
+import ./walker { clock_to_piano_by_join, clock_to_piano_without_joins, four_tests }
 
 // ## The errors
 
 // Someone who took a shortcut answers the four tests as given, in the order of `four_tests`, and
 // misses each control in turn by the given angle. There's no finding until the last answer.
 fn report_after(to_tests: [Degrees], control_misses: [Int], seed: u64) -> Report {
-  var session = with_one_search_by("b r f f r", seed), controls_answered = 0
+  var session = with_one_search_by(clock_to_piano_by_join, seed), controls_answered = 0
   expect session.questions.size == 10
   for question in copy session.questions {
     expect Report(study_maze, "ann", session).finding is none
@@ -150,7 +151,7 @@ fn Session.point_by_the_map(edit self) {
 }
 
 test "someone who points by the map, but searched only by ordinary corridors, may have routes" {
-  var session = someone(four_tests[1..], it => is_about(it.questions[0], :clock, :piano))
+  var session = someone_asked(four_tests[1..], it => is_about(it[0], :clock, :piano))
   session.point_by_the_map()
   expect report_json(session).contains(`"mean_map_error":0.0,`)
   expect report_json(session)
@@ -161,9 +162,9 @@ test "someone who points by the map, but searched only by ordinary corridors, ma
 
 test "one search that's shorter than the best ordinary way is enough for a map" {
   (moves, finding) = each(
-    ("b r f f r", "map"),
+    (clock_to_piano_by_join, "map"),
     ("b r b b b b b b f f r", "map"),
-    ("b l f l r l f l r r f f", "map_or_route"),
+    (clock_to_piano_without_joins, "map_or_route"),
     ("b r b b b b b b b b f f r", "map_or_route"),  // This is direct, and crosses a join.
   )
 
@@ -182,12 +183,12 @@ fn Session.miss_the_control_by(edit self, degrees: Int) {
 }
 
 // Returns someone who has ten questions, in an order that's as wanted.
-fn asked(is_wanted: fn([Question]) -> Bool) -> Session {
-  someone(four_tests, it => it.questions.size == 10 and is_wanted(it.questions))
+fn asked_ten(is_wanted: fn([Question]) -> Bool) -> Session {
+  someone_asked(four_tests, it => it.size == 10 and is_wanted(it))
 }
 
 test "someone who is stopped after six controls gets a finding from the tests that they answered" {
-  var session = asked(it => {
+  var session = asked_ten(it => {
     is_about(it[0], :clock, :piano)
       and it[1..8].all(next => next.kind is :control or is_about(next, :piano, :clock))
   })
@@ -211,7 +212,7 @@ test "someone who is stopped after six controls gets a finding from the tests th
 }
 
 test "someone who is stopped before any control is unchecked" {
-  var session = asked(it => is_about(it[0], :clock, :piano))
+  var session = asked_ten(it => is_about(it[0], :clock, :piano))
   session.point(90)
   session.stop()
   expect report_json(session).contains(
@@ -220,7 +221,7 @@ test "someone who is stopped before any control is unchecked" {
 }
 
 test "someone who is stopped after missing their only control has failed the controls" {
-  var session = asked(it => is_about(it[0], :well, :fountain))
+  var session = asked_ten(it => is_about(it[0], :well, :fountain))
   session.point(330)
   session.stop()
   expect lines_for(study_maze, "p4", session)
@@ -228,7 +229,7 @@ test "someone who is stopped after missing their only control has failed the con
 }
 
 test "someone who is stopped after six exact controls and no test is unclear" {
-  var session = asked(it => it[..6].all(question => question.kind is :control))
+  var session = asked_ten(it => it[..6].all(question => question.kind is :control))
   for _ in 0..6 { session.miss_the_control_by(0) }
 
   session.stop()
@@ -238,17 +239,18 @@ test "someone who is stopped after six exact controls and no test is unclear" {
 
 test "however well someone points, it takes six controls to find a map or routes" {
   (moves, by_map, in_the_end) = each(
-    ("b r f f r", true, "map"),
-    ("b l f l r l f l r r f f", true, "map_or_route"),
-    ("b r f f r", false, "walked"),
-    ("b l f l r l f l r r f f", false, "walked"),
+    (clock_to_piano_by_join, true, "map"),
+    (clock_to_piano_without_joins, true, "map_or_route"),
+    (clock_to_piano_by_join, false, "walked"),
+    (clock_to_piano_without_joins, false, "walked"),
   )
 
-  found = List
-      .filled_by(30, seed => with_one_search_by(moves, u64(seed)))
-      .first_where(it => it.questions[0].kind is :test and it.questions[9].kind is :test)
-    else panic("any question may come at any place")
-  var session = copy found, controls = 0
+  var session = first_who(
+    it => it.questions[0].kind is :test and it.questions[9].kind is :test,
+    among: seed => with_one_search_by(moves, seed),
+  )
+
+  var controls = 0
   for question in copy session.questions[..9] {
     bearing = if by_map { question.map_bearing } else { question.walked_bearing }
     session.point(question.facing.angle_to(bearing))

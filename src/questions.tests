@@ -1,11 +1,11 @@
 import random
 import ./compass { Way }
 import ./layout { study_maze }
-import ./walker { joinless_maze, routes_within, ways_of }
+import ./walker { clock_to_piano_without_joins, joinless_maze, routes_within, ways_of }
 
-// From the fountain to the telescope, and back.
-const through_the_join: List<Way> = [:back, :right, :forward, :forward, :forward]
-const back_through_the_join: List<Way> = [:back, :forward, :forward, :forward, :left]
+// The shortest ways between these two, which cross a join.
+const fountain_to_telescope = "b r f f f"
+const telescope_to_fountain = "b f f f l"
 
 fn questions_after(start: Landmark, ways: [Way], kind: Kind = :test) -> List<Question> {
   var trail = Trail(study_maze, start)
@@ -20,17 +20,18 @@ test "there's no test before any walking, or about ordinary corridors" {
 }
 
 test "a pair is asked about once, and only in the direction that it was walked" {
-  once = questions_after(:fountain, through_the_join)
+  once = questions_after(:fountain, ways_of(fountain_to_telescope))
   expect once == [
     Question {
-      route: Route { from: :fountain, to: :telescope, moves: through_the_join },
+      route: Route { from: :fountain, to: :telescope, moves: ways_of(fountain_to_telescope) },
       facing: :south,
       map_bearing: 135,
       walked_bearing: 256,
     },
   ]
 
-  often = questions_after(:fountain, through_the_join + back_through_the_join + through_the_join)
+  there_and_back = "{fountain_to_telescope} {telescope_to_fountain}"
+  often = questions_after(:fountain, ways_of("{there_and_back} {fountain_to_telescope}"))
   expect often.map(it => it.route.from) == [:fountain, :telescope]
 }
 
@@ -173,7 +174,7 @@ test "someone who points along any direct journey that they walked has no walked
 
 // Facing south, the map has the telescope 45 degrees to the left, and the walk 76 to the right.
 test "errors are measured from the facing, the short way around" {
-  question = questions_after(:fountain, through_the_join)[0]
+  question = questions_after(:fountain, ways_of(fountain_to_telescope))[0]
   expect question.errors(315) == Errors { map: 0, walked: 121 }
   expect question.errors(76) == Errors { map: 121, walked: 0 }
   expect question.errors(5) == Errors { map: 50, walked: 71 }
@@ -212,7 +213,7 @@ test "a route may do for neither kind" {
   (from, moves) = each(
     // It crosses a join, and its directions are 9 degrees apart.
     (Landmark.piano, "b l f f f f r"),
-    (Landmark.clock, "b l f l r l f l r r f f"),  // This is the ordinary way to the piano.
+    (Landmark.clock, clock_to_piano_without_joins),
     (Landmark.well, "b b"),
   )
 

@@ -1,10 +1,14 @@
 import ./layout { study_maze }
-import ./walker { joinless_maze, ready_to_point, sent_to_find, Walker, ways_of }
+import ./people {
+  after_exploring_by, follow_the_directions, make_searches, ready_to_point, sent_to_find,
+  take_steps,
+}
+import ./walker {
+  clock_to_piano_by_join, clock_to_piano_without_joins, joinless_maze, Walker, ways_of,
+}
 
 test "a report before any answer has the routes so far, and no verdict" {
-  var session = Session(study_maze, 1)
-  for way in [Way.back, :back, :back, :left] { _ = session.walk(study_maze, way) }
-
+  session = after_exploring_by(ways_of("b b b l"), 1)
   expect json.encode(Report(study_maze, "ann", session))
     == `{"name":"ann","phase":"exploring","steps":4,"questions":0,"answers":[],"searches":[],`
       + `"routes":[{"from":"statue","to":"statue","moves":"back back","joins_at":[]},`
@@ -12,9 +16,9 @@ test "a report before any answer has the routes so far, and no verdict" {
 }
 
 test "a search is reported with both shortest ways" {
-  ways = ways_of(each("b l f l r l f l r r f f", "b r f f r"))
+  ways = ways_of(each(clock_to_piano_without_joins, clock_to_piano_by_join))
   var session = sent_to_find(:clock, :piano)
-  for way in ways { _ = session.walk(study_maze, way) }
+  _ = take_steps(edit session, ways)
 
   search = `"from":"clock","to":"piano","steps":`
     + "{ways.size}"
@@ -24,21 +28,15 @@ test "a search is reported with both shortest ways" {
 
 // Returns the session of someone who avoids the joins, and paces to and fro before they explore.
 fn after_pacing(steps: Size) -> Session {
-  var session = Session(study_maze, 1), walker = Walker(study_maze)
-  for way in List.filled(steps, Way.back) + walker.explore() { _ = session.walk(study_maze, way) }
-
-  walker.maze = joinless_maze
-  while session.prompt(study_maze) is :find(_, target) {
-    for way in walker.go_to(target) { _ = session.walk(study_maze, way) }
-  }
-
+  var session = after_exploring_by(List.filled(steps, Way.back) + Walker(study_maze).explore(), 1)
+  make_searches(edit session, joinless_maze)
   session
 }
 
 test "led steps count toward the 5,000, and a led walk that they cut short is reported as led" {
   spare_steps = 5_000 - after_pacing(0).trail.steps
   var session = after_pacing(spare_steps - 2 - spare_steps % 2)
-  while session.prompt(study_maze) is :follow(_, _, next) { _ = session.walk(study_maze, next) }
+  follow_the_directions(edit session)
 
   report = Report(study_maze, "ann", session)
   expect report.phase == "excused" and report.steps == 5_000 and report.questions == 0

@@ -1,10 +1,11 @@
 import json
 import ./report
 import ./layout { study_maze }
-import ./walker { four_tests, is_about, someone, ways_of }
+import ./people { is_about, someone_asked }
+import ./walker { four_tests, ways_of }
 
 test "someone has no line until they answer, and no finding until they finish" {
-  var session = someone(four_tests, it => is_about(it.questions[0], :well, :fountain))
+  var session = someone_asked(four_tests, it => is_about(it[0], :well, :fountain))
   expect session.questions[0].route.moves == ways_of("b r f r")
   expect lines_for(study_maze, "p2", session) == []
 
@@ -16,9 +17,8 @@ test "someone has no line until they answer, and no finding until they finish" {
 }
 
 test "a finished person's lines have their finding, and say which routes they were led along" {
-  var session = someone(four_tests[1..], it => {
-    it.questions.size == 10 and is_about(it.questions[2], :clock, :piano)
-  })
+  var session =
+    someone_asked(four_tests[1..], it => { it.size == 10 and is_about(it[2], :clock, :piano) })
 
   for question in copy session.questions {
     session.point(question.facing.angle_to(question.walked_bearing))

@@ -1,43 +1,19 @@
 import ./layout { study_maze }
-import ./walker {
-  four_tests, joinless_maze, Pair, reliable_with, sent_to_find, Walker, ways_of, with_ten_questions,
+import ./people {
+  after_exploring, first_who, go_to, make_searches, ready_to_point, ready_to_point_with,
+  reliable_with, sent_to_find, take_steps,
 }
-
-// Returns where the last step arrived.
-fn Session.follow(edit self, ways: [Way]) -> Arrival? {
-  var arrival: Arrival? = none
-  for way in ways { arrival = @walk(study_maze, way) }
-
-  arrival
+import ./walker {
+  clock_to_piano_by_join, clock_to_piano_without_joins, four_tests, joinless_maze, Pair, Walker,
+  ways_of,
 }
 
 fn Session.pairs_for(self, kind: Kind) -> Size { questions.choose(study_maze, @trail, kind).size }
 
 fn Session.asks(self, kind: Kind) -> Size { @questions.count(it => it.kind == kind) }
 
-fn after_exploring(seed: u64) -> (Session, Walker) {
-  var session = Session(study_maze, seed), walker = Walker(study_maze)
-  for way in walker.explore() {
-    expect session.phase is :exploring
-    expect session.walk(study_maze, way) is none
-  }
-
-  (session, walker)
-}
-
-fn after_learning(seed: u64) -> Session {
-  var (session, walker) = after_exploring(seed)
-  while session.prompt(study_maze) is :find(_, target) {
-    expect session.follow(walker.go_to(target)) == Arrival.found(target, true)
-  }
-
-  while session.prompt(study_maze) is :follow(_, _, next) { _ = session.walk(study_maze, next) }
-
-  session
-}
-
 test "someone who never goes wrong searches for each landmark at least twice" (seed: u64) {
-  session = after_learning(seed)
+  session = ready_to_point(seed)
   expect session.phase is :pointing and session.asks(:test) >= 4
   expect Landmark.all.all(landmark => session.searches.count(it => it.to == landmark) >= 2)
   expect session.searches.all(
@@ -46,35 +22,32 @@ test "someone who never goes wrong searches for each landmark at least twice" (s
 }
 
 test "a search may have one wrong step but not two, and bumping into a wall is free" {
-  var (session, walker) = after_exploring(1)
+  var session = after_exploring(1)
   :find(_, target) = session.prompt(study_maze) else panic("the searches have begun")
   expect session.walk(study_maze, :forward) fails :wall
 
   wrong_steps = each(0..3)
-  for _ in 0..wrong_steps { expect session.follow([:back, :back]) is none }
+  for _ in 0..wrong_steps { expect take_steps(edit session, [:back, :back]) is none }
 
-  arrival = session.follow(walker.go_to(target))
+  arrival = go_to(edit session, target)
   expect arrival == Arrival.found(target, wrong_steps <= 1)
   expect session.searches[0].steps == session.searches[0].shortest + 2 * wrong_steps
 }
 
-// The best ways from the clock to the piano, of 12 steps and of 5.
-const by_ordinary_corridors = "b l f l r l f l r r f f"
-const through_the_join = "b r f f r"
-
 test "a search is direct if it's within two steps of the best ordinary way, whichever way it went" {
+  (by_join, without_joins) = (clock_to_piano_by_join, clock_to_piano_without_joins)
   (from, to, moves, was_direct) = each(
-    (Landmark.clock, Landmark.piano, Text(by_ordinary_corridors), true),
-    (Landmark.clock, Landmark.piano, Text(through_the_join), true),
-    (Landmark.clock, Landmark.piano, "b b {by_ordinary_corridors}", true),
-    (Landmark.clock, Landmark.piano, "b b b b b b b b b b {through_the_join}", false),
-    (Landmark.clock, Landmark.piano, "b b b b {by_ordinary_corridors}", false),
+    (Landmark.clock, Landmark.piano, Text(without_joins), true),
+    (Landmark.clock, Landmark.piano, Text(by_join), true),
+    (Landmark.clock, Landmark.piano, "b b {without_joins}", true),
+    (Landmark.clock, Landmark.piano, "b b b b b b b b b b {by_join}", false),
+    (Landmark.clock, Landmark.piano, "b b b b {without_joins}", false),
     (Landmark.statue, Landmark.well, "b b b r r l f", true),
     (Landmark.statue, Landmark.well, "b b b b b r r l f", false),
   )
 
   var session = sent_to_find(from, to)
-  expect session.follow(ways_of(moves)) == Arrival.found(to, was_direct)
+  expect take_steps(edit session, ways_of(moves)) == Arrival.found(to, was_direct)
 }
 
 test "every search gets the verdict that it would if the maze had no joins" {
@@ -87,7 +60,7 @@ test "every search gets the verdict that it would if the maze had no joins" {
     for wrong_steps in 0..7 {
       var session = copy sent, walker = Walker { maze, pose: sent.trail.pose }
       ways = List.filled(2 * wrong_steps, Way.back) + walker.go_to(to)
-      expect session.follow(ways) == Arrival.found(to, ways.size <= fewest + 2)
+      expect take_steps(edit session, ways) == Arrival.found(to, ways.size <= fewest + 2)
     }
   }
 }
@@ -106,17 +79,14 @@ test "someone who turns at random never passes, and is excused in the end" {
 }
 
 test "someone who always goes around the joins is led, and then points" (seed: u64) {
-  var (session, walker) = after_exploring(seed)
-  walker.maze = joinless_maze
-  while session.prompt(study_maze) is :find(_, target) {
-    expect session.follow(walker.go_to(target)) == Arrival.found(target, true)
-  }
+  var session = after_exploring(seed)
+  make_searches(edit session, joinless_maze)
 
   (searches, unled) = (copy session.searches, session.trail.routes.size)
   while copy session.phase is :following(lead) {
     expect session.pairs_for(:test) < 4 or session.pairs_for(:control) < 6
     expect session.pairs_for(:test) >= 4 or session.trail.routes.size - unled < 8
-    expect session.follow(lead.directions) == Arrival.reached(lead.to)
+    expect take_steps(edit session, lead.directions) == Arrival.reached(lead.to)
   }
 
   expect session.phase is :pointing and session.asks(:test) >= 4 and session.searches == searches
@@ -125,22 +95,24 @@ test "someone who always goes around the joins is led, and then points" (seed: u
 }
 
 test "someone whose routes give enough questions as they become reliable isn't led" (seed: u64) {
-  var (session, walker) = after_exploring(seed)
+  var session = after_exploring(seed)
   expect session.phase is :searching(_)
 
   // Whatever they're sent to find, they take a tour of four pairs that each give a test. With those
   // from the exploring, they also have six pairs for controls.
   for landmark in [Landmark.well, :piano, :clock, :piano, :well, :telescope] {
-    _ = session.follow(walker.go_to(landmark))
+    _ = go_to(edit session, landmark)
   }
 
-  while session.prompt(study_maze) is :find(_, target) { _ = session.follow(walker.go_to(target)) }
+  // The tour was no direct way to their target.
+  if session.prompt(study_maze) is :find(_, target) { _ = go_to(edit session, target) }
 
+  make_searches(edit session, study_maze)
   expect session.phase is :pointing and not session.trail.routes.any(route => route.was_led)
 }
 
 test "each question is asked once, and nobody moves meanwhile or afterward" (seed: u64, way: Way) {
-  var session = after_learning(seed), asked = Set<(Landmark, Landmark)>()
+  var session = ready_to_point(seed), asked = Set<(Landmark, Landmark)>()
   trail = copy session.trail
   while session.prompt(study_maze) is :point(from, to, number, total) {
     expect asked.add((from, to)) and from != to
@@ -157,7 +129,7 @@ test "each question is asked once, and nobody moves meanwhile or afterward" (see
 }
 
 test "the questions aren't asked in the order that they're chosen in" {
-  sessions = List.filled_by(20, seed => after_learning(u64(seed)))
+  sessions = List.filled_by(20, seed => ready_to_point(u64(seed)))
   shuffled = sessions.count(session => {
     session.questions.filter(it => it.kind is :test)
       != questions.choose(study_maze, session.trail, :test)
@@ -170,15 +142,10 @@ test "the questions aren't asked in the order that they're chosen in" {
 
 // Returns someone who has just become reliable with these tests, and this many pairs for controls.
 fn reliable_with_exactly(tests: [Pair], controls: Size) -> Session {
-  for seed in 0..1000 {
-    session = reliable_with(tests, u64(seed))
-    if session.pairs_for(:control) == controls {
-      expect session.pairs_for(:test) == tests.size
-      return session
-    }
-  }
-
-  panic("the searches are picked at random")
+  session =
+    first_who(it => it.pairs_for(:control) == controls, among: seed => reliable_with(tests, seed))
+  expect session.pairs_for(:test) == tests.size
+  session
 }
 
 test "someone who has four tests but too few pairs for controls is led until they have six" {
@@ -186,7 +153,7 @@ test "someone who has four tests but too few pairs for controls is led until the
   expect session.phase is :following(_)
   while copy session.phase is :following(lead) {
     expect session.pairs_for(:control) < 6
-    expect session.follow(lead.directions) == Arrival.reached(lead.to)
+    expect take_steps(edit session, lead.directions) == Arrival.reached(lead.to)
   }
 
   expect session.phase is :pointing and session.asks(:test) >= 4 and session.asks(:control) == 6
@@ -200,7 +167,7 @@ test "someone who has seven tests and six pairs for controls or more has 13 ques
 }
 
 test "among a hundred people, each kind comes at each place in the series" {
-  sessions = List.filled_by(100, seed => with_ten_questions(u64(seed)))
+  sessions = List.filled_by(100, seed => ready_to_point_with(four_tests, u64(seed)))
   for place in 0..10 {
     expect 25 <= sessions.count(it => it.questions[place].kind is :test) <= 55
   }
@@ -209,7 +176,7 @@ test "among a hundred people, each kind comes at each place in the series" {
 test "any pair that will do may be drawn for a control, and may be passed over" {
   var drawn = Set<Size>(), passed_over = Set<Size>()
   for seed in 0..100 {
-    session = with_ten_questions(u64(seed))
+    session = ready_to_point_with(four_tests, u64(seed))
     controls = questions.choose(study_maze, session.trail, :control)
     if controls.size != 7 { continue }
     for i, control in controls {
@@ -233,7 +200,7 @@ fn expect_to_stop_where_it_stands(session: Session) {
 }
 
 test "a session can be stopped before any step or answer, and then takes no more" {
-  whole = with_ten_questions(u64(each(0..5)))
+  whole = ready_to_point_with(four_tests, u64(each(0..5)))
   var session = Session(study_maze, whole.seed)
   for way in whole.trail.all_moves() {
     expect_to_stop_where_it_stands(session)

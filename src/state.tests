@@ -1,12 +1,12 @@
 import ./compass { Spot, Way }
 import ./layout { study_maze }
 import ./maze { Maze, Pose }
-import ./walker { ready_to_point, Walker }
+import ./people { ready_to_point, take_steps }
+import ./walker { Walker }
 
 fn after_walking(ways: [Way]) -> Session {
   var session = Session(study_maze, 1)
-  for way in ways { _ = session.walk(study_maze, way) }
-
+  _ = take_steps(edit session, ways)
   session
 }
 

@@ -2,8 +2,6 @@
 import ./compass { Spot, Way }
 import ./layout { study_maze }
 import ./maze { Landmark, Maze, Pose }
-import ./questions { Question }
-import ./session { Session }
 import ./trail { Route }
 
 // The study's maze, drawn again without its joins.
@@ -15,6 +13,10 @@ pub fn ways_of(letters: Str) -> List<Way> {
     Way.all.first_where(way => way.name.starts_with(letter)) else panic("{letter} isn't a move")
   })
 }
+
+// The shortest ways from the clock to the piano: 5 steps through a join, and 12 without one.
+pub const clock_to_piano_by_join = "b r f f r"
+pub const clock_to_piano_without_joins = "b l f l r l f l r r f f"
 
 pub data Walker { maze: Maze, pose: Pose }
 
@@ -77,7 +79,7 @@ fn dawdle(ways: [Way]) -> List<Way> { ways.flat_map(way => [way] + ways_of("b b 
 
 pub type Pair = (Landmark, Landmark)
 
-// The tests that the cases of the ticket on controls are about.
+// The four pairs that a join brings closest together. Each gives a test.
 pub const four_tests: List<Pair> = [
   (:clock, :piano),
   (:piano, :clock),
@@ -113,101 +115,4 @@ pub fn routes_within(maze: Maze, from: Landmark, to: Landmark, steps: Size) -> L
   }
 
   routes
-}
-
-// Returns the session of someone who never went wrong, as the pointing begins.
-pub fn ready_to_point(seed: u64) -> Session {
-  var session = Session(study_maze, seed), walker = Walker(study_maze)
-  var ways = walker.explore()
-  loop {
-    for way in ways { _ = session.walk(study_maze, way) }
-
-    ways = match session.prompt(study_maze) {
-      :find(_, target) => walker.go_to(target)
-      :follow(_, _, next) => [next]
-      else => return session
-    }
-  }
-}
-
-// Searches by the best ordinary corridors until the searches end, or this one comes up.
-fn search_without_joins(edit session: Session, until: Pair? = none) {
-  var walker = Walker { maze: joinless_maze, pose: session.trail.pose }
-  while session.prompt(study_maze) is :find(_, target) {
-    if until == (session.trail.last_landmark(), target) { return }
-    for way in walker.go_to(target) { _ = session.walk(study_maze, way) }
-  }
-}
-
-fn follow_the_directions(edit session: Session) {
-  while session.prompt(study_maze) is :follow(_, _, next) { _ = session.walk(study_maze, next) }
-}
-
-// Returns the session of someone who has just become reliable. They walked these pairs directly as
-// they explored, and searched without the joins.
-pub fn reliable_with(pairs: [Pair], seed: u64) -> Session {
-  var session = Session(study_maze, seed)
-  for way in Walker(study_maze).explore_with(pairs) { _ = session.walk(study_maze, way) }
-
-  search_without_joins(edit session)
-  session
-}
-
-// Returns the session of someone who is about to answer the four tests and six controls.
-pub fn with_ten_questions(seed: u64) -> Session {
-  var session = reliable_with(four_tests, seed)
-  follow_the_directions(edit session)
-  session
-}
-
-// Returns the session of someone who is about to answer the four tests and six controls. They made
-// one search from the clock to the piano by these moves, and the rest without the joins.
-pub fn with_one_search_by(moves: Str, seed: u64) -> Session {
-  for attempt in 0..1000 {
-    var session = Session(study_maze, 1000 * seed + u64(attempt))
-    for way in Walker(study_maze).explore_with(four_tests) { _ = session.walk(study_maze, way) }
-
-    search_without_joins(edit session, until: (Landmark.clock, Landmark.piano))
-    if session.phase is not :searching(_) { continue }
-    for way in ways_of(moves) { _ = session.walk(study_maze, way) }
-
-    search_without_joins(edit session)
-    follow_the_directions(edit session)
-    return session
-  }
-
-  panic("any search may come up")
-}
-
-// Returns the session of someone who has just been sent from one landmark to find another.
-pub fn sent_to_find(from: Landmark, to: Landmark) -> Session {
-  for seed in 0..1000 {
-    var session = Session(study_maze, u64(seed)), walker = Walker(study_maze)
-    var ways = walker.explore()
-    loop {
-      for way in ways { _ = session.walk(study_maze, way) }
-
-      :find(_, target) = session.prompt(study_maze) else break
-      if session.trail.last_landmark() == from and target == to { return session }
-      ways = walker.go_to(target)
-    }
-  }
-
-  panic("any search may come up")
-}
-
-pub fn is_about(question: Question, from: Landmark, to: Landmark) -> Bool {
-  question.route.from == from and question.route.to == to
-}
-
-// Returns the first of many people's sessions that's as wanted, as their pointing begins.
-pub fn someone(tests: [(Landmark, Landmark)], is_wanted: fn(Session) -> Bool) -> Session {
-  for seed in 0..1000 {
-    var session = reliable_with(tests, u64(seed))
-    while session.prompt(study_maze) is :follow(_, _, next) { _ = session.walk(study_maze, next) }
-
-    if is_wanted(session) { return session }
-  }
-
-  panic("any question may come at any place")
 }
