@@ -1,6 +1,6 @@
 import ./layout { study_maze }
 import ./people {
-  after_exploring_by, follow_the_directions, make_searches, ready_to_point, sent_to_find,
+  after_exploring_by, first_who, follow_the_directions, make_searches, ready_to_point, sent_to_find,
   take_steps,
 }
 import ./walker {
@@ -26,11 +26,37 @@ test "a search is reported with both shortest ways" {
   expect json.encode(Report(study_maze, "ann", session)).contains(search)
 }
 
-// Returns the session of someone who avoids the joins, and paces to and fro before they explore.
-fn after_pacing(steps: Size) -> Session {
-  var session = after_exploring_by(List.filled(steps, Way.back) + Walker(study_maze).explore(), 1)
-  make_searches(edit session, joinless_maze)
+// Returns someone who paced to and fro before they explored, and has now made their searches.
+fn after_pacing(steps: Size, known: Maze = joinless_maze, seed: u64 = 1) -> Session {
+  ways = List.filled(steps, Way.back) + Walker(study_maze).explore()
+  var session = after_exploring_by(ways, seed)
+  make_searches(edit session, known)
   session
+}
+
+test "someone who is ready to point on their 5,000th step isn't excused" {
+  (known, is_led) = each((study_maze, false), (joinless_maze, true))
+  var session = first_who(
+    it => it.trail.steps == 5_000
+      and it.trail.was_last_step_led == is_led
+      and not it.questions.is_empty(),
+    among: seed => {
+      var direct = after_pacing(0, known, seed)
+      follow_the_directions(edit direct)
+      spare_steps = 5_000 - direct.trail.steps
+      var pacer = after_pacing(spare_steps - spare_steps % 2, known, seed)
+      follow_the_directions(edit pacer)
+      pacer
+    },
+  )
+
+  expect session.prompt(study_maze) is :point(_, _, 1, _)
+  for question in copy session.questions {
+    session.point(question.facing.angle_to(question.walked_bearing))
+  }
+
+  report = Report(study_maze, "ann", session)
+  expect report.phase == "finished" and report.steps == 5_000 and report.finding == Finding.walked
 }
 
 test "led steps count toward the 5,000, and a led walk that they cut short is reported as led" {
