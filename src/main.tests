@@ -8,14 +8,19 @@ import server/scenarios {
 }
 import ./compass { Way }
 import ./layout { study_maze }
-import ./maze { Landmark }
 import ./model { Model }
-import ./walker { four_tests, joinless_maze, Walker, ways_of }
+import ./scenes/client {
+  answer, begin, closing_words, connect, direction_in, enroll, explore_and_search, find_someone_led,
+  follow_directions, header, is_over, last_reply, learn, reach_the_pointing, read_the_question,
+  receive, report_on, resume, saved_answers, send, sign_in_to_lab, stop, target_in, too_soon,
+  try_to_send, walk,
+}
+import ./walker { joinless_maze, Walker, ways_of }
 
 with scenarios
 
-const lab_token = "0123456789abcdef0123456789abcdef"
-const second_lab_token = "fedcba9876543210fedcba9876543210"
+pub const lab_token = "0123456789abcdef0123456789abcdef"
+pub const second_lab_token = "fedcba9876543210fedcba9876543210"
 
 fn with_server(scenario: fn()) {
   scenarios.run(
@@ -23,80 +28,6 @@ fn with_server(scenario: fn()) {
     settings: ["--listen", "127.0.0.1:8090", "LAB_TOKENS=ada:{lab_token},bo:{second_lab_token}"],
     scenario,
   )
-}
-
-// Sends a line on the named connection, which stays open, and returns what comes back.
-fn send(connection: Str, line: Str) -> Text {
-  write_bytes(connection, "{line}\n", 10s).bytes().utf8_lossy().trim_end()
-}
-
-fn receive(connection: Str) -> Text {
-  write_bytes(connection, "", 1s).bytes().utf8_lossy().trim_end()
-}
-
-fn read_the_question() { wait(1s) }
-
-fn answer(connection: Str, angle: Str) -> Text {
-  read_the_question()
-  send(connection, "point {angle}")
-}
-
-fn connect(connection: Str) { expect receive(connection).starts_with("Welcome") }
-
-fn sign_in_to_lab(connection: Str, token: Str = lab_token) {
-  connect(connection)
-  expect send(connection, "lab {token}").starts_with("Commands:")
-}
-
-// Returns the participant's code.
-fn enroll(connection: Str, name: Str) -> Text {
-  reply = send(connection, "enroll {name}")
-  reply.strip_prefix("Enrolled {name} with code ") else panic("not enrolled: {reply}")
-}
-
-fn resume(connection: Str, code: Str) -> Text {
-  connect(connection)
-  send(connection, "begin {code}")
-}
-
-// Enrolls someone, and signs them in on a connection that has their name. Returns their code.
-fn begin(name: Str) -> Text {
-  sign_in_to_lab("lab-for-{name}")
-  code = enroll("lab-for-{name}", name)
-  expect resume(name, code).contains("The corridor ends at a marble statue.")
-  code
-}
-
-// Types all of the moves ahead, and returns the reply to the last.
-fn walk(connection: Str, ways: [Way]) -> Text {
-  reply = send(connection, ways.map(way => way.name).join("\n"))
-  reply.split_text("\n\n").last() else panic("a split has a part")
-}
-
-// Explores, goes straight to each target, follows any directions, and reads the first question.
-// Returns the reply that has it.
-fn learn(connection: Str) -> Text {
-  var walker = Walker(study_maze)
-  var reply = walk(connection, walker.explore())
-  while Landmark.all.first_where(it => reply.contains("Find the {it.name}")) is some(target) {
-    reply = walk(connection, walker.go_to(target))
-    expect reply.contains("You found the {target.name}! That was a good route.")
-  }
-
-  while direction_in(reply) is some(direction) { reply = send(connection, direction) }
-
-  expect reply.contains("Question 1 of")
-  read_the_question()
-  reply
-}
-
-fn direction_in(reply: Str) -> Str? { (try reply.cut_text(" Next: ").1).strip_suffix(".") }
-
-fn saved_answers(name: Str) -> List<Int> {
-  sign_in_to_lab("reader")
-  report = json.parse(send("reader", "report {name}"))
-  answers = report.at("answers").as_list() else panic("a report has its answers")
-  answers.map(it => it.at("pointed").int())
 }
 
 // ## The lab
@@ -236,7 +167,7 @@ fn expect_working_code(received: Str) {
 test "whatever fails, a code that was given out works" {
   with_server(() => {
     sign_in_to_lab("lab")
-    expect_working_code(simulate(() => send("lab", "enroll ann")))
+    expect_working_code(simulate(() => try_to_send("lab", "enroll ann")))
   })
 }
 
@@ -248,7 +179,7 @@ test "a code works if the server stops just after giving it, or is slow to save 
 
   with_server(() => {
     sign_in_to_lab("lab")
-    expect_working_code(simulate(replay: faults, () => send("lab", "enroll ann")))
+    expect_working_code(simulate(replay: faults, () => try_to_send("lab", "enroll ann")))
   })
 }
 
@@ -333,7 +264,7 @@ test "when one code is used on two connections at once, only one step is taken" 
 test "whatever fails, a step that was described is kept" {
   with_server(() => {
     code = begin("ann")
-    reply = simulate(() => send("ann", "back"))
+    reply = simulate(() => try_to_send("ann", "back"))
 
     place = resume("later", code)
     expect place.contains("Wind chimes") or (place.contains("statue") and not reply.contains("You"))
@@ -355,44 +286,18 @@ test "when a step can't be saved, the moves that were typed ahead of it aren't t
 
 // ## Being led
 
-fn report_on(name: Str) -> Text { send("lab-for-{name}", "report {name}") }
-
 fn searches_in(report: Str) -> Text {
   report.cut_text(`"searches"`).1?.cut(']').0 else panic("it has them")
-}
-
-// Explores, and then makes twelve searches or more without a join. Returns the last reply.
-fn learn_the_map(connection: Str, has_four_tests: Bool = false) -> Text {
-  var walker = Walker(study_maze)
-  ways = if has_four_tests { walker.explore_with(four_tests) } else { walker.explore() }
-  var reply = ""
-
-  // More would be answered in parts.
-  for part in ways.chunks(200) { reply = walk(connection, part) }
-
-  walker.maze = joinless_maze
-  for _ in 0..20 {
-    target = Landmark.all.first_where(it => reply.contains("Find the {it.name}")) else break
-    reply = walk(connection, walker.go_to(target))
-    expect reply.contains("You found the {target.name}! That was a good route.")
-  }
-
-  reply
 }
 
 test "someone who avoids the joins is led until they can point" {
   with_server(() => {
     code = begin("ann")
-    var reply = learn_the_map("ann"), walks = 0
+    var reply = explore_and_search("ann", joinless_maze)
     expect send("lab-for-ann", "list") == "ann following {code}"
 
     searches = searches_in(report_on("ann"))
-    while direction_in(reply) is some(direction) {
-      reply = send("ann", direction)
-      walks += reply.count("You've reached the")
-      expect reply.starts_with("You ") and walks <= 16
-    }
-
+    walks = follow_directions("ann", edit reply)
     report = report_on("ann")
     expect reply.contains("Question 1 of") and json.parse(report).at("questions").int() >= 10
     expect searches_in(report) == searches and report.count(`"was_led":true`) == walks
@@ -405,12 +310,11 @@ test "someone who is short only of controls is led, and then asked ten questions
     for i in 0..50 {
       name = "p{i}"
       code = begin(name)
-      var reply = learn_the_map(name, has_four_tests: true)
+      var reply = explore_and_search(name, joinless_maze, has_four_tests: true)
       if reply.contains("Question 1 of 10.") { continue }
 
       expect send("lab-for-{name}", "list").lines().has("{name} following {code}")
-      while direction_in(reply) is some(direction) { reply = send(name, direction) }
-
+      _ = follow_directions(name, edit reply)
       for number in 1..=10 {
         expect reply.contains("Question {number} of 10.")
           and not report_on(name).contains("finding")
@@ -424,25 +328,6 @@ test "someone who is short only of controls is led, and then asked ten questions
 
     panic("nobody was short of controls")
   })
-}
-
-// Enrolls people who avoid the joins until one is about to be led as wanted. Returns their name and
-// their code.
-fn find_someone_led(from: Str, to: Str) -> (Text, Text) {
-  for i in 0..30 {
-    name = "p{i}"
-    code = begin(name)
-    var reply = learn_the_map(name)
-    while direction_in(reply) is some(direction) {
-      if reply.contains("{from}. Exits: back.\nFollow the directions to the {to}.") {
-        return (name, code)
-      }
-
-      reply = send(name, direction)
-    }
-  }
-
-  panic("nobody was led from the {from} to the {to}")
 }
 
 test "a led walk refuses other moves, survives a power failure, and is reported as led" {
@@ -473,8 +358,7 @@ test "a led walk refuses other moves, survives a power failure, and is reported 
 
     var reply = send("later", "r")
     expect reply.starts_with("You turn right and walk ten paces.\nYou've reached the piano.\n")
-    while direction_in(reply) is some(direction) { reply = send("later", direction) }
-
+    _ = follow_directions("later", edit reply)
     while reply.contains("Question") { reply = answer("later", "0") }
 
     sign_in_to_lab("reader")
@@ -489,7 +373,7 @@ test "a led walk refuses other moves, survives a power failure, and is reported 
 test "when one code follows a direction on two connections at once, only one step is taken" {
   with_server(() => {
     code = begin("ann")
-    expect direction_in(learn_the_map("ann")) == "back"
+    expect direction_in(explore_and_search("ann", joinless_maze)) == "back"
     _ = resume("twin", code)
     replies = simulate(only: [], () => tasks.map(["ann", "twin"], name => send(name, "back")))
     expect replies.count(reply => reply.starts_with("Refused: your session has moved on")) == 1
@@ -566,7 +450,7 @@ test "whatever fails, an answer that was noted is kept, and isn't counted twice"
   with_server(() => {
     code = begin("ann")
     _ = learn("ann")
-    reply = simulate(() => send("ann", "point 10"))
+    reply = simulate(() => try_to_send("ann", "point 10"))
 
     prompt = resume("later", code)
     expect prompt.contains("Question 2 of")
@@ -672,11 +556,11 @@ test "an answer that's typed along with the last step doesn't count for the firs
     var walker = Walker(study_maze), ways = walker.explore()
     loop {
       replies = send("ann", "{ways.map(way => way.name).join("\n")}\npoint 0")
-      reply = replies.split_text("\n\n").last() else panic("a split has a part")
+      reply = last_reply(replies)
       if direction_in(reply) is some(direction) {
         ways = ways_of(direction)
       } else {
-        target = Landmark.all.first_where(it => reply.contains("Find the {it.name}")) else break
+        target = target_in(reply) else break
         ways = walker.go_to(target)
       }
     }
@@ -686,8 +570,6 @@ test "an answer that's typed along with the last step doesn't count for the firs
 }
 
 // ## Answers that come too soon
-
-const too_soon = "Refused: that came too soon. Read the question, then answer."
 
 // Sends a line, and returns what comes back once just this long has passed since it was sent.
 fn send_and_pause(connection: Str, line: Str, pause: Duration) -> Text {
@@ -737,9 +619,7 @@ test "an answer that's typed ahead is too soon even if there's no question" {
 test "only a real answer can be too soon, and one that's typed ahead is even after the last" {
   with_server(() => {
     _ = begin("ann")
-    var reply = learn_the_map("ann")
-    while direction_in(reply) is some(direction) { reply = send("ann", direction) }
-
+    _ = reach_the_pointing("ann")
     asked = checkpoint().at
     expect send("ann", "point 90°").starts_with("Refused: that isn't an angle.\n")
     expect send("ann", "b").starts_with("Refused: you can't move while you're pointing.\n")
@@ -766,9 +646,7 @@ test "an answer that comes just over a second after its question is noted" {
 test "the second starts with the last move, and again on a new connection but not after a look" {
   with_server(() => {
     code = begin("ann")
-    var reply = learn_the_map("ann")
-    while direction_in(reply) is some(direction) { reply = send("ann", direction) }
-
+    reply = reach_the_pointing("ann", joinless_maze)
     question = send("ann", "point 10").trim_prefix("{too_soon}\n")
     expect question.starts_with("The walking is over.") and reply.ends_with(question)
     expect report_on("ann").contains(`"answers":[]`)
@@ -869,15 +747,9 @@ test "an answer that's sent as its question comes is refused, even if the disk h
 
 // ## Whole sessions
 
-// Like `send`, but it also checks how the reply ends, and trims nothing else.
-fn exact_reply(connection: Str, line: Str) -> Text {
-  reply = write_bytes(connection, "{line}\n", 10s).bytes().utf8_lossy()
-  reply.strip_suffix("\n\n") else panic("a reply ends with an empty line: {reply}")
-}
-
 fn type_move(edit model: Model, way: Way, edit rng: random.Rng) {
   spellings: List<Text> = [way.name, way.name.first_bytes(1), way.name.upper_ascii()]
-  reply = exact_reply("ann", spellings[rng.below(3)])
+  reply = send("ann", spellings[rng.below(3)])
   expect reply == model.walk(way, reply)
 }
 
@@ -886,22 +758,21 @@ fn type_answer(edit model: Model, edit rng: random.Rng) {
   side = if angle < 0 { "left" } else { "right" }
   spellings = ["{angle}", "{(angle + 360) % 360}", "{angle.abs()} {side}"]
   read_the_question()
-  reply = exact_reply("ann", "point {spellings[rng.below(3)]}")
+  reply = send("ann", "point {spellings[rng.below(3)]}")
   expect reply == model.point(angle, reply)
   if angle % 3 == 0 {
-    expect exact_reply("ann", "point {angle}") == model.point_too_soon()
+    expect send("ann", "point {angle}") == model.point_too_soon()
   }
 }
 
 // Does anything but what the task calls for.
 fn stray(edit model: Model, code: Str, edit rng: random.Rng) {
   match rng.below(13) {
-    0 => expect exact_reply("ann", "look") == model.prompt()
-    1 => expect exact_reply("ann", "") == model.prompt()
-    2 => expect exact_reply("ann", "help") == model.help()
-    3 => expect exact_reply("ann", "left 2")
-      == model.say("Refused: that isn't a command. Try help.")
-    4 => expect exact_reply("ann", "point up") == model.say("Refused: that isn't an angle.")
+    0 => expect send("ann", "look") == model.prompt()
+    1 => expect send("ann", "") == model.prompt()
+    2 => expect send("ann", "help") == model.help()
+    3 => expect send("ann", "left 2") == model.say("Refused: that isn't a command. Try help.")
+    4 => expect send("ann", "point up") == model.say("Refused: that isn't an angle.")
     5 => type_answer(edit model, edit rng)
     6 => {
       if rng.below(4) == 0 {
@@ -910,15 +781,15 @@ fn stray(edit model: Model, code: Str, edit rng: random.Rng) {
         close("lab")
         sign_in_to_lab("lab")
       } else {
-        expect exact_reply("ann", "quit") == "Goodbye."
+        expect send("ann", "quit") == "Goodbye."
       }
 
       close("ann")
       expect resume("ann", code) == model.help()
     }
     7 => {
-      expect exact_reply("lab", "report ann") == model.report("ann")
-      expect exact_reply("lab", "results") == model.results("ann")
+      expect send("lab", "report ann") == model.report("ann")
+      expect send("lab", "results") == model.results("ann")
     }
     else => type_move(edit model, Way.all[rng.below(4)], edit rng)
   }
@@ -950,8 +821,8 @@ test "every reply and report of a whole session is the model's, word for word" {
 
     for _ in 0..10 { stray(edit model, code, edit rng) }
 
-    report = exact_reply("lab", "report ann")
-    expect report == model.report("ann") and exact_reply("lab", "results") == model.results("ann")
+    report = send("lab", "report ann")
+    expect report == model.report("ann") and send("lab", "results") == model.results("ann")
 
     // The session had searches of both kinds.
     expect report.contains(`"was_direct":true`) and report.contains(`"was_direct":false`)
@@ -989,12 +860,12 @@ test "every reply and report of a session that's stopped partway is the model's,
 
     expect model.phase() == stage.name
     for _ in 0..2 {
-      expect exact_reply("lab", "stop ann") == model.stop("ann")
+      expect send("lab", "stop ann") == model.stop("ann")
       for _ in 0..10 { stray(edit model, code, edit rng) }
     }
 
-    expect exact_reply("lab", "report ann") == model.report("ann")
-    expect exact_reply("lab", "results") == model.results("ann")
+    expect send("lab", "report ann") == model.report("ann")
+    expect send("lab", "results") == model.results("ann")
   })
 }
 
@@ -1056,9 +927,6 @@ test "someone who points straight ahead every time fails the controls, however t
   })
 }
 
-const header = "name,phase,finding,number,kind,from,to,was_led,"
-  + "pointed,map_angle,walked_angle,map_error,walked_error"
-
 // Returns the name, the number and the answer on each line of a table.
 fn answers_in(table_text: Str) -> List<Text> {
   lines = table_text.lines()
@@ -1072,12 +940,12 @@ fn answers_in(table_text: Str) -> List<Text> {
 test "the table has only its first line until someone has answered" {
   with_server(() => {
     sign_in_to_lab("lab")
-    expect exact_reply("lab", "results") == header
+    expect send("lab", "results") == header
 
     for name in ["ann", "bo"] { _ = begin(name) }
 
     _ = learn("bo")
-    expect exact_reply("lab", "RESULTS") == header
+    expect send("lab", "RESULTS") == header
   })
 }
 
@@ -1127,13 +995,6 @@ test "a table that's made while people answer shows one moment, with all that ha
 }
 
 // ## Stopping
-
-const closing_words = "That's the end of the study. Thank you for taking part."
-const is_over = "Refused: your session is over.\n{closing_words}"
-
-fn stop(name: Str) {
-  expect send("lab-for-{name}", "stop {name}") == "Stopped {name}."
-}
 
 test "someone who is stopped can't go on, even after a power failure, and keeps their step" {
   with_server(() => {
@@ -1206,9 +1067,7 @@ test "someone who is stopped on a led walk keeps it, and can't make the move the
 test "someone who is stopped at their first question keeps its count, and has no finding" {
   with_server(() => {
     _ = begin("ann")
-    var reply = learn_the_map("ann", has_four_tests: true)
-    while direction_in(reply) is some(direction) { reply = send("ann", direction) }
-
+    reply = reach_the_pointing("ann", joinless_maze, has_four_tests: true)
     expect reply.contains("Question 1 of 10.")
     stop("ann")
     expect send("ann", each("point 0", "back")) == is_over
@@ -1319,7 +1178,7 @@ test "whatever fails, a stop that the lab was told of is kept, and so is the ste
   with_server(() => {
     code = begin("ann")
     _ = send("ann", "back")
-    reply = simulate(() => send("lab-for-ann", "stop ann"))
+    reply = simulate(() => try_to_send("lab-for-ann", "stop ann"))
 
     _ = resume("later", code)
     moved = send("later", "back")
