@@ -16,7 +16,7 @@ from concurrent.futures import ThreadPoolExecutor, wait
 
 os.environ.update(PROGRAM=os.path.abspath(sys.argv[1]), PORT=os.environ.get("PORT", "7001"))
 sys.path.insert(0, str(pathlib.Path(__file__).resolve().parent.parent / "test"))
-from experiment import TOKEN, Client, start_server
+from harness import Client, Lab, running_server
 
 PEOPLE, MOST_QUESTIONS = 10_000, 17
 
@@ -89,9 +89,8 @@ def check_table(lab, noted):
 
 
 def main():
-    server = start_server()
-    try:
-        lab, noted = Client(f"lab {TOKEN}"), []
+    with running_server():
+        lab, noted = Lab(), []
         codes = {name: lab.enroll(name) for name in (f"{i:040}" for i in range(PEOPLE))}
         with ThreadPoolExecutor(700) as pool:
             sessions = [pool.submit(take_part, name, code, noted) for name, code in codes.items()]
@@ -100,17 +99,13 @@ def main():
         for session in sessions:
             session.result()
         assert check_table(lab, noted) == PEOPLE * MOST_QUESTIONS
-
         before = lab.reply
-        server.kill()
-        server.wait()
-        server = start_server()
-        lab = Client(f"lab {TOKEN}")
+
+    # That server was killed, so this one has only what was saved.
+    with running_server():
+        lab = Lab()
         check_table(lab, noted)
         assert lab.reply == before
-    finally:
-        server.kill()
-        server.wait()
 
 
 if __name__ == "__main__":

@@ -1,9 +1,9 @@
 #!/usr/bin/env python3
 """Starts the built server on results that earlier versions saved.
 
-old_results.tar.xz has the first version's data folder, with one person who is searching, one who is
-halfway through the pointing and one who has finished. Beside it, expected.json has their codes, and
-the reports and remaining questions that the same version gave.
+results_from_first_version.tar.xz has that version's data folder, with one person who is searching,
+one who is halfway through the pointing and one who has finished. Beside it, expected.json has their
+codes, and the reports and remaining questions that the same version gave.
 
 results_before_controls.tar.xz has the same from the last version without controls, except that its
 learner is partway through a led walk.
@@ -26,7 +26,8 @@ import shutil
 import subprocess
 import tarfile
 
-from experiment import COMMAND, SETTINGS, TOKEN, Client, Participant, start_server
+from harness import COMMAND, SETTINGS, Client, Lab, running_server, shut_down
+from participant import Participant
 
 # Counted by hand on the drawing. For any other pair, no join is a shortcut.
 LONGER_WITHOUT_JOINS = {
@@ -41,7 +42,8 @@ def with_finding(old):
     return {**old, "finding": "unchecked"} if old["phase"] == "finished" else old
 
 
-def check_that_nothing_changed(report, old):
+def check_that_searches_are_judged_again(report, old):
+    """The rest of a first-version report is as it was, apart from the finding that it may gain."""
     for search, old_search in zip(report["searches"], old["searches"], strict=True):
         ordinary = LONGER_WITHOUT_JOINS.get(frozenset([search["from"], search["to"]]), search["shortest"])
         judged_again = {"shortest_ordinary": ordinary, "was_direct": search["steps"] <= ordinary + 2}
@@ -55,7 +57,7 @@ def check_that_only_findings_changed(lab, old, **findings):
         if name in findings:
             table = table.replace(f"{name},finished,{report['finding']},", f"{name},finished,{findings[name]},")
             report = {**report, "finding": findings[name]}
-        assert json.loads(lab.send(f"report {name}")) == report, name
+        assert lab.report(name) == report, name
     assert lab.send("list") == old["list"] and lab.send("results") == table
 
 
@@ -71,7 +73,7 @@ def check_that_old_answers_are_tests(lab, reports):
 def check_that_both_kinds_are_asked(lab, name, participant):
     while "Question" in participant.reply:
         assert participant.answer(0).startswith("Noted."), participant.reply
-    report = json.loads(lab.send(f"report {name}"))
+    report = lab.report(name)
     kinds = [answer.get("is_control") for answer in report["answers"]]
     assert report["phase"] == "finished" and kinds.count(None) >= 4 and kinds.count(True) == 6, report
 
@@ -105,7 +107,7 @@ def check_that_the_led_walk_is_finished(lab, code, directions):
     while direction := re.search(r"Next: (\w+)", led.reply):
         led.send(direction[1])
     check_that_both_kinds_are_asked(lab, "led", led)
-    report = json.loads(lab.send("report led"))
+    report = lab.report("led")
     assert ("telescope", "clock") not in [(a["route"]["from"], a["route"]["to"]) for a in report["answers"]]
     assert sum("was_led" in route for route in report["routes"]) <= 16, report
 
@@ -117,17 +119,17 @@ def answer_the_remaining_questions(lab, old):
         assert halfway.reply == question, halfway.reply
         halfway.answer(0)
     assert "Thank you" in halfway.reply
-    return json.loads(lab.send("report halfway"))
+    return lab.report("halfway")
 
 
 def check_stopping(lab, old, name, **added):
     assert lab.send(f"stop {name}") == f"Stopped {name}."
-    assert json.loads(lab.send(f"report {name}")) == {**old["reports"][name], "phase": "stopped", **added}
+    assert lab.report(name) == {**old["reports"][name], "phase": "stopped", **added}
     assert Client(f"begin {old['codes'][name]}").reply.startswith("That's the end of the study.")
 
 
 def read_everything():
-    lab = Client(f"lab {TOKEN}")
+    lab = Lab()
     people = lab.send("list")
     return people, lab.send("results"), [lab.send(f"report {line.split()[0]}") for line in people.splitlines()]
 
@@ -135,16 +137,11 @@ def read_everything():
 def check_a_copy(server):
     """Copies the folder as README.md says to. A whole copy has everything, and one that's cut short is refused."""
     before = read_everything()
-    server.terminate()
-    assert server.wait(10) == 0
+    shut_down(server)
     os.rename("data", "original")
     subprocess.run(["cp", "-a", "original", "data"], check=True)
-    server = start_server()
-    try:
+    with running_server():
         assert read_everything() == before
-    finally:
-        server.kill()
-        server.wait()
 
     shutil.rmtree("data")
     os.rename("original", "data")
@@ -159,27 +156,23 @@ def server_on(archive_name):
     """Gives a connection for the lab, and what the old version said. Afterward it checks a copy."""
     with tarfile.open(pathlib.Path(__file__).with_name(archive_name)) as archive:
         archive.extractall()
-    server = start_server()
-    try:
-        yield Client(f"lab {TOKEN}"), json.loads(pathlib.Path("expected.json").read_text())
+    with running_server() as server:
+        yield Lab(), json.loads(pathlib.Path("expected.json").read_text())
         check_a_copy(server)
-    finally:
-        server.kill()
-        server.wait()
-        shutil.rmtree("data")
+    shutil.rmtree("data")
 
 
 def main():
-    with server_on("old_results.tar.xz") as (lab, old):
+    with server_on("results_from_first_version.tar.xz") as (lab, old):
         for name, report in old["reports"].items():
-            check_that_nothing_changed(json.loads(lab.send(f"report {name}")), report)
+            check_that_searches_are_judged_again(lab.report(name), report)
         check_that_old_answers_are_tests(lab, old["reports"])
         check_that_the_searcher_finishes(lab, old["codes"]["searcher"])
         assert answer_the_remaining_questions(lab, old)["finding"] == "unchecked"
 
     with server_on("results_before_controls.tar.xz") as (lab, old):
         for name, report in old["reports"].items():
-            assert json.loads(lab.send(f"report {name}")) == with_finding(report), name
+            assert lab.report(name) == with_finding(report), name
         check_that_old_answers_are_tests(lab, old["reports"])
         check_that_the_led_walk_is_finished(lab, old["codes"]["led"], old["remaining_directions"])
         assert answer_the_remaining_questions(lab, old)["finding"] == "unchecked"
