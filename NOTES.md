@@ -37,7 +37,8 @@ None.
 ## Other rules
 **Sessions**
 - Everyone starts at the statue. Walking into a wall isn't a step.
-- The next target is picked at random from the other landmarks that most need practice.
+- The next target is picked at random from the other landmarks that most need practice. Any search
+  that isn't direct starts its landmark's count again.
 - Someone who is short of both kinds of question is led for tests first, and then for controls. A
   led walk is picked at random from those that add a question of that kind. If none from here does,
   it's one that ends where another will add one. None is picked that would lose a question of either
