@@ -9,6 +9,10 @@ import ./participant { Action }
 import ./session { Session }
 
 fn news_of(action: Action, edit session: Session, maze: Maze) -> News {
+  // This keeps the first proof below from taking a long search.
+  claim session.trail.steps
+    == (old session).trail.steps + if result is :stepped(_, _) { 1 } else { 0 }
+
   action.apply(edit session, maze) catch refusal { :refused(refusal) }
 }
 

@@ -102,6 +102,7 @@ pub fn Session.walk(edit self, maze: Maze, way: Way) -> Arrival? {
     @trail.pose == maze.step(old @trail.pose, way)
       and @trail.all_moves() == (old @trail).all_moves() + [way]
       and @trail.routes.first_items((old @trail).routes.size) == old @trail.routes
+      and @trail.steps == old @trail.steps + 1
       and @progress() == (old self).progress() + 1
   }
 
